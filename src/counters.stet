@@ -1,0 +1,73 @@
+// Byte counters as routers report them, and the totals that they stand for.
+
+// An Octets attribute has 32 bits, so it starts again from zero after this many bytes.
+pub const gigaword = 1 << 32
+
+// One counter can fill 64 bits, so sums of them need more than an Int.
+pub type ByteCount = i128 where it >= 0
+
+// The directions are the subscriber's: a router's input is an upload.
+pub data Traffic { upload: ByteCount = 0, download: ByteCount = 0 }
+
+pub fn Traffic.plus(self, other: Traffic) -> Traffic {
+  Traffic { upload: @upload + other.upload, download: @download + other.download }
+}
+
+pub fn Traffic.is_within(self, other: Traffic) -> Bool {
+  @upload <= other.upload and @download <= other.download
+}
+
+// One direction's count since the session began. A report that leaves it out has the defaults.
+pub data Counter { gigawords: u32 = 0, octets: u32 = 0, has_gigawords: Bool = false }
+
+pub Counter is Ordered
+
+pub fn Counter.stated(self) -> ByteCount { i128(@gigawords) * gigaword + i128(@octets) }
+
+// Returns a session's total once this counter is read, given its total at the report before.
+pub fn Counter.total_after(self, total: ByteCount) -> ByteCount {
+  claim result >= total
+  claim if @has_gigawords { result == max(total, @stated()) }
+
+  // Without Gigawords, it's the least total that would leave these 32 bits on the counter.
+  claim if not @has_gigawords and @octets > 0 {
+    result % gigaword == @octets and result < total + gigaword
+  }
+
+  if @has_gigawords { return max(total, @stated()) }
+
+  // Routers send a zero when they have lost the count. As a wrap, it would bill up to 4 GiB.
+  if @octets == 0 { return total }
+
+  unwrapped = total - total % gigaword + i128(@octets)
+  if unwrapped >= total { unwrapped } else { unwrapped + gigaword }
+}
+
+pub proof fn reading_twice_adds_nothing(counter: Counter, total: ByteCount) {
+  claim counter.total_after(counter.total_after(total)) == counter.total_after(total)
+}
+
+// A 32-bit counter gives the true total, so long as under 4 GiB passed since the report before.
+pub proof fn a_wrap_loses_nothing(counter: Counter, total: ByteCount, true_total: ByteCount) {
+  require total <= true_total < total + gigaword
+  require not counter.has_gigawords, counter.octets == true_total % gigaword, counter.octets > 0
+
+  claim counter.total_after(total) == true_total
+}
+
+test "Gigawords count the overflows" {
+  counter = Counter { gigawords: 2, octets: 5, has_gigawords: true }
+  expect counter.total_after(0) == 8_589_934_597
+  expect counter.total_after(9_000_000_000) == 9_000_000_000
+}
+
+test "the largest counter fits" {
+  counter = Counter { gigawords: 0xffff_ffff, octets: 0xffff_ffff, has_gigawords: true }
+  expect "{counter.total_after(0)}" == "18446744073709551615"
+}
+
+test "without Gigawords, a counter that falls has wrapped, unless it falls to zero" {
+  expect Counter { octets: 700 }.total_after(500) == 700
+  expect Counter { octets: 100 }.total_after(4_000_000_000) == 4_294_967_396
+  expect Counter { octets: 0 }.total_after(500) == 500
+}
