@@ -1,0 +1,100 @@
+// What a router says about a session, and which of its reports are repeats.
+import ./counters { Counter, Traffic }
+
+// Seconds since 1970, which is as fine as RADIUS measures.
+pub type Time = Int
+
+pub type Kind = start | interim | stop
+
+pub data Report {
+  subscriber: Text,  // This is empty if the report names nobody.
+  kind: Kind,
+  at: Time,
+  age: u32?,  // How many seconds the session had lasted.
+  upload: Counter = Counter {},
+  download: Counter = Counter {},
+}
+
+// Returns a session's totals once this report is read, given its totals at the report before.
+pub fn Report.totals_after(self, totals: Traffic) -> Traffic {
+  Traffic {
+    upload: @upload.total_after(totals.upload),
+    download: @download.total_after(totals.download),
+  }
+}
+
+// A copy may be dated by when it was sent again, so it's known by its contents. Reports that count
+// no bytes, such as Starts, look alike in different sessions, and so need the same time too.
+pub fn Report.repeats(self, original: Report) -> Bool {
+  has_bytes = @upload.stated() > 0 or @download.stated() > 0
+  @subscriber == original.subscriber
+    and @kind == original.kind
+    and @age == original.age
+    and @upload == original.upload
+    and @download == original.download
+    and (@at == original.at or (has_bytes and @at > original.at))
+}
+
+// The time comes last, so that sorting puts a report just before its repeats.
+fn Report.sorts_before(self, other: Report) -> Bool { @sort_key() < other.sort_key() }
+
+fn Report.sort_key(self) -> (Int, Int, Counter, Counter, Str, Time) {
+  age = if @age is some(seconds) { Int(seconds) } else { -1 }
+  (age, Int(@kind), @upload, @download, @subscriber[..], @at)
+}
+
+spec fn is_original(report: Report, reports: [Report]) -> Bool {
+  reports.has(report) and every other in reports {
+    if report.repeats(other) { other == report }
+  }
+}
+
+// Takes the reports that have one router and session id, and returns the earliest copy of each, in
+// an order that doesn't depend on how they arrived.
+pub fn originals(reports: [Report]) -> List<Report> {
+  claim result.strictly_sorted((a, b) => a.sorts_before(b))
+  claim every report in result { is_original(report, reports) }
+  claim every report in reports {
+    any original in result { report.repeats(original) }
+  }
+
+  var sorted = copy reports
+  sorted.sort_with((a, b) => a.sorts_before(b))
+  var kept = List<Report>()
+  for index, report in sorted {
+    invariant kept.strictly_sorted((a, b) => a.sorts_before(b))
+    invariant every original in kept { sorted[..index].has(original) }
+    invariant every original in kept { is_original(original, sorted) }
+    invariant every done in sorted[..index] {
+      any original in kept { done.repeats(original) }
+    }
+
+    if kept.last() is some(original) and report.repeats(original) { continue }
+    kept.push(report)
+  }
+
+  kept
+}
+
+// `delivered` has all that was `sent`, in any order, and any number of repeats.
+pub proof fn order_and_repeats_change_nothing(sent: [Report], delivered: [Report]) {
+  require every report in sent { delivered.has(report) }
+  require every report in delivered {
+    any original in sent { report.repeats(original) }
+  }
+
+  claim originals(delivered) == originals(sent)
+
+  same_members_sorted(originals(delivered), originals(sent), (a, b) => a.sorts_before(b))
+}
+
+test "the earliest copy of a report is kept" {
+  first = Report { subscriber: "ana", kind: :stop, at: 60, age: 60, upload: Counter { octets: 9 } }
+  expect originals([Report { ..first, at: 5000 }, first, first]) == [first]
+}
+
+test "Starts at different times may be different sessions" {
+  first = Report { subscriber: "ana", kind: :start, at: 0, age: 0 }
+  second = Report { ..first, at: 5000 }
+  expect originals([second, first, second]) == [first, second]
+}
