@@ -24,6 +24,9 @@ pub Counter is Ordered
 
 pub fn Counter.stated(self) -> ByteCount { i128(@gigawords) * gigaword + i128(@octets) }
 
+// True if no wrap has to be inferred. That includes a Start's counters, which are left out.
+pub spec fn Counter.is_exact(self) -> Bool { @has_gigawords or @octets == 0 }
+
 // Returns a session's total once this counter is read, given its total at the report before.
 pub fn Counter.total_after(self, total: ByteCount) -> ByteCount {
   claim result >= total

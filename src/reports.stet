@@ -15,6 +15,16 @@ pub data Report {
   download: Counter = Counter {},
 }
 
+// Returns the latest time at which the session can have begun. A late report makes this late too.
+pub fn Report.implied_start(self) -> Time {
+  if @age is some(age) { @at - Int(age) } else { @at }
+}
+
+// Returns when the counters were read. The session's age gives that however late the report came.
+pub fn Report.time_from(self, start: Time) -> Time {
+  if @age is some(age) { start + Int(age) } else { @at }
+}
+
 // Returns a session's totals once this report is read, given its totals at the report before.
 pub fn Report.totals_after(self, totals: Traffic) -> Traffic {
   Traffic {

@@ -1,0 +1,32 @@
+// Short ways to write reports and sessions in tests.
+import ./counters { Counter }
+import ./reports { Report, Time }
+import ./sessions { Draft, Session }
+
+pub fn start(at: Time) -> Report { Report { subscriber: "ana", kind: :start, at, age: 0 } }
+
+// This has no Gigawords, so the download wraps at 32 bits.
+pub fn interim(at: Time, age: Int, download: Int) -> Report {
+  Report {
+    subscriber: "ana",
+    kind: :interim,
+    at,
+    age: u32(age),
+    download: Counter { octets: u32.wrap(download) },
+  }
+}
+
+pub fn stop(at: Time, age: Int, download: Int) -> Report {
+  Report { ..interim(at, age, download), kind: :stop }
+}
+
+// The first report gives the session's start.
+pub fn session(
+  matched: [Report],
+  restarts: [Time] = [],
+  subscriber: Str = "ana",
+  router: Str = "north",
+) -> Session {
+  draft = Draft { subscriber, start: matched[0].implied_start(), reports: matched }
+  draft.close(router, "1", restarts)
+}

@@ -1,0 +1,128 @@
+// One connection, rebuilt from the reports that belong to it.
+import ./counters { Traffic }
+import ./reports { Report, Time }
+
+// A session's totals at one time.
+pub data Reading { at: Time, totals: Traffic }
+
+pub type Ending =
+  | stop
+  | restart(at: Time)  // There's no Stop, and the router restarted after the last report.
+  | silence            // There's no Stop. Either it was lost, or the session outlasts the logs.
+
+pub type Session {
+  pub readonly router: Text,
+  pub readonly id: Text,
+  pub readonly subscriber: Text,
+  pub readonly readings: List<Reading>,
+  pub readonly ending: Ending,
+}
+  claim is_history(@readings)
+
+// A history starts from no bytes, and neither its times nor its totals ever go back.
+pub spec fn is_history(readings: [Reading]) -> Bool {
+  readings.size > 0 and readings[0].totals == Traffic {} and every j in 0..readings.size {
+    every i in 0..j {
+      readings[i].at <= readings[j].at and readings[i].totals.is_within(readings[j].totals)
+    }
+  }
+}
+
+pub fn Session.start(self) -> Time { @readings[0].at }
+pub fn Session.end(self) -> Time { @readings[@readings.size - 1].at }
+pub fn Session.totals(self) -> Traffic { @readings[@readings.size - 1].totals }
+pub fn Session.is_complete(self) -> Bool { @ending is :stop }
+
+// The reports that have been matched to one session.
+pub data Draft { subscriber: Text, start: Time, reports: List<Report> }
+
+// `restarts` has the times at which the router restarted, in order.
+pub fn Draft.close(self, router: Str, id: Str, restarts: [Time]) -> Session {
+  require @reports.all(report => report.time_from(@start) >= @start), not @reports.is_empty()
+
+  claim result.start() == @start
+  claim result.is_complete() == @reports.any(report => report.kind is :stop)
+
+  // It ends at a Stop if it has one, and otherwise at its last report.
+  claim any report in @reports {
+    result.end() == report.time_from(@start) and result.is_complete() == (report.kind is :stop)
+  }
+
+  claim if not result.is_complete() {
+    every report in @reports { report.time_from(@start) <= result.end() }
+  }
+
+  // With Gigawords, nobody is billed for more than the router counted.
+  claim is_backed_by(result.totals(), @reports)
+
+  counted = @counted_reports()
+  last = counted[counted.size - 1]
+  ending: Ending = match first_restart(restarts, @start, last.time_from(@start)) {
+    _ if last.kind is :stop => :stop
+    some(at) => :restart(at)
+    none => :silence
+  }
+
+  Session { router, id, subscriber: @subscriber, readings: readings_of(@start, counted), ending }
+}
+
+// Returns the reports in the order that they were made, as far as the first Stop, which is final.
+fn Draft.counted_reports(self) -> List<Report> {
+  claim result.is_empty() == @reports.is_empty()
+  claim every report in result { @reports.has(report) }
+  claim is_in_order(@start, result)
+  claim if result.last() is some(last) and last.kind is not :stop {
+    every report in @reports {
+      report.kind is not :stop and report.time_from(@start) <= last.time_from(@start)
+    }
+  }
+
+  var counted = @reports.sorted_by(report => (report.time_from(@start), report.kind is :stop))
+  if counted.find_where(report => report.kind is :stop) is some(index) {
+    counted.truncate(index + 1)
+  }
+
+  counted
+}
+
+spec fn is_in_order(start: Time, counted: [Report]) -> Bool {
+  every i in 1..counted.size {
+    counted[i - 1].time_from(start) <= counted[i].time_from(start)
+  }
+}
+
+fn readings_of(start: Time, counted: [Report]) -> List<Reading> {
+  proved require is_in_order(start, counted), counted.size > 0, counted[0].time_from(start) >= start
+
+  claim is_history(result), result.size == counted.size + 1, result[0].at == start
+  claim result[counted.size].at == counted[counted.size - 1].time_from(start)
+  claim is_backed_by(result[counted.size].totals, counted)
+
+  var readings: List<Reading> = [Reading { at: start, totals: Traffic {} }]
+  for index, report in counted {
+    invariant readings.size == index + 1 and readings[0].at == start and is_history(readings)
+    invariant if index > 0 { readings[index].at == counted[index - 1].time_from(start) }
+    invariant is_backed_by(readings[index].totals, counted)
+
+    totals = report.totals_after(readings[index].totals)
+    readings.push(Reading { at: report.time_from(start), totals })
+  }
+
+  readings
+}
+
+// Unless a wrap had to be inferred, the router itself reported at least these totals.
+spec fn is_backed_by(totals: Traffic, evidence: [Report]) -> Bool {
+  (any report in evidence {
+    not report.upload.is_exact() or totals.upload <= report.upload.stated()
+  })
+    and (any report in evidence {
+      not report.download.is_exact() or totals.download <= report.download.stated()
+    })
+}
+
+// Returns the restart that a session can't have outlasted. A session that began in the same second
+// as a restart came after it.
+pub fn first_restart(restarts: [Time], start: Time, last_report: Time) -> Time? {
+  restarts.get(restarts.partition_point(at => at <= start or at < last_report))
+}

@@ -1,0 +1,34 @@
+import ./samples { interim, session, start, stop }
+
+test "a session with a Stop is complete, and has the Stop's count" {
+  closed = session([start(100), stop(700, 600, 80), interim(400, 300, 50)], restarts: [900])
+  expect (closed.start(), closed.end(), closed.ending) == (100, 700, :stop)
+  expect closed.totals() == Traffic { download: 80 }
+}
+
+test "an orphan ends at its last report, and not at the restart" {
+  closed = session([start(100), interim(400, 300, 50)], restarts: [50, 900, 2000])
+  expect (closed.end(), closed.ending) == (400, :restart(900))
+  expect not closed.is_complete()
+}
+
+test "a restart doesn't close a session that began with it, or that reported after it" {
+  expect session([start(100)], restarts: [100]).ending == :silence
+  expect session([start(100), interim(400, 300, 50)], restarts: [103]).ending == :silence
+}
+
+test "a late report is placed by the session's age, so it doesn't look like a wrap" {
+  closed = session([start(0), interim(600, 600, 80), interim(5000, 300, 50)])
+  expect (closed.end(), closed.totals().download) == (600, 80)
+}
+
+test "every wrap is counted" {
+  closed = session(List.filled_by(5, step => interim(step * 300, step * 300, step * 3_000_000_000)))
+  expect closed.totals().download == 12_000_000_000
+}
+
+test "a Stop is final, and comes after an update of the same second" {
+  undated = Report { ..interim(5000, 0, 50), age: none }
+  closed = session([stop(600, 600, 80), interim(600, 600, 79), undated])
+  expect (closed.end(), closed.totals().download) == (600, 80)
+}
