@@ -1,7 +1,15 @@
 // Short ways to write reports and sessions in tests.
+import tzdata
+import zone { Zone }
 import ./counters { Counter }
 import ./reports { Report, Time }
 import ./sessions { Draft, Session }
+
+pub const noon: Time = 1_799_334_000  // 7 January 2027, in São Paulo.
+
+pub fn sao_paulo() -> Zone {
+  tzdata.load("America/Sao_Paulo") else panic("the zone is built in")
+}
 
 pub fn start(at: Time) -> Report { Report { subscriber: "ana", kind: :start, at, age: 0 } }
 

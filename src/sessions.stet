@@ -67,7 +67,7 @@ pub fn Draft.close(self, router: Str, id: Str, restarts: [Time]) -> Session {
 }
 
 // Returns the reports in the order that they were made, as far as the first Stop, which is final.
-fn Draft.counted_reports(self) -> List<Report> {
+pub fn Draft.counted_reports(self) -> List<Report> {
   claim result.is_empty() == @reports.is_empty()
   claim every report in result { @reports.has(report) }
   claim is_in_order(@start, result)

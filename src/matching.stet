@@ -1,0 +1,142 @@
+// Decides which reports belong to one session.
+//
+// Routers reuse session ids, above all after a restart, so an id isn't enough. A session's reports
+// also agree on when it began. But a late report implies a late start too, and taking it for a new
+// session would count its bytes twice. So a later start opens a session only on further evidence.
+import ./counters { ByteCount, Counter, Traffic, gigaword }
+import ./reports { Report, Time, originals }
+import ./sessions { Draft, Session, first_restart }
+
+// Times and ages are rounded separately, so punctual reports can disagree by a few seconds.
+const slack_seconds = 5
+
+// Takes the reports that have one router and session id, and that router's restarts in order.
+pub fn rebuild(router: Str, id: Str, delivered: [Report], restarts: [Time]) -> List<Session> {
+  var in_order = originals(delivered)
+  in_order.sort_by_int(report => report.implied_start())
+  fill_in_subscribers(edit in_order)
+
+  var rebuilt = List<Session>()
+  for _, own in in_order.group_by(report => report.subscriber) {
+    var drafts = List<Draft>()
+    for run in runs_by_start(own) {
+      match find_session(run, drafts, restarts) {
+        some(index) => drafts[index].reports.extend(run.reports)
+        none => drafts.push(run)
+      }
+    }
+
+    for draft in drafts { rebuilt.push(draft.close(router, id, restarts)) }
+  }
+
+  rebuilt
+}
+
+// A report that names nobody goes to the subscriber who had its id at the time.
+fn fill_in_subscribers(edit in_order: List<Report>) {
+  named = in_order.filter(report => not report.subscriber.is_empty())
+  if named.is_empty() { return }
+  for edit report in in_order {
+    if not report.subscriber.is_empty() { continue }
+    latest_start = report.implied_start() + slack_seconds
+    begun = named.partition_point(other => other.implied_start() <= latest_start)
+    report.subscriber = named[max(begun - 1, 0)].subscriber
+  }
+}
+
+// Cuts the reports into runs that agree on their start. One without an age stays in the current
+// run.
+fn runs_by_start(in_order: [Report]) -> List<Draft> {
+  var runs = List<Draft>()
+  for report in in_order {
+    start = report.implied_start()
+    if edit runs.last() is some(run)
+        and (report.age is none or start <= run.start + slack_seconds) {
+      run.reports.push(report)
+    } else {
+      runs.push(Draft { subscriber: report.subscriber, start, reports: [report] })
+    }
+  }
+
+  runs
+}
+
+// Returns which of the earlier sessions a run belongs to, or none if it's a new one.
+fn find_session(run: Draft, earlier: [Draft], restarts: [Time]) -> Int? {
+  latest = try earlier.last()
+  overlaps = run.start < last_report_time(latest) - slack_seconds
+  if overlaps and earlier.size == 1 { return 0 }
+  if not overlaps and has_confirmed_start(run, latest, restarts) { return none }
+
+  // A session that already spans the run comes first, since there it adds no usage.
+  spanning = earlier.find_last_where(draft => spans(draft, run) and can_hold(draft, run, restarts))
+  fitting = spanning else earlier.find_last_where(draft => can_hold(draft, run, restarts))
+  if fitting is none and overlaps { earlier.size - 1 } else { fitting }
+}
+
+// A Start alone may be a repeat. A report that agrees with it, or a restart, shows that it's new.
+fn has_confirmed_start(run: Draft, previous: Draft, restarts: [Time]) -> Bool {
+  has_witness = run.reports.any(report => report.kind is not :start and report.age is not none)
+  run.reports.any(report => report.kind is :start)
+    and (has_witness or follows_restart(run, previous, restarts))
+}
+
+fn follows_restart(run: Draft, previous: Draft, restarts: [Time]) -> Bool {
+  next_restart(previous, restarts) is some(at) and at <= run.start + slack_seconds
+}
+
+fn spans(draft: Draft, run: Draft) -> Bool {
+  end = last_report_time(draft)
+  run.reports.all(report => report.time_from(draft.start) <= end)
+}
+
+// Returns true if the run could be late reports of this session: together they go on past no Stop
+// or restart, and their counters tell one story.
+fn can_hold(draft: Draft, run: Draft, restarts: [Time]) -> Bool {
+  merged = Draft { ..draft, reports: draft.reports + run.reports }
+  end = last_report_time(merged)
+  if next_restart(draft, restarts) is some(at) and at < end { return false }
+  if merged.reports.any(report => report.kind is :stop and report.time_from(draft.start) < end) {
+    return false
+  }
+
+  // A late report can reveal a wrap. After a restart, though, a reused id is the likelier cause.
+  if follows_restart(run, draft, restarts) and adds_a_wrap(draft, merged) { return false }
+  rising_totals(merged, end) is not none
+}
+
+fn adds_a_wrap(draft: Draft, merged: Draft) -> Bool {
+  end = last_report_time(draft)
+  rising_totals(draft, end) is some(before)
+    and rising_totals(merged, end) is some(after)
+    and max(after.upload - before.upload, after.download - before.download) >= gigaword
+}
+
+// Returns the session's totals at a time, or none if a counter with Gigawords fell before then.
+fn rising_totals(draft: Draft, until: Time) -> Traffic? {
+  var totals = Traffic {}
+  for report in draft.counted_reports() {
+    if report.time_from(draft.start) > until { break }
+    if is_below(report.upload, totals.upload) or is_below(report.download, totals.download) {
+      return none
+    }
+
+    totals = report.totals_after(totals)
+  }
+
+  totals
+}
+
+// A zero is a lost count, and says nothing.
+fn is_below(counter: Counter, total: ByteCount) -> Bool {
+  counter.has_gigawords and 0 < counter.stated() < total
+}
+
+fn last_report_time(draft: Draft) -> Time {
+  times = draft.reports.map(report => report.time_from(draft.start))
+  times.max() else panic("a draft has at least one report")
+}
+
+fn next_restart(draft: Draft, restarts: [Time]) -> Time? {
+  first_restart(restarts, draft.start, last_report_time(draft))
+}

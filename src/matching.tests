@@ -1,0 +1,98 @@
+import ./samples { interim, start, stop }
+
+// Returns each session's start, end and download.
+fn outline(delivered: [Report], restarts: [Time] = []) -> List<(Time, Time, Int)> {
+  rebuilt = rebuild("north", "1", delivered, restarts)
+  rebuilt.map(session => (session.start(), session.end(), Int(session.totals().download)))
+}
+
+test "repeats that come long after the Stop add nothing" {
+  sent = [start(0), interim(300, 300, 50), stop(600, 600, 80)]
+  again = sent.map(report => Report { ..report, at: report.at + 9000 })
+  expect outline(again + sent) == [(0, 600, 80)]
+}
+
+test "a late report joins its session, even after a restart" {
+  expect outline([start(0), interim(600, 600, 80), interim(9000, 300, 50)], [700]) == [(0, 600, 80)]
+  expect outline([start(0), interim(300, 300, 50), stop(9000, 600, 80)], [700]) == [(0, 600, 80)]
+  expect outline([start(9000), stop(600, 600, 80)]) == [(0, 600, 80)]
+}
+
+test "a late Stop from the same second as the last update joins its session" {
+  expect outline([start(0), interim(300, 300, 50), stop(9000, 300, 51)]) == [(0, 300, 51)]
+}
+
+test "a late report can reveal a wrap that the others hid" {
+  delivered = [start(0), stop(600, 600, 5_000_000_000), interim(9000, 300, 3_000_000_000)]
+  expect outline(delivered) == [(0, 600, 5_000_000_000)]
+}
+
+test "an id that's used again is a new session" {
+  both = [start(0), interim(300, 300, 50), start(1000), stop(1600, 600, 80)]
+  expect outline(both) == [(0, 300, 50), (1000, 1600, 80)]
+  expect outline(both[..3], [900]) == [(0, 300, 50), (1000, 1000, 0)]
+  expect outline([start(0), stop(10, 10, 50), start(10), stop(19, 10, 7)])
+    == [(0, 10, 50), (9, 19, 7)]
+}
+
+test "without its Start, a session is new if it can't be part of the old one" {
+  first: List<Report> = [start(0), interim(600, 600, 50)]
+  expect outline(first + [interim(1300, 300, 70)], [800]) == [(0, 600, 50), (1000, 1300, 70)]
+  expect outline(first + [stop(1300, 300, 20)]) == [(0, 600, 50), (1000, 1300, 20)]
+  expect outline(first + [interim(1900, 900, 70)], [800]) == [(0, 600, 50), (1000, 1900, 70)]
+
+  lower = Report { ..interim(1900, 900, 0), download: Counter { octets: 7, has_gigawords: true } }
+  expect outline(first + [lower]) == [(0, 600, 50), (1000, 1900, 7)]
+}
+
+test "a late report finds the old session after its id was used again" {
+  first: List<Report> = [start(0), stop(600, 600, 8000)]
+  second: List<Report> = [start(1000), interim(1100, 100, 5)]
+  expect outline(first + second + [interim(9000, 300, 4000)]) == [(0, 600, 8000), (1000, 1100, 5)]
+}
+
+test "subscribers who share an id are kept apart, and a report with no name joins one of them" {
+  delivered = [
+    stop(600, 600, 80),
+    Report { ..interim(1300, 300, 5), subscriber: "bia" },
+    Report { ..stop(1600, 600, 9), subscriber: "" },
+  ]
+  rebuilt = rebuild("north", "1", delivered, [])
+  expect rebuilt.map(session => "{session.subscriber} {session.totals().download}")
+    == ["ana 80", "bia 9"]
+}
+
+// A report's real increase in age and bytes, and how late each of its copies comes.
+data Step { seconds: u16, bytes: u32, delay: u16, repeat_delays: List<u16> }
+
+test "however late or often its reports come, a session has its true count" (
+  steps: List<Step>,
+  start_repeats: List<u16>,
+  has_gigawords: Bool,
+  has_stop: Bool,
+) {
+  var delivered = List<Report>(), age = 0, total = 0
+  for index, step in steps {
+    age += 1 + Int(step.seconds)
+
+    // A 32-bit count of exactly zero is taken as lost, so the totals here are odd.
+    total += if index == 0 { Int(step.bytes | 1) } else { Int(step.bytes) / 2 * 2 }
+    gigawords = if has_gigawords { u32(total >> 32) } else { 0 }
+    report = Report {
+      ..interim(age, age, total),
+      kind: if has_stop and index == steps.size - 1 { :stop } else { :interim },
+      download: Counter { gigawords, octets: u32.wrap(total), has_gigawords },
+    }
+
+    for delay in step.repeat_delays + [step.delay] {
+      delivered.push(Report { ..report, at: age + Int(delay) })
+    }
+  }
+
+  // A repeated Start that's just as late as another report is the very log that a reused id gives,
+  // so no program could tell the two apart.
+  starts = start_repeats
+    .map(delay => start(delay))
+    .filter(repeat => delivered.all(report => (report.implied_start() - repeat.at).abs() > 5))
+  expect outline(delivered + starts + [start(0)]) == [(0, age, total)]
+}
