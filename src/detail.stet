@@ -1,0 +1,89 @@
+// Splits a FreeRADIUS "detail" log into blocks. Each has a date as its heading, then lines such as
+// `Name = value`, and then a blank line.
+import zone { Zone }
+import ./blocks { Block, Damage, Event }
+import ./timestamps
+
+// `line` is where the block begins.
+pub type Entry = event(Event) | damaged(line: Int, Damage)
+
+// A Parser reads one log, in chunks that may end anywhere.
+pub type Parser {
+  local: Zone,
+  partial_line: List<u8> = [],
+  line_number: Int = 0,
+  current: OpenBlock? = none,
+  finished: List<Entry> = [],
+}
+
+type OpenBlock { line: Int, block: Block, damage: Damage? = none }
+
+pub fn Parser.new(local: Zone) -> Parser { Parser { local } }
+
+// Returns the blocks that this chunk completes.
+pub fn Parser.feed(edit self, chunk: [u8]) -> List<Entry> {
+  var rest = chunk
+  while rest.cut('\n') is (line, some(after)) {
+    if @partial_line.is_empty() {
+      @add_line(line)
+    } else {
+      @partial_line.extend(line)
+      whole_line = replace(edit @partial_line, [])
+      @add_line(whole_line)
+    }
+
+    rest = after
+  }
+
+  @partial_line.extend(rest)
+  replace(edit @finished, [])
+}
+
+// Returns the last block, if no blank line has ended it.
+pub fn Parser.finish(take self) -> List<Entry> {
+  // A log that's still being written may stop inside a number, which would then look like a wrap.
+  if not @partial_line.trim().is_empty() {
+    return [:damaged(@current?.line else (@line_number + 1), :cut_short)]
+  }
+
+  @end_block()
+  @finished
+}
+
+fn Parser.add_line(edit self, written: [u8]) {
+  @line_number += 1
+  line = (written.strip_prefix("\u{feff}") else written).trim()
+  if line.starts_with("#") { return }
+
+  if line.is_empty() {
+    @end_block()
+  } else if line.cut('=') is (label, some(value)) {
+    @add_attribute(label.trim(), value.trim())
+  } else if @current is none or timestamps.parse_heading(line.utf8_lossy(), @local) is not none {
+    @end_block()
+    @current = OpenBlock { line: @line_number, block: Block(line) }
+  } else if edit @current is some(open) {
+    open.damage = open.damage else :stray_line
+  }
+}
+
+fn Parser.add_attribute(edit self, label: [u8], value: [u8]) {
+  if @current is none {
+    @current = OpenBlock { line: @line_number, block: Block("") }
+  }
+
+  if edit @current is some(open) {
+    open.block.set(label, value) catch damage { open.damage = open.damage else damage }
+  }
+}
+
+fn Parser.end_block(edit self) {
+  open = @current.take() else return
+  @finished.push(open.entry(@local))
+}
+
+fn OpenBlock.entry(self, local: Zone) -> Entry {
+  if @damage is some(damage) { return :damaged(@line, damage) }
+  event = @block.event(local) catch damage { return :damaged(@line, damage) }
+  :event(event)
+}
