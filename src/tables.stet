@@ -1,0 +1,55 @@
+// The CSV tables that the commands print.
+import csv
+import printf
+import zone { Zone }
+import ./counters { Traffic }
+import ./reports { Time }
+import ./sessions { Ending, Session }
+
+const traffic_columns = "upload_bytes,download_bytes,total_bytes"
+
+pub fn of_sessions(all: [Session], local: Zone) -> Text {
+  var sheet =
+    Sheet("router,session_id,subscriber,start,end,seconds,status,ended_by,{traffic_columns}")
+  for session in all {
+    sheet.add([session.router, session.id, session.subscriber])
+    sheet.add([time_cell(session.start(), local), time_cell(session.end(), local)])
+    sheet.add(["{session.end() - session.start()}"])
+    sheet.add([if session.is_complete() { "complete" } else { "incomplete" }])
+    sheet.add([ending_cell(session.ending)])
+    sheet.add_traffic(session.totals())
+    sheet.end_row()
+  }
+
+  sheet.into_text()
+}
+
+table ending_cell(ending: Ending) -> Str {
+  :stop       => "stop"
+  :restart(_) => "restart"
+  :silence    => "silence"
+}
+
+fn time_cell(at: Time, local: Zone) -> Text { local.format("%FT%T%:z", Moment.from_seconds(at)) }
+
+type Sheet { writer: csv.Writer }
+
+// Names come from subscribers' own equipment, so cells are made safe for spreadsheets and
+// terminals.
+fn Sheet.new(columns: Str) -> Sheet {
+  var writer = csv.Writer.for_people(',', line_ending: :lf)
+  for column in columns.split(',') { writer.write_cell(column) }
+  writer.end_row()
+  Sheet { writer }
+}
+
+fn Sheet.add(edit self, cells: [Str]) {
+  for cell in cells { @writer.write_cell(printf.replace_control_chars(cell)) }
+}
+
+fn Sheet.add_traffic(edit self, used: Traffic) {
+  @add(["{used.upload}", "{used.download}", "{used.upload + used.download}"])
+}
+
+fn Sheet.end_row(edit self) { @writer.end_row() }
+fn Sheet.into_text(take self) -> Text { @writer.take_text() }
