@@ -13,6 +13,10 @@ pub fn Traffic.plus(self, other: Traffic) -> Traffic {
   Traffic { upload: @upload + other.upload, download: @download + other.download }
 }
 
+pub fn Traffic.minus(self, other: Traffic) -> Traffic {
+  Traffic { upload: @upload - other.upload, download: @download - other.download }
+}
+
 pub fn Traffic.is_within(self, other: Traffic) -> Bool {
   @upload <= other.upload and @download <= other.download
 }

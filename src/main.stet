@@ -21,12 +21,14 @@ type Logs = List<cli.FileOrDash> where it.size > 0
 
 type Command =
   | sessions(logs: Logs)  // list every session
+  | daily(logs: Logs)     // add up each subscriber's usage by day
+  | shares(logs: Logs)    // show how each session is divided among days
 
 Options is cli.Cli { zone as "--zone NAME", command as "COMMAND" }
 
 fn Command.logs(self) -> [cli.FileOrDash] {
   match self {
-    :sessions(logs) => logs
+    :sessions(logs) | :daily(logs) | :shares(logs) => logs
   }
 }
 
@@ -64,6 +66,8 @@ fn main() -> u8 {
   all = (take intake.events).into_sessions()
   output = match options.command {
     :sessions(_) => tables.of_sessions(all, local)
+    :daily(_) => tables.of_days(all, local)
+    :shares(_) => tables.of_shares(all, local)
   }
 
   io.write_stdout(output) catch e {

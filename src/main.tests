@@ -25,6 +25,31 @@ test "the sample's sessions, from a file, from standard input or from both" with
   })
 }
 
+const sample_days = """
+  day,subscriber,sessions,incomplete_sessions,upload_bytes,download_bytes,total_bytes
+  2027-01-05,ana,1,1,500,2500000000,2500000500
+  2027-01-06,ana,2,1,551,2500000700,2500001251
+  2027-01-06,joão,2,2,20,300,320
+  """
+
+const sample_shares = """
+  router,session_id,subscriber,start,day,upload_bytes,download_bytes,total_bytes
+  10.0.0.1,81000001,ana,2027-01-05T23:00:00-03:00,2027-01-05,500,2500000000,2500000500
+  10.0.0.1,81000001,ana,2027-01-05T23:00:00-03:00,2027-01-06,501,2500000000,2500000501
+  10.0.0.1,81000002,joão,2027-01-06T00:28:00-03:00,2027-01-06,20,300,320
+  10.0.0.1,81000001,ana,2027-01-06T01:31:00-03:00,2027-01-06,50,700,750
+  10.0.0.1,81000002,joão,2027-01-06T01:35:00-03:00,2027-01-06,0,0,0
+  """
+
+test "the sample's usage by day" with scenarios {
+  with_tool(() => {
+    expect run_command("daily detail") == printed(sample_days)
+    expect run_command("shares detail") == printed(sample_shares)
+    in_manaus = run_command("daily detail --zone America/Manaus")
+    expect in_manaus.stdout.contains("2027-01-05,ana,1,1,1001,5000000000,")
+  })
+}
+
 test "a damaged block is named, the rest is printed, and the exit code is 1" with scenarios {
   with_tool(() => {
     expect run_command("sessions detail -", input: "\nAcct-Status-Type = Stop\n") == CommandResult {

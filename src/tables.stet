@@ -5,6 +5,7 @@ import zone { Zone }
 import ./counters { Traffic }
 import ./reports { Time }
 import ./sessions { Ending, Session }
+import ./usage
 
 const traffic_columns = "upload_bytes,download_bytes,total_bytes"
 
@@ -18,6 +19,31 @@ pub fn of_sessions(all: [Session], local: Zone) -> Text {
     sheet.add([if session.is_complete() { "complete" } else { "incomplete" }])
     sheet.add([ending_cell(session.ending)])
     sheet.add_traffic(session.totals())
+    sheet.end_row()
+  }
+
+  sheet.into_text()
+}
+
+pub fn of_shares(all: [Session], local: Zone) -> Text {
+  var sheet = Sheet("router,session_id,subscriber,start,day,{traffic_columns}")
+  for session in all {
+    start = time_cell(session.start(), local)
+    for share in usage.daily_shares(session, local) {
+      sheet.add([session.router, session.id, session.subscriber, start, "{share.day}"])
+      sheet.add_traffic(share.used)
+      sheet.end_row()
+    }
+  }
+
+  sheet.into_text()
+}
+
+pub fn of_days(all: [Session], local: Zone) -> Text {
+  var sheet = Sheet("day,subscriber,sessions,incomplete_sessions,{traffic_columns}")
+  for row in usage.by_day_and_subscriber(all, local) {
+    sheet.add(["{row.day}", row.subscriber, "{row.session_count}", "{row.incomplete_count}"])
+    sheet.add_traffic(row.used)
     sheet.end_row()
   }
 
