@@ -66,7 +66,7 @@ pub fn Draft.close(self, router: Str, id: Str, restarts: [Time]) -> Session {
   Session { router, id, subscriber: @subscriber, readings: readings_of(@start, counted), ending }
 }
 
-// Returns the reports in the order that they were made, as far as the first Stop, which is final.
+// Returns the reports in the order that they were made, up to the second of the first Stop.
 pub fn Draft.counted_reports(self) -> List<Report> {
   claim result.is_empty() == @reports.is_empty()
   claim every report in result { @reports.has(report) }
@@ -77,9 +77,15 @@ pub fn Draft.counted_reports(self) -> List<Report> {
     }
   }
 
-  var counted = @reports.sorted_by(report => (report.time_from(@start), report.kind is :stop))
-  if counted.find_where(report => report.kind is :stop) is some(index) {
-    counted.truncate(index + 1)
+  // Within one second the lower count goes first, or it would look like a wrap.
+  var counted = @reports.sorted_by(
+    report => (report.time_from(@start), report.kind is :stop, report.upload, report.download)
+  )
+  if counted.find_where(report => report.kind is :stop) is some(first) {
+    end = counted[first].time_from(@start)
+    last =
+      counted.find_last_where(report => report.kind is :stop and report.time_from(@start) == end)
+    counted.truncate((last else panic("the first Stop matches")) + 1)
   }
 
   counted

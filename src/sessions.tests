@@ -32,3 +32,11 @@ test "a Stop is final, and comes after an update of the same second" {
   closed = session([stop(600, 600, 80), interim(600, 600, 79), undated])
   expect (closed.end(), closed.totals().download) == (600, 80)
 }
+
+test "a copy of the Stop that lost its counters doesn't hide the whole one" {
+  expect session([stop(600, 600, 0), stop(600, 600, 80)]).totals().download == 80
+}
+
+test "two counts from the same second don't make a wrap" {
+  expect session([interim(600, 600, 80), interim(601, 600, 79)]).totals().download == 80
+}
