@@ -1,0 +1,107 @@
+// Finds when each subscriber had no session on any router.
+import ./reports { Time }
+import ./sessions { Ending, Session }
+
+pub data Gap {
+  subscriber: Text,
+  from: Time,
+  until: Time?,  // This is none if the subscriber hadn't come back when the logs ended.
+
+  // The session that came before the gap.
+  router: Text,
+  session_id: Text,
+  last_report: Time,
+  ending: Ending,
+}
+
+// `all` is in the order that the sessions began.
+pub fn find(all: [Session]) -> List<Gap> {
+  activity = activity_by_router(all)
+  var found = List<Gap>()
+  var last_to_end = Map<Text, Int>()  // For each subscriber, a position in `all`.
+  for index, session in all {
+    if session.subscriber.is_empty() { continue }
+    if last_to_end.get(session.subscriber) is some(position) {
+      previous = all[position]
+      if session.end() < previous.end() { continue }
+      gap = gap_after(previous, session.start(), activity)
+      if gap.from < session.start() { found.push(gap) }
+    }
+
+    last_to_end[session.subscriber] = index
+  }
+
+  // A last session that only fell silent may still be going.
+  for _, position in last_to_end {
+    if all[position].ending is not :silence { found.push(gap_after(all[position], none, activity)) }
+  }
+
+  found
+}
+
+fn gap_after(session: Session, until: Time?, activity: Map<Text, Activity>) -> Gap {
+  router_activity = activity.get(session.router) else panic("every session's router is listed")
+  Gap {
+    subscriber: session.subscriber,
+    from: router_activity.drop_time(session),
+    until,
+    router: session.router,
+    session_id: session.id,
+    last_report: session.end(),
+    ending: session.ending,
+  }
+}
+
+// Both lists are sorted.
+type Activity { signs_of_life: List<Time> = [], report_intervals: List<Int> = [] }
+
+fn activity_by_router(all: [Session]) -> Map<Text, Activity> {
+  var by_router = Map<Text, Activity>()
+  for session in all {
+    edit activity = by_router.get_or_insert(session.router, Activity {})
+
+    // A Start may follow a crash that wasn't announced, so it counts only if it was the last word
+    // of an orphan.
+    for reading in session.readings {
+      if reading.at > session.start() { activity.signs_of_life.push(reading.at) }
+    }
+
+    if session.ending is :restart(_) { activity.signs_of_life.push(session.end()) }
+    if report_interval(session) is some(seconds) { activity.report_intervals.push(seconds) }
+  }
+
+  for _, edit activity in by_router {
+    activity.signs_of_life.sort()
+    activity.report_intervals.sort()
+  }
+
+  by_router
+}
+
+// Returns how long the session's last update came after the report before it.
+fn report_interval(session: Session) -> Int? {
+  updates = session.readings.size - if session.is_complete() { 1 } else { 0 }
+  [.., previous, last] = session.readings[..updates] else return none
+  if last.at > previous.at { last.at - previous.at } else { none }
+}
+
+// A session without a Stop ends at its last report, but the subscriber was online for some time
+// after that. Counting from the router's last sign of life before the next report was due keeps an
+// outage from being overstated, and gives all the victims of one crash the same time.
+fn Activity.drop_time(self, session: Session) -> Time {
+  claim result >= session.end()
+
+  var deadline = match session.ending {
+    :stop => return session.end()
+    :restart(at) => at - 1
+    :silence => Int.max_value()
+  }
+
+  usual_interval = @report_intervals.get(@report_intervals.size / 2)
+  if (report_interval(session) else usual_interval) is some(seconds) {
+    deadline = min(deadline, session.end() + seconds)
+  }
+
+  heard = @signs_of_life[..@signs_of_life.partition_point(at => at <= deadline)]
+  if heard.last() is some(at) and at > session.end() { at } else { session.end() }
+}

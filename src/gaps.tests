@@ -1,0 +1,68 @@
+import ./samples { interim, session, start, stop }
+
+fn outline(all: [Session]) -> List<(Text, Time, Time?)> {
+  find(all).map(gap => (gap.subscriber, gap.from, gap.until))
+}
+
+// Bia reports every 100 seconds, and so shows that the router is working.
+fn neighbor(until: Time, restarts: [Time] = []) -> Session {
+  updates = List.filled_by(until / 100 + 1, step => interim(step * 100, step * 100, 0))
+  session(updates, restarts, subscriber: "bia")
+}
+
+test "a gap runs from a Stop to the next session, on any router" {
+  all = [session([stop(100, 100, 0)]), session([stop(900, 400, 0)], router: "south")]
+  expect outline(all) == [("ana", 100, 500), ("ana", 900, none)]
+  expect find(all).map(gap => gap.router) == ["north", "south"]
+}
+
+test "there's no gap while another of the subscriber's sessions is open" {
+  all = [session([stop(900, 900, 0)]), session([stop(200, 100, 0)]), session([start(900)])]
+  expect outline(all) == []
+}
+
+test "sessions that name nobody have no gaps" {
+  expect outline([session([stop(100, 100, 0)], subscriber: "")]) == []
+}
+
+test "the orphans of a crash go offline when the router was last heard" {
+  all = [session([interim(600, 600, 0)], [5000]), neighbor(1000, [5000]), session([start(5010)])]
+  expect outline(all) == [("ana", 1000, 5010), ("bia", 1000, none)]
+}
+
+test "a crash is found without an Accounting-On, if the subscribers come back" {
+  all = [
+    session([interim(600, 600, 0)]),
+    neighbor(700),
+    session([start(900)], subscriber: "bia"),
+    session([start(910)]),
+  ]
+  expect outline(all) == [("bia", 700, 900), ("ana", 700, 910)]
+}
+
+test "someone whose Stop was lost long before a crash didn't drop with it" {
+  expect outline([session([interim(600, 600, 0)], [9500]), neighbor(9000, [9500])])
+    == [("ana", 1200, none), ("bia", 9000, none)]
+  expect outline([session([start(0)], [9500]), neighbor(9000, [9500])])
+    == [("ana", 100, none), ("bia", 9000, none)]
+}
+
+data Visit { start: u8, seconds: u8, has_stop: Bool, is_bia: Bool }
+
+test "a subscriber's gaps overlap neither each other nor a session" (
+  visits: List<Visit>,
+  restart: u8,
+) {
+  all = visits.sorted_by(visit => visit.start).map(visit => {
+    end = Int(visit.start) + visit.seconds
+    last = if visit.has_stop { stop(end, visit.seconds, 0) } else { interim(end, visit.seconds, 0) }
+    session([last], [Int(restart)], if visit.is_bia { "bia" } else { "ana" })
+  })
+
+  own_gaps = find(all).filter(gap => gap.subscriber == "ana")
+  for at in 0..520 {
+    is_online = all.any(own => own.subscriber == "ana" and own.start() <= at < own.end())
+    covering = own_gaps.count(gap => gap.from <= at < (gap.until else 520))
+    expect covering <= if is_online { 0 } else { 1 }
+  }
+}
