@@ -1,0 +1,114 @@
+// Finds the periods when many subscribers of one router were disconnected together.
+import ./gaps { Gap }
+import ./reports { Time }
+import ./sessions { Session }
+
+pub type Headcount = Int where it >= 1
+
+pub data Thresholds { subscribers: Headcount, window_seconds: Size, min_seconds: Size }
+
+pub data Outage {
+  router: Text,
+  start: Time,
+  end: Time,
+  is_ongoing: Bool,  // If so, `end` is only where the logs end.
+  affected: List<Gap>,
+}
+
+// Returns how much of the outage one of its subscribers spent offline.
+pub fn Outage.seconds_offline(self, gap: Gap) -> Int {
+  min(gap.until else @end, @end) - max(gap.from, @start)
+}
+
+// `all` is in the order that the sessions began, and so are the outages.
+pub fn find(all: [Session], thresholds: Thresholds) -> List<Outage> {
+  logs_end = all.map(session => last_news(session)).max() else return []
+  from_gaps(gaps.find(all), logs_end, thresholds)
+}
+
+fn last_news(session: Session) -> Time {
+  if session.ending is :restart(at) { at } else { session.end() }
+}
+
+fn from_gaps(take all: List<Gap>, logs_end: Time, thresholds: Thresholds) -> List<Outage> {
+  // Someone who came straight back mustn't make up the numbers.
+  all.retain(gap => gap.until is not some(until) or until - gap.from >= thresholds.min_seconds)
+  all.sort_by(gap => (gap.from, gap.subscriber[..]))
+
+  var found = List<Outage>()
+  for _, on_router in all.group_by(gap => gap.router) {
+    for wave in waves(on_router, thresholds) {
+      found.append(outages_in(wave, logs_end, thresholds.subscribers))
+    }
+  }
+
+  found.retain(outage => outage.is_ongoing or outage.end - outage.start >= thresholds.min_seconds)
+  found.sort_by(outage => (outage.start, outage.router[..]))
+  found
+}
+
+// A wave is enough subscribers dropping within one window, joined with every other such window that
+// shares a drop with it. Without waves, people who have moved away would add up to an endless
+// outage.
+fn waves(in_order: [Gap], thresholds: Thresholds) -> List<[Gap]> {
+  var ranges = List<(Int, Int)>(), first = 0, drops_in_window = Map<Text, Int>()
+  for last, gap in in_order {
+    drops_in_window.increment(gap.subscriber)
+    while gap.from - in_order[first].from > thresholds.window_seconds {
+      forget_drop(edit drops_in_window, in_order[first].subscriber)
+      first += 1
+    }
+
+    if drops_in_window.size < thresholds.subscribers { continue }
+    if edit ranges.last() is some(range) and first <= range.1 {
+      range.1 = last
+    } else {
+      ranges.push((first, last))
+    }
+  }
+
+  ranges.map(((from, to)) => in_order[from..to + 1])
+}
+
+fn forget_drop(edit drops: Map<Text, Int>, subscriber: Str) {
+  edit count = drops.get(subscriber) else panic("each drop in the window was counted")
+  count -= 1
+  if count == 0 { _ = drops.swap_remove(subscriber) }
+}
+
+// An outage lasts for as long as enough of the wave are offline.
+fn outages_in(wave: [Gap], logs_end: Time, enough: Headcount) -> List<Outage> {
+  var changes = List<(Time, Int)>()
+  for gap in wave {
+    changes.push((gap.from, 1))
+    if gap.until is some(until) { changes.push((until, -1)) }
+  }
+
+  changes.sort()
+  var found = List<Outage>(), offline = 0, since: Time? = none
+  for together in changes.chunks_by(((at, _)) => at) {
+    (now, _) = together[0]
+    offline += together.sum(((_, change)) => change)
+    if offline >= enough {
+      since = since else now
+    } else if since.take() is some(start) {
+      found.push(outage_of(wave, start, now, logs_end))
+    }
+  }
+
+  if since is some(start) { found.push(outage_of(wave, start, none, logs_end)) }
+  found
+}
+
+fn outage_of(wave: [Gap], start: Time, end: Time?, logs_end: Time) -> Outage {
+  endless = Int.max_value()
+  Outage {
+    router: wave[0].router,
+    start,
+    end: end else logs_end,
+    is_ongoing: end is none,
+    affected: wave.filter(
+      gap => gap.from < (end else endless) and start < (gap.until else endless)
+    ),
+  }
+}

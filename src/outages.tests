@@ -1,0 +1,117 @@
+const logs_end = 9000
+const three = Thresholds { subscribers: 3, window_seconds: 300, min_seconds: 60 }
+
+fn gap(subscriber: Str, from: Time, until: Time?, router: Str = "north") -> Gap {
+  Gap { subscriber, from, until, router, session_id: "1", last_report: from, ending: :stop }
+}
+
+fn periods(all: [Gap]) -> List<(Time, Time)> {
+  from_gaps(all, logs_end, three).map(outage => (outage.start, outage.end))
+}
+
+test "an outage lasts while enough are offline, and each has their own part of it" {
+  all = [gap("a", 0, 900), gap("b", 10, 800), gap("c", 20, 700), gap("d", 30, none)]
+  [outage] = from_gaps(all, logs_end, three) else panic("expected one outage")
+  expect (outage.start, outage.end, outage.is_ongoing) == (20, 800, false)
+  expect outage.affected.map(own => outage.seconds_offline(own)) == [780, 780, 680, 770]
+}
+
+test "each threshold is met exactly" {
+  expect periods([gap("a", 0, 900), gap("b", 0, 900), gap("c", 300, 360)]) == [(300, 360)]
+  expect periods([gap("a", 0, 900), gap("b", 0, 900), gap("c", 301, 900)]) == []
+  expect periods([gap("a", 0, 359), gap("b", 0, 900), gap("c", 300, 900)]) == []
+}
+
+test "routers are counted apart" {
+  expect periods([gap("a", 0, 900), gap("b", 0, 900), gap("c", 0, 900, "south")]) == []
+}
+
+test "people who left on their own are never part of an outage" {
+  left: List<Gap> = [gap("a", 0, none), gap("b", 1000, none), gap("c", 2000, none)]
+  cut = ["d", "e", "f"].map(name => gap(name, 5000, 6000))
+  expect periods(left + cut) == [(5000, 6000)]
+}
+
+test "an outage that outlasts the logs is shown, however short it is so far" {
+  all = ["a", "b", "c"].map(name => gap(name, logs_end, none))
+  expect from_gaps(all, logs_end, three).map(outage => outage.is_ongoing) == [true]
+}
+
+type Short = Int where 0 <= it <= 12
+type Few = Int where 1 <= it <= 3
+type Person = ana | bia | caio | davi
+data Absence { who: Person, online_before: Short, offline: Short, returns: Bool }
+
+// Labels each gap with its wave, by trying every window.
+fn model_waves(all: [Gap], thresholds: Thresholds) -> List<Int?> {
+  var labels: List<Int?> = List.filled(all.size, none)
+  for label, opener in all {
+    var inside = List<Int>()
+    for index, other in all {
+      if 0 <= other.from - opener.from <= thresholds.window_seconds { inside.push(index) }
+    }
+
+    if Set.of(inside.map(index => all[index].subscriber)).size < thresholds.subscribers { continue }
+    joined = inside.filter_map(index => labels[index])
+    for index in 0..all.size {
+      if inside.has(index) or (labels[index] is some(had) and joined.has(had)) {
+        labels[index] = label
+      }
+    }
+  }
+
+  labels
+}
+
+// Returns each outage's start, end and subscriber-seconds, by counting heads every second.
+fn model(all: [Gap], end: Time, thresholds: Thresholds) -> List<(Time, Time, Int)> {
+  lasting = all.filter(own => (own.until else 99_999) - own.from >= thresholds.min_seconds)
+  labels = model_waves(lasting, thresholds)
+  var found = List<(Time, Time, Int)>()
+  for wave in Set.of(labels.filter_map(label => label)) {
+    var length = 0, lost = 0
+    for now in 0..=end {
+      var heads = 0
+      for index, own in lasting {
+        if labels[index] == wave and own.from <= now < (own.until else end) { heads += 1 }
+      }
+
+      if heads >= thresholds.subscribers {
+        length += 1
+        lost += heads
+      } else if length > 0 {
+        if now == end or length >= thresholds.min_seconds { found.push((now - length, now, lost)) }
+        length = 0
+        lost = 0
+      }
+    }
+  }
+
+  found.sorted()
+}
+
+test "the outages match a simple model" (
+  absences: List<Absence>,
+  subscribers: Few,
+  window_seconds: Short,
+  min_seconds: Short,
+) {
+  var all = List<Gap>(), end = 1
+  for person in Person.all {
+    var now = 0
+    for absence in absences.filter(each => each.who == person) {
+      from = now + absence.online_before
+      now = from + 1 + absence.offline
+      all.push(gap(person.name, from, if absence.returns { now } else { none }))
+      if not absence.returns { break }
+    }
+
+    end = max(end, now + 1)
+  }
+
+  thresholds = Thresholds { subscribers, window_seconds, min_seconds }
+  found = from_gaps(all, end, thresholds).map(
+    outage => (outage.start, outage.end, outage.affected.sum(own => outage.seconds_offline(own)))
+  )
+  expect found.sorted() == model(all, end, thresholds)
+}
