@@ -5,6 +5,7 @@ import tzdata
 import zone { Zone }
 import ./detail { Entry, Parser }
 import ./ledger { Ledger }
+import ./outages { Headcount, Thresholds }
 import ./tables
 
 const exit_damaged: u8 = 1
@@ -20,15 +21,35 @@ data Options {
 type Logs = List<cli.FileOrDash> where it.size > 0
 
 type Command =
-  | sessions(logs: Logs)  // list every session
-  | daily(logs: Logs)     // add up each subscriber's usage by day
-  | shares(logs: Logs)    // show how each session is divided among days
+  | sessions(logs: Logs)                // list every session
+  | daily(logs: Logs)                   // add up each subscriber's usage by day
+  | shares(logs: Logs)                  // show how each session is divided among days
+  | outages(logs: Logs, OutageOptions)  // list when many subscribers of one router were offline
+  | credits(logs: Logs, OutageOptions)  // list who was offline in each outage, and for how long
+
+data OutageOptions {
+  min_subscribers: Headcount = 5,  // how many have to be offline at once
+  window: Length = 5m,             // how close together they have to drop
+  min_duration: Length = 1m,       // how long they have to stay offline
+}
+
+type Length = Duration where it >= 0s and it.micros() % 1_000_000 == 0, "has to be whole seconds"
+
+OutageOptions is cli.Cli
 
 Options is cli.Cli { zone as "--zone NAME", command as "COMMAND" }
 
 fn Command.logs(self) -> [cli.FileOrDash] {
   match self {
-    :sessions(logs) | :daily(logs) | :shares(logs) => logs
+    :sessions(logs) | :daily(logs) | :shares(logs) | :outages(logs, _) | :credits(logs, _) => logs
+  }
+}
+
+fn OutageOptions.thresholds(self) -> Thresholds {
+  Thresholds {
+    subscribers: @min_subscribers,
+    window_seconds: @window.seconds(),
+    min_seconds: @min_duration.seconds(),
   }
 }
 
@@ -68,6 +89,8 @@ fn main() -> u8 {
     :sessions(_) => tables.of_sessions(all, local)
     :daily(_) => tables.of_days(all, local)
     :shares(_) => tables.of_shares(all, local)
+    :outages(_, chosen) => tables.of_outages(outages.find(all, chosen.thresholds()), local)
+    :credits(_, chosen) => tables.of_credits(outages.find(all, chosen.thresholds()), local)
   }
 
   io.write_stdout(output) catch e {

@@ -1,4 +1,5 @@
 // These tests run the real main on a simulated machine.
+import random
 import server/scenarios { CommandResult, run_command, start_command }
 
 const sample: [u8] = embed "../sample/detail"
@@ -50,6 +51,55 @@ test "the sample's usage by day" with scenarios {
   })
 }
 
+const sample_outages = """
+  router,start,end,seconds,status,subscribers,orphaned_by_restart
+  10.0.0.1,2027-01-06T01:00:00-03:00,2027-01-06T01:31:00-03:00,1860,ended,2,2
+  """
+
+const sample_credits = """
+  router,outage_start,subscriber,outage_seconds,session_id,ended_by,last_report,offline_from,back_at
+  10.0.0.1,2027-01-06T01:00:00-03:00,ana,1860,81000001,restart,2027-01-06T01:00:00-03:00,2027-01-06T01:00:00-03:00,2027-01-06T01:31:00-03:00
+  10.0.0.1,2027-01-06T01:00:00-03:00,joão,1860,81000002,restart,2027-01-06T00:58:00-03:00,2027-01-06T01:00:00-03:00,2027-01-06T01:35:00-03:00
+  """
+
+test "the sample's outage" with scenarios {
+  with_tool(() => {
+    expect run_command("outages detail --min-subscribers 2") == printed(sample_outages)
+    expect run_command("credits detail --min-subscribers 2") == printed(sample_credits)
+    for stricter in ["", " --min-subscribers 2 --min-duration 32m"] {
+      expect run_command("outages detail{stricter}") == printed(sample_outages.lines()[0])
+    }
+  })
+}
+
+test "no table depends on the order of the blocks, or on repeats" (seed: u8) with scenarios {
+  text = sample.utf8_lossy()
+  var shuffled = List<Text>(), rng = random.new(seed)
+  for block in text.split_text("\n\n") { shuffled.grow_by(1 + rng.below(3), block) }
+  rng.shuffle(edit shuffled)
+  with_tool(() => {
+    for command in [
+      "sessions",
+      "daily",
+      "shares",
+      "outages --min-subscribers 2",
+      "credits --min-subscribers 1",
+    ] {
+      expect run_command("{command} -", input: shuffled.join("\n\n") + "\n")
+        == run_command("{command} detail")
+    }
+  })
+}
+
+test "an empty log gives just the column names" with scenarios {
+  with_tool(() => {
+    for command in ["sessions", "daily", "shares", "outages", "credits"] {
+      result = run_command("{command} -")
+      expect result.exit_code == 0 and result.stdout.lines().size == 1
+    }
+  })
+}
+
 test "a damaged block is named, the rest is printed, and the exit code is 1" with scenarios {
   with_tool(() => {
     expect run_command("sessions detail -", input: "\nAcct-Status-Type = Stop\n") == CommandResult {
@@ -64,7 +114,13 @@ test "nothing is printed if a log can't be read or an option is wrong" with scen
   with_tool(() => {
     expect run_command("sessions detail x")
       == CommandResult { exit_code: 2, stderr: "radsessions: \"x\": no such file or folder\n" }
-    for arguments in ["", "sessions", "sessions detail --zone Brasil"] {
+    for arguments in [
+      "",
+      "sessions",
+      "sessions detail --zone Brasil",
+      "outages detail --min-subscribers 0",
+      "outages detail --window 1500ms",
+    ] {
       result = run_command(arguments)
       expect result.exit_code == 2 and result.stdout.is_empty()
     }

@@ -10,6 +10,9 @@ import ./sessions { Draft, Session, first_restart }
 // Times and ages are rounded separately, so punctual reports can disagree by a few seconds.
 const slack_seconds = 5
 
+// If two sessions with one id began this close together, a late report could well be from either.
+const rival_seconds = 3600
+
 // Takes the reports that have one router and session id, and that router's restarts in order.
 pub fn rebuild(router: Str, id: Str, delivered: [Report], restarts: [Time]) -> List<Session> {
   var in_order = originals(delivered)
@@ -68,8 +71,13 @@ fn find_session(run: Draft, earlier: [Draft], restarts: [Time]) -> Int? {
   if overlaps and earlier.size == 1 { return 0 }
   if not overlaps and has_confirmed_start(run, latest, restarts) { return none }
 
-  // A session that already spans the run comes first, since there it adds no usage.
-  spanning = earlier.find_last_where(draft => spans(draft, run) and can_hold(draft, run, restarts))
+  // The latest session that fits is the likeliest, as it makes the run least late. But a rival that
+  // already spans the run comes first, since there nothing can be counted twice.
+  spanning = earlier.find_last_where(draft => {
+    is_rival = latest.start - draft.start <= rival_seconds
+    is_rival and spans(draft, run) and can_hold(draft, run, restarts)
+  })
+
   fitting = spanning else earlier.find_last_where(draft => can_hold(draft, run, restarts))
   if fitting is none and overlaps { earlier.size - 1 } else { fitting }
 }

@@ -51,6 +51,12 @@ test "a late report finds the old session after its id was used again" {
   expect outline(first + second + [interim(9000, 300, 4000)]) == [(0, 600, 8000), (1000, 1100, 5)]
 }
 
+test "a session from days ago doesn't take a report that's a minute late" {
+  first: List<Report> = [start(0), stop(9000, 9000, 8000)]
+  second: List<Report> = [start(500_000), interim(500_300, 300, 5), interim(500_660, 600, 9)]
+  expect outline(first + second) == [(0, 9000, 8000), (500_000, 500_600, 9)]
+}
+
 test "subscribers who share an id are kept apart, and a report with no name joins one of them" {
   delivered = [
     stop(600, 600, 80),

@@ -3,6 +3,7 @@ import csv
 import printf
 import zone { Zone }
 import ./counters { Traffic }
+import ./outages { Outage }
 import ./reports { Time }
 import ./sessions { Ending, Session }
 import ./usage
@@ -45,6 +46,38 @@ pub fn of_days(all: [Session], local: Zone) -> Text {
     sheet.add(["{row.day}", row.subscriber, "{row.session_count}", "{row.incomplete_count}"])
     sheet.add_traffic(row.used)
     sheet.end_row()
+  }
+
+  sheet.into_text()
+}
+
+pub fn of_outages(all: [Outage], local: Zone) -> Text {
+  var sheet = Sheet("router,start,end,seconds,status,subscribers,orphaned_by_restart")
+  for outage in all {
+    subscribers = Set.of(outage.affected.map(gap => gap.subscriber))
+    orphans = outage.affected.count(gap => gap.ending is :restart(at) and at <= outage.end)
+    sheet.add([outage.router, time_cell(outage.start, local), time_cell(outage.end, local)])
+    sheet.add(["{outage.end - outage.start}", if outage.is_ongoing { "ongoing" } else { "ended" }])
+    sheet.add(["{subscribers.size}", "{orphans}"])
+    sheet.end_row()
+  }
+
+  sheet.into_text()
+}
+
+pub fn of_credits(all: [Outage], local: Zone) -> Text {
+  var sheet = Sheet(
+    "router,outage_start,subscriber,outage_seconds,session_id,ended_by,last_report,offline_from,back_at"
+  )
+  for outage in all {
+    start = time_cell(outage.start, local)
+    for gap in outage.affected.sorted_by(gap => gap.subscriber[..]) {
+      sheet.add([outage.router, start, gap.subscriber, "{outage.seconds_offline(gap)}"])
+      sheet.add([gap.session_id, ending_cell(gap.ending)])
+      sheet.add([time_cell(gap.last_report, local), time_cell(gap.from, local)])
+      sheet.add([gap.until.map(at => time_cell(at, local)) else ""])
+      sheet.end_row()
+    }
   }
 
   sheet.into_text()
