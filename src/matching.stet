@@ -101,6 +101,7 @@ fn spans(draft: Draft, run: Draft) -> Bool {
 // Returns true if the run could be late reports of this session: together they go on past no Stop
 // or restart, and their counters tell one story.
 fn can_hold(draft: Draft, run: Draft, restarts: [Time]) -> Bool {
+  if have_different_stops(draft, run) { return false }
   merged = Draft { ..draft, reports: draft.reports + run.reports }
   end = last_report_time(merged)
   if next_restart(draft, restarts) is some(at) and at < end { return false }
@@ -111,6 +112,17 @@ fn can_hold(draft: Draft, run: Draft, restarts: [Time]) -> Bool {
   // A late report can reveal a wrap. After a restart, though, a reused id is the likelier cause.
   if follows_restart(run, draft, restarts) and adds_a_wrap(draft, merged) { return false }
   rising_totals(merged, end) is not none
+}
+
+// Sessions that a router's time limit ends all have the same age, so only their counts differ.
+fn have_different_stops(draft: Draft, run: Draft) -> Bool {
+  first = draft.reports.first_where(report => report.kind is :stop) else return false
+  second = run.reports.first_where(report => report.kind is :stop) else return false
+  disagree(first.upload, second.upload) or disagree(first.download, second.download)
+}
+
+fn disagree(first: Counter, second: Counter) -> Bool {
+  first.octets > 0 and second.octets > 0 and first.octets != second.octets
 }
 
 fn adds_a_wrap(draft: Draft, merged: Draft) -> Bool {

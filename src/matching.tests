@@ -45,6 +45,10 @@ test "without its Start, a session is new if it can't be part of the old one" {
   expect outline(first + [lower]) == [(0, 600, 50), (1000, 1900, 7)]
 }
 
+test "Stops of the same age with different counts are different sessions" {
+  expect outline([stop(600, 600, 80), stop(1300, 600, 70)]) == [(0, 600, 80), (700, 1300, 70)]
+}
+
 test "a late report finds the old session after its id was used again" {
   first: List<Report> = [start(0), stop(600, 600, 8000)]
   second: List<Report> = [start(1000), interim(1100, 100, 5)]
