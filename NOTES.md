@@ -13,3 +13,30 @@
 4. A counter that overflows loses no usage, and nobody is billed for more than the router counted.
 5. An outage covers only time when many subscribers of one router were offline, and nobody is credited twice for the same time.
 6. A damaged block is never used or dropped silently, and doesn't spoil the others.
+
+## Other rules
+
+### Logs
+- A router is known by its NAS-IP-Address, or else its NAS-IPv6-Address or NAS-Identifier. A subscriber is a User-Name, exactly as it's spelled. Text that isn't UTF-8 is read as Latin-1.
+- Accounting-On and Accounting-Off both count as a restart. Records of tunnels and failed logins are ignored.
+- A report is dated by its Event-Timestamp. Timestamp less Acct-Delay-Time is used instead if the Event-Timestamp is unreadable, before 2000, over 5 minutes ahead of that, or over 5 minutes behind it although a delay is given. The heading, read in `--zone`, is the last resort.
+- A block is damaged if it lacks a status, router, session id or time, has a bad number, a stray line or two values for an attribute, implies a start before 2000, or ends the log without a line break.
+
+### Sessions
+- Upload is the router's input, and download its output.
+- A report that counts some bytes is a repeat if it differs from another only in its time.
+- A session starts at the earliest time that any of its reports implies, even if that's before the logs begin. Each report's time is that start plus its Acct-Session-Time, if it has one.
+- A reused id is a new session if it began after the last one's last report, and either its Start is confirmed by another report or a restart, or its reports can't fit an earlier session. So a lone Start is taken for a repeat, and reports that fit an earlier session are taken as late. A repeated Start that's exactly as late as a new report looks like a new session, unless their times say that they were delayed.
+- A report with no User-Name goes to whoever had its id. If nobody did, its usage is listed under a blank name, and it's left out of outages.
+- A Stop is final, and reports from after it are ignored.
+- A counter of zero is a lost count, and not a wrap. One with Gigawords that falls adds nothing until it passes its earlier high.
+- Bytes are spread evenly over the time between two reports. A byte that midnight divides goes to the later day.
+
+### Outages
+- A subscriber is offline from a Stop until their next session on any router. The Stop's cause isn't looked at, so suspending many accounts at once looks like an outage.
+- Without a Stop, they're offline from when the router was last heard, before it restarted and before their next report was due. With no restart and no later session, they may still be online, and aren't counted.
+- An outage runs from when enough of those who dropped together are offline until fewer are. If that hasn't happened by the end of the logs, it's `ongoing`, and measured to there. Separate waves of drops are separate outages, even if they overlap.
+- `outage_seconds` is only the part of a subscriber's time offline that falls inside the outage.
+
+### Tables
+- A cell that a spreadsheet would run as a formula gets a leading `'`, and control characters are replaced.
