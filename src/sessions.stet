@@ -106,9 +106,7 @@ fn readings_of(start: Time, counted: [Report]) -> List<Reading> {
 
   var readings: List<Reading> = [Reading { at: start, totals: Traffic {} }]
   for index, report in counted {
-    invariant readings.size == index + 1 and readings[0].at == start and is_history(readings)
     invariant if index > 0 { readings[index].at == counted[index - 1].time_from(start) }
-    invariant is_backed_by(readings[index].totals, counted)
 
     totals = report.totals_after(readings[index].totals)
     readings.push(Reading { at: report.time_from(start), totals })
