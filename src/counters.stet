@@ -9,6 +9,15 @@ pub type ByteCount = i128 where it >= 0
 // The directions are the subscriber's: a router's input is an upload.
 pub data Traffic { upload: ByteCount = 0, download: ByteCount = 0 }
 
+pub type Direction = upload | download
+
+pub spec fn Traffic.bytes(self, direction: Direction) -> Int {
+  match direction {
+    :upload => @upload
+    :download => @download
+  }
+}
+
 pub fn Traffic.plus(self, other: Traffic) -> Traffic {
   Traffic { upload: @upload + other.upload, download: @download + other.download }
 }

@@ -1,7 +1,7 @@
 // Shares each session's bytes among the days that it touched.
 import time { Date }
 import zone { Zone }
-import ./counters { ByteCount, Traffic }
+import ./counters { ByteCount, Direction, Traffic }
 import ./reports { Time }
 import ./sessions { Session }
 
@@ -11,27 +11,59 @@ pub fn daily_shares(session: Session, local: Zone) -> List<Share> {
   claim result.sum(share => share.used.upload) == session.totals().upload
   claim result.sum(share => share.used.download) == session.totals().download
 
+  // The shares up to each day come to what the session had used when that day ended.
+  claim every index, share in result {
+    every direction: Direction {
+      result[..index + 1].sum(each => each.used.bytes(direction))
+        == totals_at(session, end_of(share.day, local)).bytes(direction)
+    }
+  }
+
   var shares = List<Share>(), shared = Traffic {}
   var day = local.to_local(Moment.from_seconds(session.start())).date
   loop {
     invariant shares.sum(share => share.used.upload) == shared.upload
     invariant shares.sum(share => share.used.download) == shared.download
+    invariant every direction: Direction {
+      shares.sum(each => each.used.bytes(direction)) == shared.bytes(direction)
+    }
 
-    next_day = day.plus_days(1) else panic("RADIUS times end long before the year 9999")
-    midnight = local.start_of_day(next_day).seconds()
+    invariant every index, share in shares {
+      every direction: Direction {
+        shares[..index + 1].sum(each => each.used.bytes(direction))
+          == totals_at(session, end_of(share.day, local)).bytes(direction)
+      }
+    }
+
+    midnight = end_of(day, local)
 
     // Running totals are rounded, and not the shares, so rounding can't lose a byte.
     reached = totals_at(session, midnight)
     shares.push(Share { day, used: reached.minus(shared) })
     if midnight >= session.end() { return shares }
     shared = reached
-    day = next_day
+    day = day_after(day)
   }
 }
+
+fn day_after(day: Date) -> Date {
+  day.plus_days(1) else panic("RADIUS times end long before the year 9999")
+}
+
+fn end_of(day: Date, local: Zone) -> Time { local.start_of_day(day_after(day)).seconds() }
 
 // Bytes are taken to flow evenly between one reading and the next.
 fn totals_at(session: Session, at: Time) -> Traffic {
   claim if at >= session.end() { result == session.totals() }
+
+  // Only the bytes between the two readings around this time are estimated.
+  claim every reading in session.readings {
+    if reading.at <= at {
+      reading.totals.is_within(result)
+    } else {
+      result.is_within(reading.totals)
+    }
+  }
 
   passed = session.readings.partition_point(reading => reading.at <= at)
   if passed == 0 { return Traffic {} }
@@ -71,8 +103,42 @@ pub fn by_day_and_subscriber(all: [Session], local: Zone) -> List<DailyUsage> {
   claim result.sum(row => row.used.upload) == all.sum(session => session.totals().upload)
   claim result.sum(row => row.used.download) == all.sum(session => session.totals().download)
 
+  // Nobody is billed for another's bytes.
+  claim every name: Text, direction: Direction {
+    billed_to(name, result, direction) == used_by(name, all, direction)
+  }
+
+  // A subscriber has just one row for a day, and it has their sessions' shares of that day.
+  claim every j, row in result {
+    every other in result[..j] { other.day != row.day or other.subscriber != row.subscriber }
+  }
+
+  claim every session in all { daily_shares(session, local) returns _ }
+  claim every name: Text, day: Date, direction: Direction {
+    billed_on(day, name, result, direction) == all.sum(session => if session.subscriber == name {
+      share_of(day, daily_shares(session, local), direction)
+    } else {
+      0
+    })
+  }
+
   var rows = Map<(Date, Text), DailyUsage>()
   for done, session in all {
+    invariant every key, row in rows { key == (row.day, row.subscriber) }
+    invariant every each in all[..done] { daily_shares(each, local) returns _ }
+    invariant every name: Text, direction: Direction {
+      billed_to(name, rows.values(), direction) == used_by(name, all[..done], direction)
+    }
+
+    invariant every name: Text, day: Date, direction: Direction {
+      billed_on(day, name, rows.values(), direction)
+        == all[..done].sum(each => if each.subscriber == name {
+          share_of(day, daily_shares(each, local), direction)
+        } else {
+          0
+        })
+    }
+
     invariant rows.values().sum(row => row.used.upload)
       == all[..done].sum(each => each.totals().upload)
     invariant rows.values().sum(row => row.used.download)
@@ -81,6 +147,23 @@ pub fn by_day_and_subscriber(all: [Session], local: Zone) -> List<DailyUsage> {
     shares = daily_shares(session, local)
     spec before = rows.values()
     for added, share in shares {
+      invariant every name: Text, day: Date, direction: Direction {
+        billed_on(day, name, rows.values(), direction)
+          == billed_on(day, name, before, direction)
+            + if session.subscriber == name { share_of(day, shares[..added], direction) } else { 0 }
+      }
+
+      invariant every key, row in rows { key == (row.day, row.subscriber) }
+      invariant every name: Text, direction: Direction {
+        billed_to(name, rows.values(), direction)
+          == billed_to(name, before, direction)
+            + if session.subscriber == name {
+              shares[..added].sum(each => each.used.bytes(direction))
+            } else {
+              0
+            }
+      }
+
       invariant rows.values().sum(row => row.used.upload)
         == before.sum(row => row.used.upload) + shares[..added].sum(each => each.used.upload)
       invariant rows.values().sum(row => row.used.download)
@@ -95,4 +178,24 @@ pub fn by_day_and_subscriber(all: [Session], local: Zone) -> List<DailyUsage> {
   }
 
   rows.values().sorted_by(row => (row.day, row.subscriber[..]))
+}
+
+spec fn used_by(name: Str, all: [Session], direction: Direction) -> Int {
+  all.sum(session => if session.subscriber == name { session.totals().bytes(direction) } else { 0 })
+}
+
+spec fn billed_to(name: Str, rows: [DailyUsage], direction: Direction) -> Int {
+  rows.sum(row => if row.subscriber == name { row.used.bytes(direction) } else { 0 })
+}
+
+spec fn billed_on(day: Date, name: Str, rows: [DailyUsage], direction: Direction) -> Int {
+  rows.sum(row => if row.day == day and row.subscriber == name {
+    row.used.bytes(direction)
+  } else {
+    0
+  })
+}
+
+spec fn share_of(day: Date, shares: [Share], direction: Direction) -> Int {
+  shares.sum(share => if share.day == day { share.used.bytes(direction) } else { 0 })
 }

@@ -63,3 +63,32 @@ test "a subscriber's sessions are added up over all routers" {
     row => "{row.subscriber} {row.used.download} {row.session_count} {row.incomplete_count}"
   ) == ["ana 320 2 1", "bia 1 1 0"]
 }
+
+data Visit { is_bia: Bool, first_hour: u8, hours: u8, bytes_per_hour: u16, has_stop: Bool }
+
+test "the daily rows match a count made hour by hour" (visits: List<Visit>) {
+  first_day = sao_paulo().to_local(Moment.from_seconds(noon)).date
+  var all = List<Session>(), expected = Map<(Date, Text), DailyUsage>()
+  for visit in visits {
+    subscriber = if visit.is_bia { "bia" } else { "ana" }
+    hours = 1 + Int(visit.hours)
+    end = noon + (hours + visit.first_hour) * hour
+    last = interim(end, hours * hour, hours * visit.bytes_per_hour)
+    all.push(
+      session([if visit.has_stop { Report { ..last, kind: :stop } } else { last }], [], subscriber)
+    )
+    for passed in 0..hours {
+      clock = 12 + passed + visit.first_hour
+      day = first_day.plus_days(clock / 24) else panic("it's only weeks later")
+      edit row = expected.get_or_insert((day, subscriber), DailyUsage { day, subscriber })
+      row.used.download += visit.bytes_per_hour
+      if passed == 0 or clock % 24 == 0 {
+        row.session_count += 1
+        if not visit.has_stop { row.incomplete_count += 1 }
+      }
+    }
+  }
+
+  expect by_day_and_subscriber(all, sao_paulo())
+    == expected.keys().sorted().map(key => expected[key])
+}
