@@ -40,9 +40,26 @@ pub fn Counter.stated(self) -> ByteCount { i128(@gigawords) * gigaword + i128(@o
 // True if no wrap has to be inferred. That includes a Start's counters, which are left out.
 pub spec fn Counter.is_exact(self) -> Bool { @has_gigawords or @octets == 0 }
 
+pub spec fn Counter.least_total(self) -> Int {
+  if @has_gigawords { @stated() } else { @octets }
+}
+
+// True if a router that had counted `bytes` could send this counter. That leaves out 32 bits that
+// have wrapped to exactly zero, since they're taken for a lost count.
+pub spec fn Counter.shows(self, bytes: Int) -> Bool {
+  if @has_gigawords { return @gigawords * 4_294_967_296 + @octets == bytes }
+  @octets == bytes % 4_294_967_296 and (@octets > 0 or bytes == 0)
+}
+
+// True if reading this counter takes a session's total from one number to the other.
+pub spec fn Counter.leads(self, from: Int, to: Int) -> Bool {
+  if @has_gigawords { return to == max(from, @stated()) }
+  if @octets == 0 { to == from } else { to % gigaword == @octets and from <= to < from + gigaword }
+}
+
 // Returns a session's total once this counter is read, given its total at the report before.
 pub fn Counter.total_after(self, total: ByteCount) -> ByteCount {
-  claim result >= total
+  claim result >= total, result >= @least_total(), @leads(total, result)
   claim if @has_gigawords { result == max(total, @stated()) }
 
   // Without Gigawords, it's the least total that would leave these 32 bits on the counter.
@@ -69,6 +86,13 @@ pub proof fn a_wrap_loses_nothing(counter: Counter, total: ByteCount, true_total
   require not counter.has_gigawords, counter.octets == true_total % gigaword, counter.octets > 0
 
   claim counter.total_after(total) == true_total
+}
+
+pub proof fn only_the_truth_fits(counter: Counter, from: Int, to: Int, true_total: Int) {
+  require counter.leads(from, to), counter.shows(true_total), 0 <= from <= true_total
+  require counter.has_gigawords or true_total < from + gigaword
+
+  claim to == true_total
 }
 
 test "Gigawords count the overflows" {

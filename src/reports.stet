@@ -1,5 +1,5 @@
 // What a router says about a session, and which of its reports are repeats.
-import ./counters { Counter, Traffic }
+import ./counters { Counter, Direction, Traffic }
 
 // Seconds since 1970, which is as fine as RADIUS measures.
 pub type Time = Int
@@ -23,6 +23,17 @@ pub fn Report.implied_start(self) -> Time {
 // Returns when the counters were read. The session's age gives that however late the report came.
 pub fn Report.time_from(self, start: Time) -> Time {
   if @age is some(age) { start + Int(age) } else { @at }
+}
+
+pub spec fn Report.counter(self, direction: Direction) -> Counter {
+  match direction {
+    :upload => @upload
+    :download => @download
+  }
+}
+
+pub spec fn Report.leads(self, from: Traffic, to: Traffic) -> Bool {
+  @upload.leads(from.upload, to.upload) and @download.leads(from.download, to.download)
 }
 
 // Returns a session's totals once this report is read, given its totals at the report before.

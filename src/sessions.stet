@@ -1,5 +1,7 @@
 // One connection, rebuilt from the reports that belong to it.
-import ./counters { Traffic }
+part true_counts
+
+import ./counters { Direction, Traffic, gigaword }
 import ./reports { Report, Time }
 
 // A session's totals at one time.
@@ -43,9 +45,13 @@ pub fn Draft.close(self, router: Str, id: Str, restarts: [Time]) -> Session {
   claim result.start() == @start
   claim result.is_complete() == @reports.any(report => report.kind is :stop)
 
-  // It ends at a Stop if it has one, and otherwise at its last report.
+  // It ends at its first Stop if it has one, and otherwise at its last report.
   claim any report in @reports {
     result.end() == report.time_from(@start) and result.is_complete() == (report.kind is :stop)
+  }
+
+  claim every report in @reports {
+    if report.kind is :stop { result.end() <= report.time_from(@start) }
   }
 
   claim if not result.is_complete() {
@@ -54,6 +60,13 @@ pub fn Draft.close(self, router: Str, id: Str, restarts: [Time]) -> Session {
 
   // With Gigawords, nobody is billed for more than the router counted.
   claim is_backed_by(result.totals(), @reports)
+
+  // No count that was reported by the session's end is lost.
+  claim every report in @reports {
+    if report.time_from(@start) <= result.end() { covers(result.totals(), report) }
+  }
+
+  claim result.readings == readings_of(@start, @counted_reports())
 
   counted = @counted_reports()
   last = counted[counted.size - 1]
@@ -71,6 +84,13 @@ pub fn Draft.counted_reports(self) -> List<Report> {
   claim result.is_empty() == @reports.is_empty()
   claim every report in result { @reports.has(report) }
   claim is_in_order(@start, result)
+  claim if result.last() is some(last) {
+    every report in @reports {
+      (if report.time_from(@start) <= last.time_from(@start) { result.has(report) })
+        and (if report.kind is :stop { last.time_from(@start) <= report.time_from(@start) })
+    }
+  }
+
   claim if result.last() is some(last) and last.kind is not :stop {
     every report in @reports {
       report.kind is not :stop and report.time_from(@start) <= last.time_from(@start)
@@ -91,10 +111,13 @@ pub fn Draft.counted_reports(self) -> List<Report> {
   counted
 }
 
+// Unlike `time_from`, this can't overflow.
+spec fn made_at(report: Report, start: Time) -> Int {
+  if report.age is some(age) { start + age } else { report.at }
+}
+
 spec fn is_in_order(start: Time, counted: [Report]) -> Bool {
-  every i in 1..counted.size {
-    counted[i - 1].time_from(start) <= counted[i].time_from(start)
-  }
+  every i in 1..counted.size { made_at(counted[i - 1], start) <= made_at(counted[i], start) }
 }
 
 fn readings_of(start: Time, counted: [Report]) -> List<Reading> {
@@ -103,9 +126,14 @@ fn readings_of(start: Time, counted: [Report]) -> List<Reading> {
   claim is_history(result), result.size == counted.size + 1, result[0].at == start
   claim result[counted.size].at == counted[counted.size - 1].time_from(start)
   claim is_backed_by(result[counted.size].totals, counted)
+  claim every report in counted { covers(result[counted.size].totals, report) }
+  claim every index, report in counted {
+    report.leads(result[index].totals, result[index + 1].totals)
+  }
 
   var readings: List<Reading> = [Reading { at: start, totals: Traffic {} }]
   for index, report in counted {
+    invariant every done in counted[..index] { covers(readings[index].totals, done) }
     invariant if index > 0 { readings[index].at == counted[index - 1].time_from(start) }
 
     totals = report.totals_after(readings[index].totals)
@@ -123,6 +151,10 @@ spec fn is_backed_by(totals: Traffic, evidence: [Report]) -> Bool {
     and (any report in evidence {
       not report.download.is_exact() or totals.download <= report.download.stated()
     })
+}
+
+spec fn covers(totals: Traffic, report: Report) -> Bool {
+  totals.upload >= report.upload.least_total() and totals.download >= report.download.least_total()
 }
 
 // Returns the restart that a session can't have outlasted. A session that began in the same second

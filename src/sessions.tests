@@ -40,3 +40,9 @@ test "a copy of the Stop that lost its counters doesn't hide the whole one" {
 test "two counts from the same second don't make a wrap" {
   expect session([interim(600, 600, 80), interim(601, 600, 79)]).totals().download == 80
 }
+
+test "Gigawords may be left out until they're above zero" {
+  over = counters.Counter { gigawords: 3, octets: 20, has_gigawords: true }
+  closed = session([interim(300, 300, 50), Report { ..stop(600, 600, 0), download: over }])
+  expect closed.totals().download == 3 * 4_294_967_296 + 20
+}

@@ -1,0 +1,133 @@
+// The proof that a whole session has the router's true count. Throughout, `truth` gives how many
+// bytes had really passed in one direction at each time.
+part of sessions
+
+// This holds however often the counter wraps, and whichever of the reports have Gigawords.
+pub proof fn a_session_has_its_true_count(
+  draft: Draft,
+  router: Str,
+  id: Str,
+  restarts: [Time],
+  direction: Direction,
+  truth: fn(Time) -> Int,
+) {
+  require draft.reports.all(report => report.time_from(draft.start) >= draft.start)
+  require not draft.reports.is_empty()
+  require never_falls(draft, truth)
+  require every report in draft.reports { is_faithful(report, draft, direction, truth) }
+
+  claim if draft.close(router, id, restarts) returns session {
+    session.totals().bytes(direction) == truth(session.end())
+  }
+
+  if draft.close(router, id, restarts) returns session {
+    counted = draft.counted_reports()
+    prove every index in 0..counted.size {
+      hides_no_wrap(index, counted, draft.start, direction, truth)
+    } by {
+      nearest_report_will_do(index, counted, draft, direction, truth)
+    }
+
+    reading_is_true(counted.size - 1, counted, session.readings, draft.start, direction, truth)
+  }
+}
+
+spec fn never_falls(draft: Draft, truth: fn(Time) -> Int) -> Bool {
+  every first in draft.reports {
+    every second in draft.reports {
+      (earlier, later) = (made_at(first, draft.start), made_at(second, draft.start))
+      if earlier <= later { 0 <= truth(earlier) <= truth(later) }
+    }
+  }
+}
+
+// Without Gigawords, under 4 GiB must have passed since the session's start or an earlier report.
+spec fn is_faithful(
+  report: Report,
+  draft: Draft,
+  direction: Direction,
+  truth: fn(Time) -> Int,
+) -> Bool {
+  at = made_at(report, draft.start)
+  counter = report.counter(direction)
+  counter.shows(truth(at))
+    and (counter.has_gigawords or truth(at) < gigaword or any other in draft.reports {
+      made_at(other, draft.start) < at and truth(at) < truth(made_at(other, draft.start)) + gigaword
+    })
+}
+
+// The same, but measured from the report just before, which is how the counters are read.
+spec fn hides_no_wrap(
+  index: Int,
+  counted: [Report],
+  start: Time,
+  direction: Direction,
+  truth: fn(Time) -> Int,
+) -> Bool {
+  require 0 <= index < counted.size
+
+  before = if index == 0 { 0 } else { truth(made_at(counted[index - 1], start)) }
+  now = truth(made_at(counted[index], start))
+  counter = counted[index].counter(direction)
+  counter.shows(now) and before <= now and (counter.has_gigawords or now < before + gigaword)
+}
+
+proof fn nearest_report_will_do(
+  index: Int,
+  counted: [Report],
+  draft: Draft,
+  direction: Direction,
+  truth: fn(Time) -> Int,
+) {
+  require 0 <= index < counted.size, is_in_order(draft.start, counted)
+  require every report in draft.reports {
+    if made_at(report, draft.start) <= made_at(counted[counted.size - 1], draft.start) {
+      counted.has(report)
+    }
+  }
+
+  require every report in counted { draft.reports.has(report) }
+  require never_falls(draft, truth), is_faithful(counted[index], draft, direction, truth)
+
+  claim hides_no_wrap(index, counted, draft.start, direction, truth)
+
+  prove every j in 0..counted.size {
+    every i in 0..j {
+      made_at(counted[i], draft.start) <= made_at(counted[j], draft.start)
+    }
+  }
+}
+
+proof fn reading_is_true(
+  index: Int,
+  counted: [Report],
+  readings: [Reading],
+  start: Time,
+  direction: Direction,
+  truth: fn(Time) -> Int,
+) {
+  require 0 <= index < counted.size,
+    readings.size == counted.size + 1,
+    readings[0].totals == Traffic {}
+  require every i, report in counted {
+    report.counter(direction)
+      .leads(readings[i].totals.bytes(direction), readings[i + 1].totals.bytes(direction))
+  }
+
+  require every i in 0..counted.size { hides_no_wrap(i, counted, start, direction, truth) }
+  decreases index
+
+  claim readings[index + 1].totals.bytes(direction) == truth(made_at(counted[index], start))
+
+  if index > 0 {
+    reading_is_true(index - 1, counted, readings, start, direction, truth)
+  }
+
+  prove hides_no_wrap(index, counted, start, direction, truth)
+  counters.only_the_truth_fits(
+    counted[index].counter(direction),
+    readings[index].totals.bytes(direction),
+    readings[index + 1].totals.bytes(direction),
+    truth(made_at(counted[index], start)),
+  )
+}
