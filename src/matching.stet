@@ -50,14 +50,19 @@ fn fill_in_subscribers(edit in_order: List<Report>) {
 // Cuts the reports into runs that agree on their start. One without an age stays in the current
 // run.
 fn runs_by_start(in_order: [Report]) -> List<Draft> {
-  var runs = List<Draft>()
+  var runs = List<Draft>(), latest_start = 0
   for report in in_order {
     start = report.implied_start()
-    if edit runs.last() is some(run)
-        and (report.age is none or start <= run.start + slack_seconds) {
+    if edit runs.last() is some(run) and (report.age is none or start <= latest_start) {
       run.reports.push(report)
     } else {
       runs.push(Draft { subscriber: report.subscriber, start, reports: [report] })
+      latest_start = start + slack_seconds
+    }
+
+    // A session may be shorter than the slack, and its Stop mustn't end the next one too.
+    if report.kind is :stop and report.age is not none {
+      latest_start = min(latest_start, max(report.at - 1, start))
     }
   }
 

@@ -1,3 +1,5 @@
+import random
+import ./histories { Gigawords, History, Outline, TrueSession }
 import ./samples { interim, start, stop }
 
 // Returns each session's start, end and download.
@@ -33,6 +35,13 @@ test "an id that's used again is a new session" {
   expect outline(both[..3], [900]) == [(0, 300, 50), (1000, 1000, 0)]
   expect outline([start(0), stop(10, 10, 50), start(10), stop(19, 10, 7)])
     == [(0, 10, 50), (9, 19, 7)]
+}
+
+test "a session of a few seconds doesn't swallow the next" {
+  expect outline([start(0), stop(2, 2, 50), start(3), stop(603, 600, 80)])
+    == [(0, 2, 50), (3, 603, 80)]
+  expect outline([start(0), stop(2, 2, 50), start(3)]) == [(0, 2, 50)]
+  expect outline([start(0), stop(2, 2, 50), interim(4, 1, 20)]) == [(0, 2, 50)]
 }
 
 test "without its Start, a session is new if it can't be part of the old one" {
@@ -105,4 +114,45 @@ test "however late or often its reports come, a session has its true count" (
     .map(delay => start(delay))
     .filter(repeat => delivered.all(report => (report.implied_start() - repeat.at).abs() > 5))
   expect outline(delivered + starts + [start(0)]) == [(0, age, total)]
+}
+
+const histories_per_seed = 40
+
+fn rebuilt_from(history: History) -> List<Outline> {
+  rebuilt = rebuild("north", "1", history.log(), history.restarts)
+  rebuilt.sorted_by(session => session.start()).map(session => Outline {
+    start: session.start(),
+    end: session.end(),
+    subscriber: session.subscriber,
+    is_complete: session.is_complete(),
+    totals: session.totals(),
+  })
+}
+
+// Returns true if the log shows that a session is new, whatever its counters say. Otherwise its
+// reports could be late ones from an earlier session of the same subscriber.
+fn is_plainly_new(session: TrueSession, history: History) -> Bool {
+  previous = history.sessions.last_where(
+    other => other.subscriber == session.subscriber and other.start < session.start
+  ) else return true
+
+  // With no Stop between them, Starts that are seconds apart look like one that was sent again.
+  has_stopped = previous.arrived().any(sent => sent.report.kind is :stop)
+  if session.start - previous.start <= 5 and not has_stopped { return false }
+  punctual = session.sent.filter(sent => sent.delays.has(0))
+  punctual.any(sent => sent.report.kind is :start)
+    and (punctual.size > 1 or history.restarts.any(at => previous.start < at <= session.start))
+}
+
+test "lost reports and restarts change nothing else, if each reuse of the id shows" (
+  seed: u32,
+  gigawords: Gigawords,
+) {
+  var rng = random.new(seed)
+  for _ in 0..histories_per_seed {
+    var history = History(edit rng, gigawords)
+    history.lose_reports(edit rng)
+    if not history.sessions.all(session => is_plainly_new(session, history)) { continue }
+    expect rebuilt_from(history) == history.outlines()
+  }
 }
