@@ -69,7 +69,7 @@ pub fn Block.event(self, local: Zone) -> Event {
     "start" | "1" => @report(:start, local)
     "stop" | "2" => @report(:stop, local)
     "interim-update" | "alive" | "3" => @report(:interim, local)
-    "accounting-on" | "accounting-off" | "7" | "8" => :restart(@router(), @time(local))
+    "accounting-on" | "accounting-off" | "7" | "8" => :restart(@router(), @time(local).at)
     "failed" | "9" | "10" | "11" | "12" | "13" | "14" | "15" => :other
     word if word.starts_with("tunnel-") => :other
     else => fail Damage.invalid(:status)
@@ -79,10 +79,12 @@ pub fn Block.event(self, local: Zone) -> Event {
 fn Block.report(self, kind: Kind, local: Zone) -> Event {
   session_id = @text(:session_id) else fail Damage.missing(:session_id)
   if session_id.is_empty() { fail Damage.invalid(:session_id) }
+  time = @time(local)
   report = Report {
     subscriber: @text(:user_name) else "",
     kind,
-    at: @time(local),
+    at: time.at,
+    is_dated: time.is_dated,
     age: if kind is :start { 0 } else { @number(:session_time) },
     upload: @counter(:input_gigawords, :input_octets),
     download: @counter(:output_gigawords, :output_octets),
@@ -102,15 +104,18 @@ fn Block.router(self) -> Text {
   fail Damage.no_router
 }
 
-fn Block.time(self, local: Zone) -> Time {
+data BlockTime { at: Time, is_dated: Bool }
+
+fn Block.time(self, local: Zone) -> BlockTime {
   router_time = timestamps.parse_event_timestamp(@text(:event_timestamp) else "", local)
   received = @number(:timestamp).map(seconds => Int(seconds))
   delay = @number(:delay)
 
   // The heading is the last resort, since it doesn't say which zone the server was in.
-  timestamps.event_time(router_time, received, delay)
+  at = timestamps.event_time(router_time, received, delay)
     else timestamps.event_time(none, timestamps.parse_heading(@heading.utf8_lossy(), local), delay)
     else fail Damage.no_time
+  BlockTime { at, is_dated: delay is not none or router_time == at }
 }
 
 fn Block.counter(self, high: Attribute, low: Attribute) -> Counter {

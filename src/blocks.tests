@@ -30,12 +30,24 @@ test "a report's attributes" {
     subscriber: "ana",
     kind: :stop,
     at: noon - 7,
+    is_dated: true,
     age: 600,
     upload: Counter { octets: 1 },
     download: Counter { gigawords: 3, octets: 0xffff_ffff, has_gigawords: true },
   }
 
   expect event == :report("10.0.0.1", "81a", report)
+}
+
+test "a report is dated if the router gives a delay, or a time that's believed" {
+  (label, value, is_dated) = each(
+    ("Acct-Delay-Time", 0, true),
+    ("Event-Timestamp", noon, true),
+    ("Event-Timestamp", 45, false),
+    ("Timestamp", noon, false),
+  )
+  written = "{value}"
+  expect stop_with([(label, written)]) is :report(_, _, report) and report.is_dated == is_dated
 }
 
 test "restarts, and records that aren't about sessions" {

@@ -72,9 +72,9 @@ fn runs_by_start(in_order: [Report]) -> List<Draft> {
 // Returns which of the earlier sessions a run belongs to, or none if it's a new one.
 fn find_session(run: Draft, earlier: [Draft], restarts: [Time]) -> Int? {
   latest = try earlier.last()
-  overlaps = run.start < last_report_time(latest) - slack_seconds
-  if overlaps and earlier.size == 1 { return 0 }
-  if not overlaps and has_confirmed_start(run, latest, restarts) { return none }
+  is_late = overlaps(run, latest)
+  if is_late and earlier.size == 1 { return 0 }
+  if not is_late and has_confirmed_start(run, latest, restarts) { return none }
 
   // The latest session that fits is the likeliest, as it makes the run least late. But a rival that
   // already spans the run comes first, since there nothing can be counted twice.
@@ -84,7 +84,7 @@ fn find_session(run: Draft, earlier: [Draft], restarts: [Time]) -> Int? {
   })
 
   fitting = spanning else earlier.find_last_where(draft => can_hold(draft, run, restarts))
-  if fitting is none and overlaps { earlier.size - 1 } else { fitting }
+  if fitting is none and is_late { earlier.size - 1 } else { fitting }
 }
 
 // A Start alone may be a repeat. A report that agrees with it, or a restart, shows that it's new.
@@ -107,7 +107,7 @@ fn spans(draft: Draft, run: Draft) -> Bool {
 // or restart, and their counters tell one story.
 fn can_hold(draft: Draft, run: Draft, restarts: [Time]) -> Bool {
   if have_different_stops(draft, run) { return false }
-  merged = Draft { ..draft, reports: draft.reports + run.reports }
+  merged = joined(draft, run)
   end = last_report_time(merged)
   if next_restart(draft, restarts) is some(at) and at < end { return false }
   if merged.reports.any(report => report.kind is :stop and report.time_from(draft.start) < end) {
@@ -116,7 +116,32 @@ fn can_hold(draft: Draft, run: Draft, restarts: [Time]) -> Bool {
 
   // A late report can reveal a wrap. After a restart, though, a reused id is the likelier cause.
   if follows_restart(run, draft, restarts) and adds_a_wrap(draft, merged) { return false }
+  if seems_new(run, draft) and costs_more_joined(draft, run) { return false }
   rising_totals(merged, end) is not none
+}
+
+// Two sessions' 32-bit counters can always be read as one, by supposing enough wraps. So a wrap is
+// no reason to take a run for late if its router says that it isn't.
+fn seems_new(run: Draft, draft: Draft) -> Bool {
+  not overlaps(run, draft) and run.reports.any(report => report.is_dated)
+}
+
+fn overlaps(run: Draft, draft: Draft) -> Bool {
+  run.start < last_report_time(draft) - slack_seconds
+}
+
+fn costs_more_joined(draft: Draft, run: Draft) -> Bool {
+  not final_totals(joined(draft, run)).is_within(final_totals(draft).plus(final_totals(run)))
+}
+
+fn joined(draft: Draft, run: Draft) -> Draft {
+  Draft { ..draft, reports: draft.reports + run.reports }
+}
+
+fn final_totals(draft: Draft) -> Traffic {
+  var totals = Traffic {}
+  for report in draft.counted_reports() { totals = report.totals_after(totals) }
+  totals
 }
 
 // Sessions that a router's time limit ends all have the same age, so only their counts differ.

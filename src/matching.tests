@@ -54,6 +54,20 @@ test "without its Start, a session is new if it can't be part of the old one" {
   expect outline(first + [lower]) == [(0, 600, 50), (1000, 1900, 7)]
 }
 
+fn dated(report: Report) -> Report { Report { ..report, is_dated: true } }
+
+test "a dated report whose Start was lost isn't billed as a wrap of the session before" {
+  first: List<Report> = [start(0), interim(600, 600, 50)]
+  expect outline(first + [dated(interim(1300, 300, 70))]) == [(0, 600, 50), (1000, 1300, 70)]
+  expect outline(first + [dated(stop(1900, 900, 20))], [800]) == [(0, 600, 50), (1000, 1900, 20)]
+}
+
+test "a dated report may still be late, or follow a change of the router's clock" {
+  first: List<Report> = [start(0), interim(600, 600, 3_000_000_000)]
+  expect outline(first + [dated(stop(9000, 900, 4_000_000_000))]) == [(0, 900, 4_000_000_000)]
+  expect outline(first + [dated(stop(960, 900, 5_000_000_000))]) == [(0, 900, 5_000_000_000)]
+}
+
 test "Stops of the same age with different counts are different sessions" {
   expect outline([stop(600, 600, 80), stop(1300, 600, 70)]) == [(0, 600, 80), (700, 1300, 70)]
 }
@@ -129,16 +143,22 @@ fn rebuilt_from(history: History) -> List<Outline> {
   })
 }
 
+// With no Stop between them, Starts that are seconds apart look like one that was sent again.
+fn has_blurred_starts(history: History) -> Bool {
+  history.sessions.any(first => {
+    first.arrived().all(sent => sent.report.kind is not :stop)
+      and history.sessions.any(
+        next => next.subscriber == first.subscriber and 0 < next.start - first.start <= 5
+      )
+  })
+}
+
 // Returns true if the log shows that a session is new, whatever its counters say. Otherwise its
 // reports could be late ones from an earlier session of the same subscriber.
 fn is_plainly_new(session: TrueSession, history: History) -> Bool {
   previous = history.sessions.last_where(
     other => other.subscriber == session.subscriber and other.start < session.start
   ) else return true
-
-  // With no Stop between them, Starts that are seconds apart look like one that was sent again.
-  has_stopped = previous.arrived().any(sent => sent.report.kind is :stop)
-  if session.start - previous.start <= 5 and not has_stopped { return false }
   punctual = session.sent.filter(sent => sent.delays.has(0))
   punctual.any(sent => sent.report.kind is :start)
     and (punctual.size > 1 or history.restarts.any(at => previous.start < at <= session.start))
@@ -146,13 +166,39 @@ fn is_plainly_new(session: TrueSession, history: History) -> Bool {
 
 test "lost reports and restarts change nothing else, if each reuse of the id shows" (
   seed: u32,
+  is_dated: Bool,
   gigawords: Gigawords,
 ) {
   var rng = random.new(seed)
   for _ in 0..histories_per_seed {
-    var history = History(edit rng, gigawords)
+    var history = History(edit rng, gigawords, is_dated)
     history.lose_reports(edit rng)
+    if has_blurred_starts(history) { continue }
     if not history.sessions.all(session => is_plainly_new(session, history)) { continue }
     expect rebuilt_from(history) == history.outlines()
+  }
+}
+
+fn billed_to(name: Str, outlines: [Outline]) -> Traffic {
+  own = outlines.filter(each => each.subscriber == name)
+  Traffic {
+    upload: own.sum(each => each.totals.upload),
+    download: own.sum(each => each.totals.download),
+  }
+}
+
+test "whatever is lost, a router that dates its reports bills nobody more than it counted" (
+  seed: u32,
+  gigawords: Gigawords,
+) {
+  var rng = random.new(seed)
+  for _ in 0..histories_per_seed {
+    var history = History(edit rng, gigawords, is_dated: true)
+    history.lose_reports(edit rng)
+    if has_blurred_starts(history) { continue }
+    rebuilt = rebuilt_from(history)
+    for name in ["ana", "bia"] {
+      expect billed_to(name, rebuilt).is_within(billed_to(name, history.outlines()))
+    }
   }
 }

@@ -10,7 +10,8 @@ pub data Report {
   subscriber: Text,  // This is empty if the report names nobody.
   kind: Kind,
   at: Time,
-  age: u32?,  // How many seconds the session had lasted.
+  is_dated: Bool = false,  // The router gave a time or a delay, so `at` isn't just the arrival.
+  age: u32?,               // How many seconds the session had lasted.
   upload: Counter = Counter {},
   download: Counter = Counter {},
 }
@@ -48,20 +49,26 @@ pub fn Report.totals_after(self, totals: Traffic) -> Traffic {
 // no bytes, such as Starts, look alike in different sessions, and so need the same time too.
 pub fn Report.repeats(self, original: Report) -> Bool {
   has_bytes = @upload.stated() > 0 or @download.stated() > 0
+  comes_after = if @at == original.at {
+    original.is_dated or not @is_dated
+  } else {
+    has_bytes and @at > original.at
+  }
+
   @subscriber == original.subscriber
     and @kind == original.kind
     and @age == original.age
     and @upload == original.upload
     and @download == original.download
-    and (@at == original.at or (has_bytes and @at > original.at))
+    and comes_after
 }
 
 // The time comes last, so that sorting puts a report just before its repeats.
 fn Report.sorts_before(self, other: Report) -> Bool { @sort_key() < other.sort_key() }
 
-fn Report.sort_key(self) -> (Int, Int, Counter, Counter, Str, Time) {
+fn Report.sort_key(self) -> (Int, Int, Counter, Counter, Str, Time, Bool) {
   age = if @age is some(seconds) { Int(seconds) } else { -1 }
-  (age, Int(@kind), @upload, @download, @subscriber[..], @at)
+  (age, Int(@kind), @upload, @download, @subscriber[..], @at, not @is_dated)
 }
 
 spec fn is_original(report: Report, reports: [Report]) -> Bool {
@@ -118,4 +125,9 @@ test "Starts at different times may be different sessions" {
   first = Report { subscriber: "ana", kind: :start, at: 0, age: 0 }
   second = Report { ..first, at: 5000 }
   expect originals([second, first, second]) == [first, second]
+}
+
+test "of two copies with one time, the one that the router dated is kept" {
+  dated = Report { subscriber: "ana", kind: :start, at: 0, is_dated: true, age: 0 }
+  expect originals([Report { ..dated, is_dated: false }, dated]) == [dated]
 }
