@@ -100,6 +100,40 @@ pub fn History.lose_reports(edit self, edit rng: Rng) {
   @restarts.retain(_ => rng.chance(0.75))
 }
 
+pub fn History.delay_reports(edit self, edit rng: Rng) {
+  for edit session in @sessions {
+    for edit sent in session.sent {
+      for edit delay in sent.delays {
+        if rng.chance(0.25) { delay += any_delay(edit rng) }
+      }
+    }
+  }
+
+  for edit at in @restarts {
+    if rng.chance(0.25) { at += any_delay(edit rng) }
+  }
+
+  @restarts.sort()
+}
+
+pub fn History.repeat_reports(edit self, edit rng: Rng) {
+  for edit session in @sessions {
+    for edit sent in session.sent {
+      if sent.delays.last() is some(delay) and rng.chance(0.3) {
+        sent.delays.push(delay + any_delay(edit rng))
+      }
+    }
+  }
+
+  for at in copy @restarts {
+    if rng.chance(0.5) { @restarts.push(at + any_delay(edit rng)) }
+  }
+
+  @restarts.sort()
+}
+
+fn any_delay(edit rng: Rng) -> Int { below_any(edit rng, [10, 300, 3000, 200_000]) }
+
 pub fn TrueSession.arrived(self) -> List<Sent> { @sent.filter(sent => not sent.delays.is_empty()) }
 
 pub fn History.log(self) -> List<Report> {
@@ -114,10 +148,12 @@ pub fn History.log(self) -> List<Report> {
 
 // Returns the most that the log can show, to someone who's told which session each report is from.
 pub fn History.outlines(self) -> List<Outline> {
-  @sessions.map(session => session.outline(@gigawords))
+  @sessions
+    .map(session => session.outline(@gigawords))
+    .sorted_by(each => (each.start, each.subscriber[..]))
 }
 
-fn TrueSession.outline(self, gigawords: Gigawords) -> Outline {
+pub fn TrueSession.outline(self, gigawords: Gigawords) -> Outline {
   arrived = @arrived()
   last = arrived[arrived.size - 1]
   least_delay = arrived.flat_map(sent => sent.delays).min() else panic("a report arrived")

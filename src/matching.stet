@@ -77,10 +77,13 @@ fn find_session(run: Draft, earlier: [Draft], restarts: [Time]) -> Int? {
   if not is_late and has_confirmed_start(run, latest, restarts) { return none }
 
   // The latest session that fits is the likeliest, as it makes the run least late. But a rival that
-  // already spans the run comes first, since there nothing can be counted twice.
+  // already spans the run with no new wrap comes first, since there nothing can be counted twice.
   spanning = earlier.find_last_where(draft => {
     is_rival = latest.start - draft.start <= rival_seconds
-    is_rival and spans(draft, run) and can_hold(draft, run, restarts)
+    is_rival
+      and spans(draft, run)
+      and can_hold(draft, run, restarts)
+      and not adds_a_wrap(draft, joined(draft, run))
   })
 
   fitting = spanning else earlier.find_last_where(draft => can_hold(draft, run, restarts))
@@ -109,15 +112,19 @@ fn can_hold(draft: Draft, run: Draft, restarts: [Time]) -> Bool {
   if have_different_stops(draft, run) { return false }
   merged = joined(draft, run)
   end = last_report_time(merged)
-  if next_restart(draft, restarts) is some(at) and at < end { return false }
   if merged.reports.any(report => report.kind is :stop and report.time_from(draft.start) < end) {
     return false
   }
 
-  // A late report can reveal a wrap. After a restart, though, a reused id is the likelier cause.
-  if follows_restart(run, draft, restarts) and adds_a_wrap(draft, merged) { return false }
+  // A restart that came after the run began may only be a repeated Accounting-On.
+  outlasts_restart = next_restart(draft, restarts) is some(at) and at < end
+  is_after_restart = follows_restart(run, draft, restarts)
+  if outlasts_restart and is_after_restart { return false }
+
+  // A late report can reveal a wrap. Across a restart, though, a reused id is the likelier cause.
+  if (outlasts_restart or is_after_restart) and adds_a_wrap(draft, merged) { return false }
   if seems_new(run, draft) and costs_more_joined(draft, run) { return false }
-  rising_totals(merged, end) is not none
+  not tally(merged).has_fallen
 }
 
 // Two sessions' 32-bit counters can always be read as one, by supposing enough wraps. So a wrap is
@@ -131,17 +138,12 @@ fn overlaps(run: Draft, draft: Draft) -> Bool {
 }
 
 fn costs_more_joined(draft: Draft, run: Draft) -> Bool {
-  not final_totals(joined(draft, run)).is_within(final_totals(draft).plus(final_totals(run)))
+  apart = tally(draft).totals.plus(tally(run).totals)
+  not tally(joined(draft, run)).totals.is_within(apart)
 }
 
 fn joined(draft: Draft, run: Draft) -> Draft {
   Draft { ..draft, reports: draft.reports + run.reports }
-}
-
-fn final_totals(draft: Draft) -> Traffic {
-  var totals = Traffic {}
-  for report in draft.counted_reports() { totals = report.totals_after(totals) }
-  totals
 }
 
 // Sessions that a router's time limit ends all have the same age, so only their counts differ.
@@ -155,26 +157,37 @@ fn disagree(first: Counter, second: Counter) -> Bool {
   first.octets > 0 and second.octets > 0 and first.octets != second.octets
 }
 
+// Only the wraps up to the session's last report are compared.
 fn adds_a_wrap(draft: Draft, merged: Draft) -> Bool {
   end = last_report_time(draft)
-  rising_totals(draft, end) is some(before)
-    and rising_totals(merged, end) is some(after)
-    and max(after.upload - before.upload, after.download - before.download) >= gigaword
+  not tally(merged, end).inferred.is_within(tally(draft, end).inferred)
 }
 
-// Returns the session's totals at a time, or none if a counter with Gigawords fell before then.
-fn rising_totals(draft: Draft, until: Time) -> Traffic? {
-  var totals = Traffic {}
+// What a session's counters come to, if they're read as one story.
+data Tally {
+  totals: Traffic,
+  inferred: Traffic,  // The bytes of the wraps that had to be supposed.
+  has_fallen: Bool,   // A counter with Gigawords went down.
+}
+
+fn tally(draft: Draft, until: Time = Int.max_value()) -> Tally {
+  var totals = Traffic {}, inferred = Traffic {}, has_fallen = false
   for report in draft.counted_reports() {
     if report.time_from(draft.start) > until { break }
     if is_below(report.upload, totals.upload) or is_below(report.download, totals.download) {
-      return none
+      has_fallen = true
     }
 
     totals = report.totals_after(totals)
+    inferred.upload = max(inferred.upload, inferred_bytes(report.upload, totals.upload))
+    inferred.download = max(inferred.download, inferred_bytes(report.download, totals.download))
   }
 
-  totals
+  Tally { totals, inferred, has_fallen }
+}
+
+fn inferred_bytes(counter: Counter, total: ByteCount) -> ByteCount {
+  if counter.has_gigawords or counter.octets == 0 { 0 } else { total - total % gigaword }
 }
 
 // A zero is a lost count, and says nothing.

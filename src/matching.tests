@@ -1,5 +1,5 @@
 import random
-import ./histories { Gigawords, History, Outline, TrueSession }
+import ./histories { Gigawords, History, Outline, Sent, TrueSession }
 import ./samples { interim, start, stop }
 
 // Returns each session's start, end and download.
@@ -84,6 +84,33 @@ test "a session from days ago doesn't take a report that's a minute late" {
   expect outline(first + second) == [(0, 9000, 8000), (500_000, 500_600, 9)]
 }
 
+test "a recent session doesn't take a late report that would look like a wrap there" {
+  first: List<Report> = [start(0), stop(600, 600, 80)]
+  second: List<Report> = [start(1000), interim(1100, 100, 5), interim(1360, 300, 500)]
+  expect outline(first + second) == [(0, 600, 80), (1000, 1300, 500)]
+
+  // Here the router sends Gigawords once they're above zero.
+  over = Report {
+    ..stop(900, 900, 0),
+    download: Counter { gigawords: 1, octets: 99, has_gigawords: true },
+  }
+
+  expect outline(second + [start(0), interim(600, 600, 80), over])
+    == [(0, 900, gigaword + 99), (1000, 1300, 500)]
+  expect outline(first + second[..2] + [Report { ..over, kind: :interim, at: 1360, age: 300 }])
+    == [(0, 600, 80), (1000, 1300, gigaword + 99)]
+}
+
+test "a repeated Accounting-On doesn't make a late report count twice" {
+  expect outline([start(0), interim(300, 300, 50), stop(1000, 600, 80)], [500]) == [(0, 600, 80)]
+}
+
+test "a late Accounting-On still keeps sessions apart, if joining them would add a wrap" {
+  first: List<Report> = [start(0), interim(600, 600, 50)]
+  second: List<Report> = [interim(1300, 300, 70), stop(2200, 1200, 90)]
+  expect outline(first + second, [1100]) == [(0, 600, 50), (1000, 2200, 90)]
+}
+
 test "subscribers who share an id are kept apart, and a report with no name joins one of them" {
   delivered = [
     stop(600, 600, 80),
@@ -134,7 +161,7 @@ const histories_per_seed = 40
 
 fn rebuilt_from(history: History) -> List<Outline> {
   rebuilt = rebuild("north", "1", history.log(), history.restarts)
-  rebuilt.sorted_by(session => session.start()).map(session => Outline {
+  rebuilt.sorted_by(session => (session.start(), session.subscriber[..])).map(session => Outline {
     start: session.start(),
     end: session.end(),
     subscriber: session.subscriber,
@@ -160,8 +187,10 @@ fn is_plainly_new(session: TrueSession, history: History) -> Bool {
     other => other.subscriber == session.subscriber and other.start < session.start
   ) else return true
   punctual = session.sent.filter(sent => sent.delays.has(0))
-  punctual.any(sent => sent.report.kind is :start)
-    and (punctual.size > 1 or history.restarts.any(at => previous.start < at <= session.start))
+  previous_end = previous.outline(history.gigawords).end
+  previous_end <= session.start
+    and punctual.any(sent => sent.report.kind is :start)
+    and (punctual.size > 1 or history.restarts.any(at => previous_end < at <= session.start))
 }
 
 test "lost reports and restarts change nothing else, if each reuse of the id shows" (
@@ -200,5 +229,75 @@ test "whatever is lost, a router that dates its reports bills nobody more than i
     for name in ["ana", "bia"] {
       expect billed_to(name, rebuilt).is_within(billed_to(name, history.outlines()))
     }
+  }
+}
+
+// Returns true if an undated report that comes this late could as well be from another session.
+fn is_ambiguous(sent: Sent, delay: Int, session: TrueSession, history: History) -> Bool {
+  own = session.outline(history.gigawords)
+  latest_start = session.start + delay + 5
+  others = history.sessions.filter(other => other.subscriber == session.subscriber)
+  if others.any(next => session.start < next.start <= latest_start) { return true }
+
+  restarts = history.restarts.filter(at => own.start < at <= latest_start)
+  has_witness = delay > 5
+    and session.sent.any(
+      other => other != sent and other.delays.first() is some(also) and (also - delay).abs() <= 5
+    )
+  if sent.report.kind is :start { return has_witness or not restarts.is_empty() }
+
+  made_at = own.start + sent.report.at - session.start
+  if restarts.any(at => at < made_at) { return true }
+
+  may_reveal_a_wrap = history.gigawords is :in_none and made_at < own.end
+  spans_a_restart = has_witness and history.restarts.any(at => own.start < at < own.end)
+  if may_reveal_a_wrap and (spans_a_restart or not restarts.is_empty()) { return true }
+
+  others.any(rival => {
+    rival.start < session.start
+      and session.start - rival.outline(history.gigawords).start <= 3600
+      and falls_within(sent, rival, history.gigawords)
+  })
+}
+
+// Returns true if a report's age and counts lie between those of two of a rival's reports.
+fn falls_within(sent: Sent, rival: TrueSession, gigawords: Gigawords) -> Bool {
+  at = rival.start + (sent.report.age else panic("a history's reports have ages"))
+  arrived = rival.arrived()
+  next = arrived.first_where(other => other.report.at >= at) else return false
+  if next.report.at == at { return true }
+  before = arrived.last_where(other => other.report.at < at)?.totals else Traffic {}
+  is_between(before.upload, sent.totals.upload, next.totals.upload, gigawords)
+    and is_between(before.download, sent.totals.download, next.totals.download, gigawords)
+}
+
+fn is_between(low: ByteCount, count: ByteCount, high: ByteCount, gigawords: Gigawords) -> Bool {
+  if gigawords is :in_all { return low <= count <= high }
+  (Int(count) - Int(low)).floor_mod(1 << 32) <= Int(high - low)
+}
+
+// A later copy of a report that counts bytes is always known for what it is, however late.
+fn has_one_reading(history: History) -> Bool {
+  not has_blurred_starts(history) and history.sessions.all(session => {
+    is_plainly_new(session, history) and not session.sent.any(sent => {
+      delays = if sent.report.kind is :start { sent.delays[..] } else { sent.delays.first_items(1) }
+      delays.any(delay => delay > 0 and is_ambiguous(sent, delay, session, history))
+    })
+  })
+}
+
+test "lost, late and repeated reports and restarts give the true sessions" (
+  seed: u32,
+  gigawords: Gigawords,
+) {
+  var rng = random.new(seed), tried = 0
+  while tried < histories_per_seed {
+    var history = History(edit rng, gigawords)
+    history.lose_reports(edit rng)
+    history.delay_reports(edit rng)
+    history.repeat_reports(edit rng)
+    if not has_one_reading(history) { continue }
+    expect rebuilt_from(history) == history.outlines()
+    tried += 1
   }
 }
