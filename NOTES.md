@@ -28,7 +28,7 @@
 - A session starts at the earliest time that any of its reports implies, even if that's before the logs begin. Each report's time is that start plus its Acct-Session-Time, if it has one.
 - A reused id is a new session if it began after the last one's last report, and either its Start is confirmed by another report or a restart, or its reports can't fit an earlier session. So a lone Start is taken for a repeat, and reports that fit an earlier session are taken as late. A repeated Start that's exactly as late as a new report looks like a new session, unless their times say that they were delayed.
 - A late report goes to the latest session that it fits, unless one that began within the hour before already spans it with no new wrap. An Accounting-On that came after the report's session seems to have begun may be a repeat, so it keeps the report out of a session only if a wrap would be added.
-- Dated reports, which have an Acct-Delay-Time or a believed Event-Timestamp, aren't taken as late ones of a session that ended before they began, if that would bill more than keeping them apart.
+- Reports that began after a session's last one aren't taken as its late ones, if that would bill more than keeping them apart and there's a sign that they're new: they have an Acct-Delay-Time or a believed Event-Timestamp, either side has Gigawords, or both have an update of one age with different counts. After a restart, that last sign is enough by itself.
 - A report with no User-Name goes to whoever had its id. If nobody did, its usage is listed under a blank name, and it's left out of outages.
 - A Stop is final, and reports from after it are ignored.
 - A counter of zero is a lost count, and not a wrap. One with Gigawords that falls adds nothing until it passes its earlier high.

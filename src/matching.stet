@@ -119,7 +119,7 @@ fn can_hold(draft: Draft, run: Draft, restarts: [Time]) -> Bool {
   // A restart that came after the run began may only be a repeated Accounting-On.
   outlasts_restart = next_restart(draft, restarts) is some(at) and at < end
   is_after_restart = follows_restart(run, draft, restarts)
-  if outlasts_restart and is_after_restart { return false }
+  if is_after_restart and (outlasts_restart or have_different_updates(draft, run)) { return false }
 
   // A late report can reveal a wrap. Across a restart, though, a reused id is the likelier cause.
   if (outlasts_restart or is_after_restart) and adds_a_wrap(draft, merged) { return false }
@@ -127,10 +127,18 @@ fn can_hold(draft: Draft, run: Draft, restarts: [Time]) -> Bool {
   not tally(merged).has_fallen
 }
 
-// Two sessions' 32-bit counters can always be read as one, by supposing enough wraps. So a wrap is
-// no reason to take a run for late if its router says that it isn't.
+// Two sessions' 32-bit counters can always be read as one, by supposing enough wraps. That isn't
+// done if the router says that the run isn't late, counts its own wraps or reports one age twice.
 fn seems_new(run: Draft, draft: Draft) -> Bool {
-  not overlaps(run, draft) and run.reports.any(report => report.is_dated)
+  if overlaps(run, draft) { return false }
+  run.reports.any(report => report.is_dated)
+    or has_gigawords(run)
+    or has_gigawords(draft)
+    or have_different_updates(draft, run)
+}
+
+fn has_gigawords(draft: Draft) -> Bool {
+  draft.reports.any(report => report.upload.has_gigawords or report.download.has_gigawords)
 }
 
 fn overlaps(run: Draft, draft: Draft) -> Bool {
@@ -150,6 +158,21 @@ fn joined(draft: Draft, run: Draft) -> Draft {
 fn have_different_stops(draft: Draft, run: Draft) -> Bool {
   first = draft.reports.first_where(report => report.kind is :stop) else return false
   second = run.reports.first_where(report => report.kind is :stop) else return false
+  have_different_counts(first, second)
+}
+
+// A router updates each of its sessions at the same ages.
+fn have_different_updates(draft: Draft, run: Draft) -> Bool {
+  updates = run.reports.filter(report => report.kind is :interim and report.age is not none)
+  by_age = Map.of(updates, update => (update.age, update))
+  draft.reports.any(report => {
+    report.kind is :interim
+      and by_age.get(report.age) is some(other)
+      and have_different_counts(report, other)
+  })
+}
+
+fn have_different_counts(first: Report, second: Report) -> Bool {
   disagree(first.upload, second.upload) or disagree(first.download, second.download)
 }
 

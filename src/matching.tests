@@ -68,6 +68,21 @@ test "a dated report may still be late, or follow a change of the router's clock
   expect outline(first + [dated(stop(960, 900, 5_000_000_000))]) == [(0, 900, 5_000_000_000)]
 }
 
+test "no wrap is supposed to join two sessions, if the router sends Gigawords above zero" {
+  over = Counter { gigawords: 1, octets: 99, has_gigawords: true }
+  expect outline([stop(600, 600, 80), Report { ..interim(1300, 300, 0), download: over }])
+    == [(0, 600, 80), (1000, 1300, gigaword + 99)]
+  expect outline([Report { ..interim(300, 300, 0), download: over }, stop(1600, 600, 80)])
+    == [(0, 300, gigaword + 99), (1000, 1600, 80)]
+}
+
+test "two counts for one age are two sessions, given a restart or a wrap between them" {
+  first: List<Report> = [interim(300, 300, 50), interim(600, 600, 80)]
+  expect outline(first + [interim(1300, 300, 90)]) == [(0, 600, 80), (1000, 1300, 90)]
+  expect outline(first + [interim(1300, 300, 60)], [800]) == [(0, 600, 80), (1000, 1300, 60)]
+  expect outline(first + [interim(1300, 300, 60)]) == [(0, 600, 80)]
+}
+
 test "Stops of the same age with different counts are different sessions" {
   expect outline([stop(600, 600, 80), stop(1300, 600, 70)]) == [(0, 600, 80), (700, 1300, 70)]
 }
