@@ -26,7 +26,7 @@ pub fn Ledger.add(edit self, take event: Event) {
 pub fn Ledger.into_sessions(take self) -> List<Session> {
   var all = List<Session>()
   for router, log in take @routers {
-    restarts = log.restarts.sorted()
+    restarts = matching.distinct_restarts(log.restarts)
     for id, delivered in take log.reports_by_id {
       all.append(matching.rebuild(router, id, delivered, restarts))
     }

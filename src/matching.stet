@@ -3,6 +3,8 @@
 // Routers reuse session ids, above all after a restart, so an id isn't enough. A session's reports
 // also agree on when it began. But a late report implies a late start too, and taking it for a new
 // session would count its bytes twice. So a later start opens a session only on further evidence.
+part matching_proofs
+
 import ./counters { ByteCount, Counter, Traffic, gigaword }
 import ./reports { Report, Time, originals }
 import ./sessions { Draft, Session, first_restart }
@@ -13,30 +15,83 @@ const slack_seconds = 5
 // If two sessions with one id began this close together, a late report could well be from either.
 const rival_seconds = 3600
 
-// Takes the reports that have one router and session id, and that router's restarts in order.
+// Takes the reports that have one router and session id, and that router's `distinct_restarts`.
 pub fn rebuild(router: Str, id: Str, delivered: [Report], restarts: [Time]) -> List<Session> {
-  var in_order = originals(delivered)
-  in_order.sort_by_int(report => report.implied_start())
-  fill_in_subscribers(edit in_order)
+  claim result == sessions_of(router, id, originals(delivered), restarts)
 
-  var rebuilt = List<Session>()
-  for _, own in in_order.group_by(report => report.subscriber) {
-    var drafts = List<Draft>()
-    for run in runs_by_start(own) {
-      match find_session(run, drafts, restarts) {
-        some(index) => drafts[index].reports.extend(run.reports)
-        none => drafts.push(run)
-      }
-    }
+  sessions_of(router, id, originals(delivered), restarts)
+}
 
-    for draft in drafts { rebuilt.push(draft.close(router, id, restarts)) }
+fn sessions_of(router: Str, id: Str, take kept: List<Report>, restarts: [Time]) -> List<Session> {
+  spec drafts = match_up(old kept, restarts)
+  claim result.size == drafts.size
+  claim every index, draft in drafts { result[index] == draft.close(router, id, restarts) }
+
+  match_up(kept, restarts).map(draft => draft.close(router, id, restarts))
+}
+
+// Returns the times of a router's restarts in order, and each just once.
+pub fn distinct_restarts(logged: [Time]) -> List<Time> {
+  claim result.strictly_sorted((a, b) => a < b)
+  claim every at in logged { result.has(at) }
+  claim every at in result { logged.has(at) }
+
+  Set.of(logged).keys().sorted()
+}
+
+fn match_up(take kept: List<Report>, restarts: [Time]) -> List<Draft> {
+  // Each report is in exactly one session, unchanged but for a name that it lacked.
+  claim is_permutation(
+    reports_in(result).map(report => unnamed(report)),
+    (old kept).map(report => unnamed(report)),
+  )
+
+  // That session is its own subscriber's.
+  claim every report in old kept {
+    report.subscriber.is_empty() or reports_in(result).has(report)
   }
 
-  rebuilt
+  claim every draft in result { is_sound(draft) }
+
+  kept.sort_by(report => report.implied_start())
+  spec sorted = kept
+  prove is_by_start(kept)
+  fill_in_subscribers(edit kept)
+
+  var drafts = List<Draft>()
+  by_subscriber = kept.group_by(report => report.subscriber)
+  for name, own in by_subscriber {
+    invariant every draft in drafts { is_sound(draft) }
+    invariant every report: Report {
+      reports_in(drafts).count_of(report)
+        == if _rest.has(report.subscriber) { 0 } else { kept.count_of(report) }
+    }
+
+    prove own == kept.filter(report => report.subscriber == name)
+    proof filter_keeps_order(kept, name)
+    drafts.append(join_runs(runs_by_start(own), restarts))
+  }
+
+  prove is_permutation(reports_in(drafts), kept)
+  proof permutation_map(reports_in(drafts), kept, report => unnamed(report))
+  proof permutation_map(sorted, old kept, report => unnamed(report))
+  drafts
 }
 
 // A report that names nobody goes to the subscriber who had its id at the time.
 fn fill_in_subscribers(edit in_order: List<Report>) {
+  claim in_order.size == old in_order.size
+  claim every index, report in old in_order {
+    if report.subscriber.is_empty() {
+      unnamed(in_order[index]) == report
+    } else {
+      in_order[index] == report
+    }
+  }
+
+  claim in_order.map(report => unnamed(report)) == (old in_order).map(report => unnamed(report))
+  claim if is_by_start(old in_order) { is_by_start(in_order) }
+
   named = in_order.filter(report => not report.subscriber.is_empty())
   if named.is_empty() { return }
   for edit report in in_order {
@@ -50,8 +105,20 @@ fn fill_in_subscribers(edit in_order: List<Report>) {
 // Cuts the reports into runs that agree on their start. One without an age stays in the current
 // run.
 fn runs_by_start(in_order: [Report]) -> List<Draft> {
+  proved require is_by_start(in_order)
+  proved require every report in in_order { report.subscriber == in_order[0].subscriber }
+
+  claim reports_in(result) == in_order, are_runs(result)
+
   var runs = List<Draft>(), latest_start = 0
-  for report in in_order {
+  for done, report in in_order {
+    invariant reports_in(runs) == in_order[..done], are_runs(runs)
+    invariant every run in runs {
+      done > 0
+        and run.subscriber == in_order[0].subscriber
+        and run.start <= began(in_order[done - 1])
+    }
+
     start = report.implied_start()
     if edit runs.last() is some(run) and (report.age is none or start <= latest_start) {
       run.reports.push(report)
@@ -69,8 +136,53 @@ fn runs_by_start(in_order: [Report]) -> List<Draft> {
   runs
 }
 
+// Each run either opens a session or joins an earlier one.
+fn join_runs(take runs: List<Draft>, restarts: [Time]) -> List<Draft> {
+  proved require are_runs(runs)
+
+  claim every report: Report {
+    reports_in(result).count_of(report) == reports_in(old runs).count_of(report)
+  }
+
+  claim every draft in result { is_sound(draft) }
+
+  var drafts = List<Draft>()
+  for done, run in take runs {
+    invariant every report: Report {
+      reports_in(drafts).count_of(report) == reports_in((old runs)[..done]).count_of(report)
+    }
+
+    invariant every draft in drafts {
+      done > 0
+        and is_sound(draft)
+        and draft.subscriber == (old runs)[0].subscriber
+        and draft.start <= (old runs)[done - 1].start
+    }
+
+    match find_session(run, drafts, restarts) {
+      some(index) => {
+        spec before = drafts
+        drafts[index].reports.extend(run.reports)
+        proof joining_adds_just_the_run(before, drafts, index, run.reports)
+      }
+      none => drafts.push(run)
+    }
+  }
+
+  drafts
+}
+
 // Returns which of the earlier sessions a run belongs to, or none if it's a new one.
 fn find_session(run: Draft, earlier: [Draft], restarts: [Time]) -> Int? {
+  claim if result is some(index) { 0 <= index < earlier.size }
+
+  // However late it is, a run never opens a session while the latest is known to have been going.
+  claim if earlier.last() is some(going) {
+    every report in going.reports {
+      if run.start + 5 < report.time_from(going.start) { result is not none }
+    }
+  }
+
   latest = try earlier.last()
   is_late = overlaps(run, latest)
   if is_late and earlier.size == 1 { return 0 }

@@ -42,6 +42,7 @@ pub data Draft { subscriber: Text, start: Time, reports: List<Report> }
 pub fn Draft.close(self, router: Str, id: Str, restarts: [Time]) -> Session {
   require @reports.all(report => report.time_from(@start) >= @start), not @reports.is_empty()
 
+  claim result.router == router, result.id == id, result.subscriber == @subscriber
   claim result.start() == @start
   claim result.is_complete() == @reports.any(report => report.kind is :stop)
 
