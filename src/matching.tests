@@ -137,6 +137,22 @@ test "subscribers who share an id are kept apart, and a report with no name join
     == ["ana 80", "bia 9"]
 }
 
+test "reports that all name nobody make a session with a blank name" {
+  rebuilt = rebuild("north", "1", [Report { ..stop(600, 600, 80), subscriber: "" }], [])
+  expect rebuilt.map(session => (session.subscriber, Int(session.totals().download))) == [("", 80)]
+}
+
+test "reports without an age follow the Start before them, and their repeats add nothing" {
+  sent = [interim(300, 0, 50), stop(600, 0, 80), interim(1300, 0, 7), interim(9000, 0, 50)]
+  ageless = sent.map(report => Report { ..report, age: none })
+  expect outline(ageless + [start(0), start(1000)]) == [(0, 600, 80), (1000, 1300, 7)]
+}
+
+test "a report that began during the latest session joins it, even if it fits nowhere" {
+  both: List<Report> = [stop(600, 600, 80), start(1000), stop(1600, 600, 70)]
+  expect outline(both + [interim(2000, 900, 90)]) == [(0, 600, 80), (1000, 1600, 70)]
+}
+
 // A report's real increase in age and bytes, and how late each of its copies comes.
 data Step { seconds: u16, bytes: u32, delay: u16, repeat_delays: List<u16> }
 
