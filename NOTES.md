@@ -38,6 +38,7 @@
 - A subscriber is offline from a Stop until their next session on any router. The Stop's cause isn't looked at, so suspending many accounts at once looks like an outage.
 - Without a Stop, they're offline from when the router was last heard, before it restarted and before their next report was due. With no restart and no later session, they may still be online, and aren't counted.
 - An outage runs from when enough of those who dropped together are offline until fewer are. If that hasn't happened by the end of the logs, it's `ongoing`, and measured to there. Separate waves of drops are separate outages, even if they overlap.
+- `orphaned_by_restart` counts a restart only if it's dated no later than the outage's end, so a late, undated Accounting-On isn't counted.
 - `outage_seconds` is only the part of a subscriber's time offline that falls inside the outage.
 
 ### Tables
