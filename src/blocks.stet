@@ -29,6 +29,7 @@ pub type Event =
 
 pub type Damage =
   | stray_line
+  | torn
   | cut_short
   | missing(Attribute)
   | invalid(Attribute)
@@ -39,6 +40,7 @@ pub type Damage =
 pub fn Damage.message(self) -> Text {
   match self {
     :stray_line => "it has a line that isn't an attribute"
+    :torn => "the next block begins in the middle of a line"
     :cut_short => "the log ends in the middle of a line"
     :missing(attribute) => "it has no {attribute.label}"
     :invalid(attribute) => "its {attribute.label} is invalid"

@@ -4,6 +4,9 @@ import zone { Zone }
 import ./blocks { Block, Damage, Event }
 import ./timestamps
 
+const heading_size = "Thu Jan  7 12:00:00 2027".size
+const weekdays = ["Mon ", "Tue ", "Wed ", "Thu ", "Fri ", "Sat ", "Sun "]
+
 // `line` is where the block begins.
 pub type Entry = event(Event) | damaged(line: Int, Damage)
 
@@ -42,7 +45,8 @@ pub fn Parser.feed(edit self, chunk: [u8]) -> List<Entry> {
 // Returns the last block, if no blank line has ended it.
 pub fn Parser.finish(take self) -> List<Entry> {
   // A log that's still being written may stop inside a number, which would then look like a wrap.
-  if not @partial_line.trim().is_empty() {
+  unfinished = if @current is none { @partial_line.trim() } else { @partial_line[..] }
+  if not unfinished.is_empty() {
     return [:damaged(@current?.line else (@line_number + 1), :cut_short)]
   }
 
@@ -57,24 +61,51 @@ fn Parser.add_line(edit self, written: [u8]) {
 
   if line.is_empty() {
     @end_block()
+  } else if @is_torn(written, line) {
+    @mark(:torn)
+    @begin_block(line.last_items(heading_size))
   } else if line.cut('=') is (label, some(value)) {
     @add_attribute(label.trim(), value.trim())
-  } else if @current is none or timestamps.parse_heading(line.utf8_lossy(), @local) is not none {
-    @end_block()
-    @current = OpenBlock { line: @line_number, block: Block(line) }
-  } else if edit @current is some(open) {
-    open.damage = open.damage else :stray_line
+  } else if @current is none or @is_heading(line) {
+    @begin_block(line)
+  } else {
+    @mark(:stray_line)
   }
 }
 
-fn Parser.add_attribute(edit self, label: [u8], value: [u8]) {
-  if @current is none {
-    @current = OpenBlock { line: @line_number, block: Block("") }
-  }
+// After a crash or a full disk, the server writes its next heading on the end of an unfinished
+// line.
+fn Parser.is_torn(self, written: [u8], line: [u8]) -> Bool {
+  tail = line.last_items(heading_size)
+  if tail is not [.., ':', _, _, ' ', _, _, _, _] or not @is_heading(tail) { return false }
+  unfinished = line[..line.size - tail.size]
+  if unfinished.is_empty() { return @current is not none and written.starts_with("\t") }
+  if @current is not none { return true }
 
+  // Between blocks, other words before a date are a heading that the server was set up to write.
+  unfinished.has('=') or weekdays.any(day => day.bytes.starts_with(unfinished.first_items(4)))
+}
+
+fn Parser.is_heading(self, line: [u8]) -> Bool {
+  timestamps.parse_heading(line.utf8_lossy(), @local) is not none
+}
+
+fn Parser.begin_block(edit self, heading: [u8]) {
+  @end_block()
+  @current = OpenBlock { line: @line_number, block: Block(heading) }
+}
+
+fn Parser.add_attribute(edit self, label: [u8], value: [u8]) {
+  if @current is none { @begin_block("") }
   if edit @current is some(open) {
     open.block.set(label, value) catch damage { open.damage = open.damage else damage }
   }
+}
+
+// A block is reported for the first damage that's found in it.
+fn Parser.mark(edit self, damage: Damage) {
+  if @current is none { @begin_block("") }
+  if edit @current is some(open) { open.damage = open.damage else damage }
 }
 
 fn Parser.end_block(edit self) {

@@ -1,3 +1,6 @@
+import random
+import ./counters { Counter }
+import ./reports { Kind, Report }
 import ./samples { noon, sao_paulo }
 
 const heading = "Thu Jan  7 12:00:00 2027\n"
@@ -34,4 +37,82 @@ test "a damaged block is reported by its line, and doesn't spoil the next" {
 test "a block whose last line is cut short isn't used" {
   expect parse("{block}\n{block}\tAcct-Input-Octets = 12") == [restart, :damaged(5, :cut_short)]
   expect parse("{block}\nThu Ja") == [restart, :damaged(5, :cut_short)]
+}
+
+test "a heading may have other words before its date" {
+  expect parse("radius1 {block}Timestamp={noon}\n") == [restart]
+}
+
+// A made-up block, and what it means.
+data Sample { kind: Kind, id: u8, age: u16, octets: u32, gigawords: u8, order: u8 }
+
+// The first is the heading, and each ends with its line break.
+fn Sample.lines(self) -> List<Text> {
+  status = match @kind {
+    :start => "Start"
+    :interim => "Interim-Update"
+    :stop => "Stop"
+  }
+
+  var body: List<Text> = [
+    "Acct-Status-Type = {status}",
+    "NAS-IP-Address = 10.0.0.1",
+    "NAS-Port = 5",
+    `User-Name = "ana"`,
+    `Called-Station-Id = "fibra"`,
+    "Acct-Session-Id = \"{@id}\"",
+    "Acct-Session-Time = {@age}",
+    "Acct-Output-Octets = {@octets}",
+    "Acct-Output-Gigawords = {@gigawords}",
+  ]
+  var rng = random.new(@order)
+  rng.shuffle(edit body)
+  var lines: List<Text> = [heading]
+  for line in body { lines.push("\t{line}\n") }
+  lines
+}
+
+fn Sample.entry(self) -> Entry {
+  download = Counter { gigawords: @gigawords, octets: @octets, has_gigawords: true }
+  age: u32 = if @kind is :start { 0 } else { @age }
+  :event(:report("10.0.0.1", "{@id}", Report {
+    subscriber: "ana",
+    kind: @kind,
+    at: noon,
+    age,
+    download,
+  }))
+}
+
+type Samples = List<Sample> where it.size <= 3
+type ChunkSize = Int where 1 <= it <= 500
+
+fn log_of(all: [Sample]) -> Text { all.map(sample => sample.lines().join("") + "\n").join("") }
+fn entries_of(all: [Sample]) -> List<Entry> { all.map(sample => sample.entry()) }
+
+// Returns the entries of these whole blocks, and of a damaged one after them.
+fn then_damaged(before: [Sample], damage: Damage) -> List<Entry> {
+  entries_of(before) + [Entry.damaged(log_of(before).count("\n") + 1, damage)]
+}
+
+test "whole blocks are read as they were written, in chunks of any size" (
+  all: Samples,
+  chunk_size: ChunkSize,
+) {
+  expect parse(log_of(all), chunk_size) == entries_of(all)
+}
+
+test "a block that breaks off inside any line is reported, and the others are read" (
+  before: Samples,
+  broken: Sample,
+  next: Sample,
+  chunk_size: ChunkSize,
+) {
+  whole = broken.lines().join("")
+  for size in 1..whole.size {
+    log = log_of(before) + whole[..size]
+    if log.ends_with("\n") { continue }
+    expect parse(log, chunk_size) == then_damaged(before, :cut_short)
+    expect parse(log + log_of([next]), chunk_size) == then_damaged(before, :torn) + [next.entry()]
+  }
 }
