@@ -20,7 +20,7 @@
 - A router is known by its NAS-IP-Address, or else its NAS-IPv6-Address or NAS-Identifier. A subscriber is a User-Name, exactly as it's spelled. Text that isn't UTF-8 is read as Latin-1.
 - Accounting-On and Accounting-Off both count as a restart. Records of tunnels and failed logins are ignored.
 - A report is dated by its Event-Timestamp. Timestamp less Acct-Delay-Time is used instead if the Event-Timestamp is unreadable, before 2000, over 5 minutes ahead of that, or over 5 minutes behind it although a delay is given. The heading, read in `--zone`, is the last resort.
-- A block is damaged if it lacks a status, router, session id or time, has a bad number, a stray line or two values for an attribute, implies a start before 2000, or breaks off inside a line, either where the log ends or where the next heading follows on that line.
+- A block is damaged if it lacks a status, router, session id or time, has a bad number, a stray line or two values for an attribute, implies a start before 2000, or breaks off inside a line, either where the log ends or where the next heading follows on that line. A line is stray if it isn't an attribute, has a zero byte, or has a tab inside its name or value. A value that's read is bad if it has lost a quote. Of a restart, only the router and the time are read.
 
 ### Sessions
 - Upload is the router's input, and download its output.

@@ -82,12 +82,13 @@ fn Block.report(self, kind: Kind, local: Zone) -> Event {
   session_id = @text(:session_id) else fail Damage.missing(:session_id)
   if session_id.is_empty() { fail Damage.invalid(:session_id) }
   time = @time(local)
+  age = @number(:session_time)
   report = Report {
     subscriber: @text(:user_name) else "",
     kind,
     at: time.at,
     is_dated: time.is_dated,
-    age: if kind is :start { 0 } else { @number(:session_time) },
+    age: if kind is :start { 0 } else { age },
     upload: @counter(:input_gigawords, :input_octets),
     download: @counter(:output_gigawords, :output_octets),
   }
@@ -139,6 +140,7 @@ fn Block.text(self, attribute: Attribute) -> Str? { (try @values[Int(attribute)]
 
 // Bytes that aren't UTF-8 are read as Latin-1, so that "joão" keeps his name on an older system.
 fn decode(written: [u8]) -> Text? {
+  if not written.starts_with("\"") and written.has('"') { return none }
   bytes = if written.strip_prefix("\"") is some(rest) { try unquote(rest) } else { copy written }
   if bytes.utf8() is some(text) { return text }
   var text = ""

@@ -70,6 +70,7 @@ test "a block that can't be placed is refused" {
   expect stop_with([("Acct-Status-Type", none)]) fails :missing(:status)
   expect stop_with([("Acct-Status-Type", "Sto")]) fails :invalid(:status)
   expect stop_with([("Acct-Session-Id", none)]) fails :missing(:session_id)
+  expect stop_with([("Acct-Session-Id", `""`)]) fails :invalid(:session_id)
   expect stop_with([("acct-session-id", "other")]) fails :conflicting(:session_id)
   expect stop_with([("NAS-IP-Address", none)]) fails :no_router
   expect stop_with([("Acct-Delay-Time", "1799000000")]) fails :no_time

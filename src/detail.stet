@@ -64,6 +64,8 @@ fn Parser.add_line(edit self, written: [u8]) {
   } else if @is_torn(written, line) {
     @mark(:torn)
     @begin_block(line.last_items(heading_size))
+  } else if is_garbled(line) {
+    @mark(:stray_line)
   } else if line.cut('=') is (label, some(value)) {
     @add_attribute(label.trim(), value.trim())
   } else if @current is none or @is_heading(line) {
@@ -77,13 +79,29 @@ fn Parser.add_line(edit self, written: [u8]) {
 // line.
 fn Parser.is_torn(self, written: [u8], line: [u8]) -> Bool {
   tail = line.last_items(heading_size)
-  if tail is not [.., ':', _, _, ' ', _, _, _, _] or not @is_heading(tail) { return false }
-  unfinished = line[..line.size - tail.size]
-  if unfinished.is_empty() { return @current is not none and written.starts_with("\t") }
-  if @current is not none { return true }
+  if tail is not [.., ':', _, _, ' ', _, _, _, _] { return false }
+  before = line[..line.size - tail.size]
+  is_unfinished = if @current is none {
+    begins_a_block(before)
+  } else {
+    not before.is_empty() or written.starts_with("\t")
+  }
 
-  // Between blocks, other words before a date are a heading that the server was set up to write.
-  unfinished.has('=') or weekdays.any(day => day.bytes.starts_with(unfinished.first_items(4)))
+  is_unfinished and @is_heading(tail)  // Reading a date is slow, so that comes last.
+}
+
+// Any other words before a date are a heading that the server was set up to write.
+fn begins_a_block(words: [u8]) -> Bool {
+  if words.is_empty() { return false }
+  words.has('=') or words.has(0) or weekdays.any(day => day.bytes.starts_with(words.first_items(4)))
+}
+
+// A power cut can leave zeros in a file. A tab inside a name or a value means that two lines ran
+// together, since the server escapes any other.
+fn is_garbled(line: [u8]) -> Bool {
+  if line.has(0) { return true }
+  if not line.has('\t') { return false }
+  line.cut('=') is (label, some(value)) and (label.trim().has('\t') or value.trim().has('\t'))
 }
 
 fn Parser.is_heading(self, line: [u8]) -> Bool {

@@ -1,4 +1,5 @@
 import random
+import ./blocks { Attribute }
 import ./counters { Counter }
 import ./reports { Kind, Report }
 import ./samples { noon, sao_paulo }
@@ -115,4 +116,112 @@ test "a block that breaks off inside any line is reported, and the others are re
     expect parse(log, chunk_size) == then_damaged(before, :cut_short)
     expect parse(log + log_of([next]), chunk_size) == then_damaged(before, :torn) + [next.entry()]
   }
+}
+
+type Fault =
+  | stray_line(before: u8)
+  | lost_line_break(line: u8)
+  | zeroed(from: u8, size: u8)  // A power cut can leave zeros in a file.
+  | lost_quote(is_first: Bool)
+  | bad_number(Number, BadNumber)
+  | second_value(Number)
+  | no_status
+  | no_session_id
+  | no_router
+  | no_heading
+
+table Number | attribute: Attribute {
+  age        | :session_time
+  octets     | :output_octets
+  gigawords  | :output_gigawords
+}
+
+table BadNumber | written: Str {
+  empty         | ""
+  negative      | "-1"
+  too_large     | "4294967296"
+  garbled       | "1x"
+}
+
+// Returns the block with a fault in it, and what should be reported.
+fn Sample.spoiled(self, fault: Fault) -> (Text, Damage) {
+  var lines = @lines()
+  whole = lines.join("")
+  match fault {
+    :stray_line(before) => {
+      lines.insert(1 + Int(before) % lines.size, "\tAcct-Inp\n")
+      (lines.join(""), :stray_line)
+    }
+    :lost_line_break(line) => {
+      index = Int(line) % (lines.size - 1)
+      _ = lines[index].pop()
+      (lines.join(""), :stray_line)
+    }
+    :zeroed(from, size) => {
+      first = Int(from) % (whole.size - 1)
+      end = min(first + 1 + size, whole.size - 1)
+      (whole[..first] + "\0".repeat(end - first) + whole[end..], :stray_line)
+    }
+    :lost_quote(is_first) => {
+      (whole.replace(`"ana"`, if is_first { `ana"` } else { `"ana` }), :invalid(:user_name))
+    }
+    :bad_number(number, bad) => {
+      label = number.attribute.label
+      (@without(label) + "\t{label} = {bad.written}\n", :invalid(number.attribute))
+    }
+    :second_value(number) => {
+      other = 70_000 + (Int(@octets) + 1) % 2
+      (whole + "\t{number.attribute.label} = {other}\n", :conflicting(number.attribute))
+    }
+    :no_status => (@without("Acct-Status-Type"), :missing(:status))
+    :no_session_id => (@without("Acct-Session-Id"), :missing(:session_id))
+    :no_router => (@without("NAS-IP-Address"), :no_router)
+    :no_heading => (@without(heading), :no_time)
+  }
+}
+
+fn Sample.without(self, label: Str) -> Text {
+  @lines().filter(line => not line.contains(label)).join("")
+}
+
+test "each damaged block is reported once by its line, and the others are read" (
+  all: List<(Sample, Fault?)>,
+  chunk_size: ChunkSize,
+) {
+  var log = "", expected = List<Entry>()
+  for (sample, fault) in all {
+    if fault is some(chosen) {
+      (written, damage) = sample.spoiled(chosen)
+      expected.push(:damaged(log.count("\n") + 1, damage))
+      log.add(written + "\n")
+    } else {
+      expected.push(sample.entry())
+      log.add(log_of([sample]))
+    }
+  }
+
+  expect parse(log, chunk_size) == expected
+}
+
+test "no bytes between two blocks can spoil either" (
+  first: Sample,
+  noise: List<u8>,
+  last: Sample,
+  chunk_size: ChunkSize,
+) {
+  entries = parse(concat([log_of([first]), noise, "\n\n", log_of([last])]), chunk_size)
+
+  // The noise may happen to be a whole block itself.
+  own_events = parse(concat([noise, "\n"])).filter(entry => entry is :event(_))
+  expect entries.filter(entry => entry is :event(_))
+    == entries_of([first]) + own_events + [last.entry()]
+}
+
+test "lines that ran together don't name a new router, but tabs around = are allowed" {
+  expect parse(block.replace("10.0.0.1", "10.0.0.1\tNAS-Port = 5")) == [:damaged(1, :stray_line)]
+  expect parse(block.replace(" = ", "\t=\t")) == [restart]
+}
+
+test "zeros before a heading are reported, and its block is read" {
+  expect parse("{block}\n\0\0\0{block}") == [restart, :damaged(5, :torn), restart]
 }

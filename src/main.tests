@@ -110,6 +110,41 @@ test "a damaged block is named, the rest is printed, and the exit code is 1" wit
   })
 }
 
+test "every damaged block is named, and changes no table" with scenarios {
+  stop = "Acct-Status-Type = Stop\nAcct-Session-Id = 81000001\nAcct-Input-Octets = 9999\n"
+  router = "NAS-IP-Address = 10.0.0.1\n"
+  whole = "{stop}{router}Timestamp = 1799208100\n"
+  damaged = [
+    "{whole}stray\n",
+    "{whole}Acct-Output-Octets = x\n",
+    "{whole}Acct-Input-Octets = 1\n",
+    "{stop}Timestamp = 1799208100\n",
+    "{stop}{router}",
+    "{whole}AcctThu Jan  7 12:00:00 2027\n{stop}{router}Acct",
+  ]
+  messages = """
+    radsessions: -:1: block skipped: it has a line that isn't an attribute
+    radsessions: -:8: block skipped: its Acct-Output-Octets is invalid
+    radsessions: -:15: block skipped: it has two values for Acct-Input-Octets
+    radsessions: -:22: block skipped: it names no router
+    radsessions: -:27: block skipped: it has no credible time
+    radsessions: -:32: block skipped: the next block begins in the middle of a line
+    radsessions: -:37: block skipped: the log ends in the middle of a line
+    """
+  with_tool(() => {
+    for command in [
+      "sessions",
+      "daily",
+      "shares",
+      "outages --min-subscribers 2",
+      "credits --min-subscribers 2",
+    ] {
+      expect run_command("{command} - detail", input: damaged.join("\n"))
+        == CommandResult { ..run_command("{command} detail"), exit_code: 1, stderr: "{messages}\n" }
+    }
+  })
+}
+
 test "nothing is printed if a log can't be read or an option is wrong" with scenarios {
   with_tool(() => {
     expect run_command("sessions detail x")
