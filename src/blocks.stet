@@ -138,10 +138,14 @@ fn Block.number(self, attribute: Attribute) -> u32? {
 
 fn Block.text(self, attribute: Attribute) -> Str? { (try @values[Int(attribute)])[..] }
 
-// Bytes that aren't UTF-8 are read as Latin-1, so that "joão" keeps his name on an older system.
+// Returns none if the value has lost one of its quotes.
 fn decode(written: [u8]) -> Text? {
-  if not written.starts_with("\"") and written.has('"') { return none }
-  bytes = if written.strip_prefix("\"") is some(rest) { try unquote(rest) } else { copy written }
+  if written.strip_prefix("\"") is some(rest) { return text_of(try unquote(rest)) }
+  if written.ends_with("\"") { none } else { text_of(written) }
+}
+
+// Bytes that aren't UTF-8 are read as Latin-1, so that "joão" keeps his name on an older system.
+fn text_of(bytes: [u8]) -> Text {
   if bytes.utf8() is some(text) { return text }
   var text = ""
   for byte in bytes { text.push_char(Char(byte)) }
