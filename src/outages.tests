@@ -1,3 +1,5 @@
+import ./samples { interim, session, stop }
+
 const logs_end = 9000
 const three = Thresholds { subscribers: 3, window_seconds: 300, min_seconds: 60 }
 
@@ -114,4 +116,38 @@ test "the outages match a simple model" (
     outage => (outage.start, outage.end, outage.affected.sum(own => outage.seconds_offline(own)))
   )
   expect found.sorted() == model(all, end, thresholds)
+}
+
+data Visit { who: Person, start: Short, seconds: Short, has_stop: Bool, is_south: Bool }
+
+test "credits cover only time when many were offline, and no second twice" (
+  visits: List<Visit>,
+  restart: Short,
+  subscribers: Few,
+  window_seconds: Short,
+) {
+  all = visits.sorted_by(visit => visit.start).map(visit => {
+    end = 3 * visit.start + visit.seconds
+    last = if visit.has_stop { stop(end, visit.seconds, 0) } else { interim(end, visit.seconds, 0) }
+    session([last], [3 * restart], visit.who.name, if visit.is_south { "south" } else { "north" })
+  })
+
+  var credited = Set<(Text, Time)>()
+  for outage in find(all, Thresholds { subscribers, window_seconds, min_seconds: 0 }) {
+    credited_before = credited.size
+    for now in outage.start..outage.end {
+      offline = outage.affected.filter(own => own.from <= now < (own.until else outage.end))
+      expect offline.count(own => own.router == outage.router) >= subscribers
+      for own in offline {
+        expect not all.any(
+          open => open.subscriber == own.subscriber and open.start() <= now < open.end()
+        )
+        expect not credited.has((own.subscriber, now))
+        credited.add((own.subscriber, now))
+      }
+    }
+
+    expect outage.affected.sum(own => outage.seconds_offline(own))
+      == credited.size - credited_before
+  }
 }
