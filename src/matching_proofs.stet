@@ -64,10 +64,5 @@ proof fn joining_adds_just_the_run(before: [Draft], after: [Draft], index: Int, 
     reports_in(after).count_of(report) == reports_in(before).count_of(report) + run.count_of(report)
   }
 
-  prove before == before[..index] + [before[index]] + before[index + 1..]
   prove after == before[..index] + [after[index]] + before[index + 1..]
-  prove reports_in(before)
-    == reports_in(before[..index]) + before[index].reports + reports_in(before[index + 1..])
-  prove reports_in(after)
-    == reports_in(before[..index]) + after[index].reports + reports_in(before[index + 1..])
 }

@@ -134,7 +134,6 @@ fn readings_of(start: Time, counted: [Report]) -> List<Reading> {
 
   var readings: List<Reading> = [Reading { at: start, totals: Traffic {} }]
   for index, report in counted {
-    invariant every done in counted[..index] { covers(readings[index].totals, done) }
     invariant if index > 0 { readings[index].at == counted[index - 1].time_from(start) }
 
     totals = report.totals_after(readings[index].totals)

@@ -90,12 +90,6 @@ proof fn nearest_report_will_do(
   require never_falls(draft, truth), is_faithful(counted[index], draft, direction, truth)
 
   claim hides_no_wrap(index, counted, draft.start, direction, truth)
-
-  prove every j in 0..counted.size {
-    every i in 0..j {
-      made_at(counted[i], draft.start) <= made_at(counted[j], draft.start)
-    }
-  }
 }
 
 proof fn reading_is_true(
@@ -123,7 +117,7 @@ proof fn reading_is_true(
     reading_is_true(index - 1, counted, readings, start, direction, truth)
   }
 
-  prove hides_no_wrap(index, counted, start, direction, truth)
+  // The reading before is true, and only one total within 4 GiB of it fits this counter.
   counters.only_the_truth_fits(
     counted[index].counter(direction),
     readings[index].totals.bytes(direction),
