@@ -48,6 +48,14 @@ pub fn Report.totals_after(self, totals: Traffic) -> Traffic {
 // A copy may be dated by when it was sent again, so it's known by its contents. Reports that count
 // no bytes, such as Starts, look alike in different sessions, and so need the same time too.
 pub fn Report.repeats(self, original: Report) -> Bool {
+  // A repeat differs only in its date, and a later copy that counts any bytes always is one.
+  spec is_copy = self == Report { ..original, at: @at, is_dated: @is_dated }
+  claim if result { is_copy }
+  claim if self == original { result }
+  claim if is_copy and @at > original.at {
+    result == (@upload.octets + @upload.gigawords + @download.octets + @download.gigawords > 0)
+  }
+
   has_bytes = @upload.stated() > 0 or @download.stated() > 0
   comes_after = if @at == original.at {
     original.is_dated or not @is_dated

@@ -11,6 +11,11 @@ pub fn daily_shares(session: Session, local: Zone) -> List<Share> {
   claim result.sum(share => share.used.upload) == session.totals().upload
   claim result.sum(share => share.used.download) == session.totals().download
 
+  // There's a share for each day in turn, from the one on which the session began.
+  claim result.size > 0
+    and result[0].day == local.to_local(Moment.from_seconds(session.start())).date
+  claim every index in 1..result.size { result[index - 1].day.plus_days(1) == result[index].day }
+
   // The shares up to each day come to what the session had used when that day ended.
   claim every index, share in result {
     every direction: Direction {
@@ -22,6 +27,9 @@ pub fn daily_shares(session: Session, local: Zone) -> List<Share> {
   var shares = List<Share>(), shared = Traffic {}
   var day = local.to_local(Moment.from_seconds(session.start())).date
   loop {
+    invariant (shares.first()?.day else day)
+      == local.to_local(Moment.from_seconds(session.start())).date
+    invariant if shares.last() is some(last) { last.day.plus_days(1) == day }
     invariant shares.sum(share => share.used.upload) == shared.upload
     invariant shares.sum(share => share.used.download) == shared.download
     invariant every direction: Direction {
