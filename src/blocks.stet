@@ -140,8 +140,12 @@ fn Block.text(self, attribute: Attribute) -> Str? { (try @values[Int(attribute)]
 
 // Returns none if the value has lost one of its quotes.
 fn decode(written: [u8]) -> Text? {
-  if written.strip_prefix("\"") is some(rest) { return text_of(try unquote(rest)) }
-  if written.ends_with("\"") { none } else { text_of(written) }
+  rest = written.strip_prefix("\"") else {
+    return if written.ends_with("\"") { none } else { text_of(written) }
+  }
+
+  quoted = try rest.strip_suffix("\"")
+  if quoted.has('\\') { text_of(try unescape(quoted)) } else { text_of(quoted) }
 }
 
 // Bytes that aren't UTF-8 are read as Latin-1, so that "joão" keeps his name on an older system.
@@ -152,9 +156,9 @@ fn text_of(bytes: [u8]) -> Text {
   text
 }
 
-// Reads what follows an opening quote. Returns none unless it ends with the closing one.
-fn unquote(quoted: [u8]) -> List<u8>? {
-  var bytes = List<u8>(), rest = try quoted.strip_suffix("\"")
+// Reads what's between the quotes. Returns none if the closing one was escaped.
+fn unescape(quoted: [u8]) -> List<u8>? {
+  var bytes = List<u8>(), rest = quoted
   while rest.cut('\\') is (plain, some(escape)) {
     bytes.extend(plain)
     if octal_byte(escape) is some(byte) {
