@@ -5,6 +5,13 @@
 - **Where does a day end?** For now at midnight in America/Sao_Paulo. Brazil has four time zones, so `--zone` changes it.
 - **What do the logs look like?** There was no sample, so they're taken to be FreeRADIUS "detail" files.
 - **Does every router send Gigawords?** Without them, a counter that falls is taken to have wrapped once. A counter that was reset looks the same, and a second wrap between two reports can't be seen.
+- **Can a router's dates be trusted outright?** For now they aren't, since a report may be dated by when it was sent again. So when one subscriber gets the same id again, or a report is very late, some logs can be read in two ways, and a wrong guess breaks rule 1, 3 or 4:
+  - A new session with no confirmed Start is joined to an earlier one that it fits, and loses usage. If it has neither dates nor Gigawords, that can add a false wrap instead.
+  - An undated report may be taken for another session's if it's so late that it seems to begin after a restart or after the id's next use, or if it fits between two reports of a session from the hour before.
+  - An undated Start that's late or repeated opens a session if it follows a restart, or is exactly as late as another report. A late or repeated Accounting-On with no date looks like a restart.
+  - Two Starts within 5 seconds, with no Stop between them, are one session.
+  - A report with no Acct-Session-Time goes with the reports before it, even across a restart.
+- **Does every block end with a blank line?** For now it needn't. So a block that's cut exactly between two lines is used, if what's left is valid. A changed letter or digit can't be seen either.
 
 ## Rules that must always hold
 1. A repeated or late report never adds usage twice.
@@ -26,7 +33,7 @@
 - Upload is the router's input, and download its output.
 - A report that counts some bytes is a repeat if it differs from another only in its time.
 - A session starts at the earliest time that any of its reports implies, even if that's before the logs begin. Each report's time is that start plus its Acct-Session-Time, if it has one.
-- A reused id is a new session if it began after the last one's last report, and either its Start is confirmed by another report or a restart, or its reports can't fit an earlier session. So a lone Start is taken for a repeat, and reports that fit an earlier session are taken as late. A repeated Start that's exactly as late as a new report looks like a new session, unless their times say that they were delayed.
+- A reused id is a new session if it began after the last one's last report, and either its Start is confirmed by another report or a restart, or its reports can't fit an earlier session. So a lone Start is taken for a repeat, and reports that fit an earlier session are taken as late.
 - A late report goes to the latest session that it fits, unless one that began within the hour before already spans it with no new wrap. An Accounting-On that came after the report's session seems to have begun may be a repeat, so it keeps the report out of a session only if a wrap would be added.
 - Reports that began after a session's last one aren't taken as its late ones, if that would bill more than keeping them apart and there's a sign that they're new: they have an Acct-Delay-Time or a believed Event-Timestamp, either side has Gigawords, or both have an update of one age with different counts. After a restart, that last sign is enough by itself.
 - A report with no User-Name goes to whoever had its id. If nobody did, its usage is listed under a blank name, and it's left out of outages.
