@@ -41,6 +41,19 @@ test "two counts from the same second don't make a wrap" {
   expect session([interim(600, 600, 80), interim(601, 600, 79)]).totals().download == 80
 }
 
+test "a Stop that counts less than an update of its second doesn't make a wrap" {
+  expect session([interim(600, 600, 80), stop(600, 600, 79)]).totals().download == 80
+}
+
+test "a wrap between two reports of one second is counted once" {
+  closed = session([
+    interim(300, 300, 4_000_000_000),
+    interim(600, 600, gigaword - 6),
+    interim(600, 600, gigaword + 5),
+  ])
+  expect closed.totals().download == gigaword + 5
+}
+
 test "Gigawords may be left out until they're above zero" {
   over = counters.Counter { gigawords: 3, octets: 20, has_gigawords: true }
   closed = session([interim(300, 300, 50), Report { ..stop(600, 600, 0), download: over }])
