@@ -1,15 +1,16 @@
 // The proof that a whole session has the router's true count. Throughout, `truth` gives how many
-// bytes had really passed in one direction at each time.
+// bytes had really passed in one direction when each report was made.
 part of sessions
 
-// This holds however often the counter wraps, and whichever of the reports have Gigawords.
+// This holds however often the counter wraps, whichever of the reports have Gigawords, and in
+// whatever order those of one second were made.
 pub proof fn a_session_has_its_true_count(
   draft: Draft,
   router: Str,
   id: Str,
   restarts: [Time],
   direction: Direction,
-  truth: fn(Time) -> Int,
+  truth: fn(Report) -> Int,
 ) {
   require draft.reports.all(report => report.time_from(draft.start) >= draft.start)
   require not draft.reports.is_empty()
@@ -17,7 +18,13 @@ pub proof fn a_session_has_its_true_count(
   require every report in draft.reports { is_faithful(report, draft, direction, truth) }
 
   claim if draft.close(router, id, restarts) returns session {
-    session.totals().bytes(direction) == truth(session.end())
+    billed = session.totals().bytes(direction)
+    (any last in draft.reports {
+      made_at(last, draft.start) == session.end() and billed == truth(last)
+    })
+      and every report in draft.reports {
+        if made_at(report, draft.start) <= session.end() { truth(report) <= billed }
+      }
   }
 
   if draft.close(router, id, restarts) returns session {
@@ -32,27 +39,29 @@ pub proof fn a_session_has_its_true_count(
   }
 }
 
-spec fn never_falls(draft: Draft, truth: fn(Time) -> Int) -> Bool {
+spec fn never_falls(draft: Draft, truth: fn(Report) -> Int) -> Bool {
   every first in draft.reports {
-    every second in draft.reports {
-      (earlier, later) = (made_at(first, draft.start), made_at(second, draft.start))
-      if earlier <= later { 0 <= truth(earlier) <= truth(later) }
+    truth(first) >= 0 and every second in draft.reports {
+      if made_at(first, draft.start) < made_at(second, draft.start) {
+        truth(first) <= truth(second)
+      }
     }
   }
 }
 
-// Without Gigawords, under 4 GiB must have passed since the session's start or an earlier report.
+// Without Gigawords, under 4 GiB must have passed since the session's start or an earlier second's
+// report.
 spec fn is_faithful(
   report: Report,
   draft: Draft,
   direction: Direction,
-  truth: fn(Time) -> Int,
+  truth: fn(Report) -> Int,
 ) -> Bool {
   at = made_at(report, draft.start)
   counter = report.counter(direction)
-  counter.shows(truth(at))
-    and (counter.has_gigawords or truth(at) < gigaword or any other in draft.reports {
-      made_at(other, draft.start) < at and truth(at) < truth(made_at(other, draft.start)) + gigaword
+  counter.shows(truth(report))
+    and (counter.has_gigawords or truth(report) < gigaword or any other in draft.reports {
+      made_at(other, draft.start) < at and truth(report) < truth(other) + gigaword
     })
 }
 
@@ -62,12 +71,12 @@ spec fn hides_no_wrap(
   counted: [Report],
   start: Time,
   direction: Direction,
-  truth: fn(Time) -> Int,
+  truth: fn(Report) -> Int,
 ) -> Bool {
   require 0 <= index < counted.size
 
-  before = if index == 0 { 0 } else { truth(made_at(counted[index - 1], start)) }
-  now = truth(made_at(counted[index], start))
+  before = if index == 0 { 0 } else { truth(counted[index - 1]) }
+  now = truth(counted[index])
   counter = counted[index].counter(direction)
   counter.shows(now) and before <= now and (counter.has_gigawords or now < before + gigaword)
 }
@@ -77,7 +86,7 @@ proof fn nearest_report_will_do(
   counted: [Report],
   draft: Draft,
   direction: Direction,
-  truth: fn(Time) -> Int,
+  truth: fn(Report) -> Int,
 ) {
   require 0 <= index < counted.size, is_in_order(draft.start, counted)
   require every report in draft.reports {
@@ -98,7 +107,7 @@ proof fn reading_is_true(
   readings: [Reading],
   start: Time,
   direction: Direction,
-  truth: fn(Time) -> Int,
+  truth: fn(Report) -> Int,
 ) {
   require 0 <= index < counted.size,
     readings.size == counted.size + 1,
@@ -111,7 +120,7 @@ proof fn reading_is_true(
   require every i in 0..counted.size { hides_no_wrap(i, counted, start, direction, truth) }
   decreases index
 
-  claim readings[index + 1].totals.bytes(direction) == truth(made_at(counted[index], start))
+  claim readings[index + 1].totals.bytes(direction) == truth(counted[index])
 
   if index > 0 {
     reading_is_true(index - 1, counted, readings, start, direction, truth)
@@ -122,6 +131,6 @@ proof fn reading_is_true(
     counted[index].counter(direction),
     readings[index].totals.bytes(direction),
     readings[index + 1].totals.bytes(direction),
-    truth(made_at(counted[index], start)),
+    truth(counted[index]),
   )
 }
