@@ -26,6 +26,10 @@ pub fn Traffic.minus(self, other: Traffic) -> Traffic {
   Traffic { upload: @upload - other.upload, download: @download - other.download }
 }
 
+pub fn Traffic.at_least(self, other: Traffic) -> Traffic {
+  Traffic { upload: max(@upload, other.upload), download: max(@download, other.download) }
+}
+
 pub fn Traffic.is_within(self, other: Traffic) -> Bool {
   @upload <= other.upload and @download <= other.download
 }
@@ -57,7 +61,7 @@ pub spec fn Counter.leads(self, from: Int, to: Int) -> Bool {
   if @octets == 0 { to == from } else { to % gigaword == @octets and from <= to < from + gigaword }
 }
 
-// Returns a session's total once this counter is read, given its total at the report before.
+// Returns a session's total once this counter is read, given its total at an earlier report.
 pub fn Counter.total_after(self, total: ByteCount) -> ByteCount {
   claim result >= total, result >= @least_total(), @leads(total, result)
   claim if @has_gigawords { result == max(total, @stated()) }

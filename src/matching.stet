@@ -298,7 +298,8 @@ fn adds_a_wrap(draft: Draft, merged: Draft) -> Bool {
   not tally(merged, end).inferred.is_within(tally(draft, end).inferred)
 }
 
-// What a session's counters come to, if they're read as one story.
+// What a session's counters come to, if they're read as one story. Unlike a bill, this takes a fall
+// within one second for a wrap too, since that's a sign of two sessions.
 data Tally {
   totals: Traffic,
   inferred: Traffic,  // The bytes of the wraps that had to be supposed.

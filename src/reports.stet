@@ -33,11 +33,7 @@ pub spec fn Report.counter(self, direction: Direction) -> Counter {
   }
 }
 
-pub spec fn Report.leads(self, from: Traffic, to: Traffic) -> Bool {
-  @upload.leads(from.upload, to.upload) and @download.leads(from.download, to.download)
-}
-
-// Returns a session's totals once this report is read, given its totals at the report before.
+// Returns a session's totals once this report is read, given its totals at an earlier report.
 pub fn Report.totals_after(self, totals: Traffic) -> Traffic {
   Traffic {
     upload: @upload.total_after(totals.upload),

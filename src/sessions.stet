@@ -98,7 +98,7 @@ pub fn Draft.counted_reports(self) -> List<Report> {
     }
   }
 
-  // Within one second the lower count goes first, or it would look like a wrap.
+  // Within one second the lower count goes first, as it's likelier to have been made first.
   var counted = @reports.sorted_by(
     report => (report.time_from(@start), report.kind is :stop, report.upload, report.download)
   )
@@ -121,6 +121,19 @@ spec fn is_in_order(start: Time, counted: [Report]) -> Bool {
   every i in 1..counted.size { made_at(counted[i - 1], start) <= made_at(counted[i], start) }
 }
 
+// Returns the position of the first report that was made in the same second as this one.
+spec fn first_of_second(index: Int, counted: [Report], start: Time) -> Int {
+  require 0 <= index < counted.size
+  claim 0 <= result <= index, made_at(counted[result], start) == made_at(counted[index], start)
+  claim result == 0 or made_at(counted[result - 1], start) != made_at(counted[index], start)
+
+  if index == 0 or made_at(counted[index - 1], start) != made_at(counted[index], start) {
+    return index
+  }
+
+  first_of_second(index - 1, counted, start)
+}
+
 fn readings_of(start: Time, counted: [Report]) -> List<Reading> {
   proved require is_in_order(start, counted), counted.size > 0, counted[0].time_from(start) >= start
 
@@ -128,19 +141,36 @@ fn readings_of(start: Time, counted: [Report]) -> List<Reading> {
   claim result[counted.size].at == counted[counted.size - 1].time_from(start)
   claim is_backed_by(result[counted.size].totals, counted)
   claim every report in counted { covers(result[counted.size].totals, report) }
-  claim every index, report in counted {
-    report.leads(result[index].totals, result[index + 1].totals)
-  }
+  claim every index in 0..counted.size { is_read(index, counted, result, start) }
 
   var readings: List<Reading> = [Reading { at: start, totals: Traffic {} }]
+  var settled = Traffic {}  // The totals before the current second.
   for index, report in counted {
+    invariant readings.size == index + 1
     invariant if index > 0 { readings[index].at == counted[index - 1].time_from(start) }
+    invariant settled
+      == readings[if index == 0 { 0 } else { first_of_second(index - 1, counted, start) }].totals
+    invariant settled.is_within(readings[index].totals)
+    invariant every done in 0..index { is_read(done, counted, readings, start) }
 
-    totals = report.totals_after(readings[index].totals)
-    readings.push(Reading { at: report.time_from(start), totals })
+    // Nothing says which report of one second came first, so none of them shows a wrap of another.
+    at = report.time_from(start)
+    previous = readings[index]
+    if at > previous.at { settled = previous.totals }
+    readings.push(Reading { at, totals: report.totals_after(settled).at_least(previous.totals) })
   }
 
   readings
+}
+
+// The reading after a report has what its counters add to the totals from before its second.
+spec fn is_read(index: Int, counted: [Report], readings: [Reading], start: Time) -> Bool {
+  require 0 <= index < counted.size, index + 1 < readings.size
+
+  settled = readings[first_of_second(index, counted, start)].totals
+  counted[index].totals_after(settled) returns _
+    and readings[index + 1].totals
+      == counted[index].totals_after(settled).at_least(readings[index].totals)
 }
 
 // Unless a wrap had to be inferred, the router itself reported at least these totals.

@@ -36,6 +36,7 @@ pub proof fn a_session_has_its_true_count(
     }
 
     reading_is_true(counted.size - 1, counted, session.readings, draft.start, direction, truth)
+    highest_is_last(counted, draft, truth)
   }
 }
 
@@ -65,7 +66,21 @@ spec fn is_faithful(
     })
 }
 
-// The same, but measured from the report just before, which is how the counters are read.
+// Returns the highest true count among the first `size` reports.
+spec fn highest(size: Int, counted: [Report], truth: fn(Report) -> Int) -> Int {
+  require 0 <= size <= counted.size
+  claim result >= 0, every index in 0..size { truth(counted[index]) <= result }
+  claim result == 0 or any index in 0..size { truth(counted[index]) == result }
+
+  if size == 0 {
+    0
+  } else {
+    max(highest(size - 1, counted, truth), truth(counted[size - 1]))
+  }
+}
+
+// As `is_faithful`, but measured from the last second that had a report, which is how the counters
+// are read.
 spec fn hides_no_wrap(
   index: Int,
   counted: [Report],
@@ -75,10 +90,20 @@ spec fn hides_no_wrap(
 ) -> Bool {
   require 0 <= index < counted.size
 
-  before = if index == 0 { 0 } else { truth(counted[index - 1]) }
+  before = highest(first_of_second(index, counted, start), counted, truth)
   now = truth(counted[index])
   counter = counted[index].counter(direction)
   counter.shows(now) and before <= now and (counter.has_gigawords or now < before + gigaword)
+}
+
+proof fn highest_is_last(counted: [Report], draft: Draft, truth: fn(Report) -> Int) {
+  require counted.size > 0, is_in_order(draft.start, counted), never_falls(draft, truth)
+  require every report in counted { draft.reports.has(report) }
+
+  claim any last in draft.reports {
+    made_at(last, draft.start) == made_at(counted[counted.size - 1], draft.start)
+      and highest(counted.size, counted, truth) == truth(last)
+  }
 }
 
 proof fn nearest_report_will_do(
@@ -112,25 +137,30 @@ proof fn reading_is_true(
   require 0 <= index < counted.size,
     readings.size == counted.size + 1,
     readings[0].totals == Traffic {}
-  require every i, report in counted {
-    report.counter(direction)
-      .leads(readings[i].totals.bytes(direction), readings[i + 1].totals.bytes(direction))
-  }
-
+  require every i in 0..counted.size { is_read(i, counted, readings, start) }
   require every i in 0..counted.size { hides_no_wrap(i, counted, start, direction, truth) }
   decreases index
 
-  claim readings[index + 1].totals.bytes(direction) == truth(counted[index])
+  claim readings[index + 1].totals.bytes(direction) == highest(index + 1, counted, truth)
 
   if index > 0 {
     reading_is_true(index - 1, counted, readings, start, direction, truth)
   }
 
-  // The reading before is true, and only one total within 4 GiB of it fits this counter.
-  counters.only_the_truth_fits(
-    counted[index].counter(direction),
-    readings[index].totals.bytes(direction),
-    readings[index + 1].totals.bytes(direction),
-    truth(counted[index]),
-  )
+  // The reading before this second is true, and the true count is within 4 GiB of it.
+  first = first_of_second(index, counted, start)
+  if first > 0 {
+    reading_is_true(first - 1, counted, readings, start, direction, truth)
+  }
+
+  counter = counted[index].counter(direction)
+  settled = readings[first].totals
+  if counted[index].totals_after(settled) returns own {
+    counters.only_the_truth_fits(
+      counter,
+      settled.bytes(direction),
+      own.bytes(direction),
+      truth(counted[index]),
+    )
+  }
 }
