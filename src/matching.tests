@@ -126,6 +126,21 @@ test "a late Accounting-On still keeps sessions apart, if joining them would add
   expect outline(first + second, [1100]) == [(0, 600, 50), (1000, 2200, 90)]
 }
 
+fn with_gigawords(report: Report) -> Report {
+  Report { ..report, download: Counter { ..report.download, has_gigawords: true } }
+}
+
+test "a Stop that was sent again with a new age makes nothing count twice" {
+  ended: List<Report> = [start(0), stop(600, 600, 80)]
+  expect outline(ended + [stop(610, 610, 80), interim(9000, 300, 50)]) == [(0, 600, 80)]
+  expect outline(ended + [stop(9000, 610, 80)]) == [(0, 600, 80)]
+}
+
+test "a counter that fell earlier doesn't make a late Stop count twice" {
+  sent = [start(0), interim(300, 300, 50), interim(600, 600, 40), stop(9000, 900, 80)]
+  expect outline(sent.map(report => with_gigawords(report))) == [(0, 900, 80)]
+}
+
 test "subscribers who share an id are kept apart, and a report with no name joins one of them" {
   delivered = [
     stop(600, 600, 80),
