@@ -203,6 +203,40 @@ test "however late or often its reports come, a session has its true count" (
   expect outline(delivered + starts + [start(0)]) == [(0, age, total)]
 }
 
+// A punctual report that may say anything, so counts may fall, and reports may follow a Stop.
+data Odd { seconds: u8, bytes: u8, is_stop: Bool, has_gigawords: Bool }
+type Odds = List<Odd> where it.size <= 12
+
+// Each report comes at least 2 seconds after the one before, which leaves room for another.
+fn odd_session(odds: [Odd]) -> List<Report> {
+  var sent: List<Report> = [start(0)], age = 0
+  for odd in odds {
+    age += 2 + Int(odd.seconds)
+    bytes = 1 + Int(odd.bytes)
+    report = if odd.is_stop { stop(age, age, bytes) } else { interim(age, age, bytes) }
+    sent.push(if odd.has_gigawords { with_gigawords(report) } else { report })
+  }
+
+  sent
+}
+
+test "however odd a session is, a report that agrees with the one before may be late" (
+  odds: Odds,
+  delay: u16,
+) {
+  sent = odd_session(odds)
+  for index, before in sent {
+    // After a session's Stop and all its reports, an update is as likely to be from the next one.
+    is_ended = index == sent.size - 1 and odds.any(odd => odd.is_stop)
+    if is_ended and before.kind is :interim { continue }
+
+    age = if before.kind is :start { 0 } else { before.at + 1 }
+    punctual = Report { ..before, at: age, age: u32(age) }
+    late = Report { ..punctual, at: age + delay }
+    expect outline(sent + [late]) == outline(sent + [punctual])
+  }
+}
+
 const histories_per_seed = 40
 
 fn rebuilt_from(history: History) -> List<Outline> {
