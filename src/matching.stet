@@ -219,14 +219,11 @@ fn spans(draft: Draft, run: Draft) -> Bool {
 }
 
 // Returns true if the run could be late reports of this session: together they go on past no Stop
-// or restart, and their counters tell one story.
+// or restart, and their counters tell one story. What's odd in just one of them is no evidence.
 fn can_hold(draft: Draft, run: Draft, restarts: [Time]) -> Bool {
-  if have_different_stops(draft, run) { return false }
+  if is_parted_by_a_stop(draft, run) { return false }
   merged = joined(draft, run)
   end = last_report_time(merged)
-  if merged.reports.any(report => report.kind is :stop and report.time_from(draft.start) < end) {
-    return false
-  }
 
   // A restart that came after the run began may only be a repeated Accounting-On.
   outlasts_restart = next_restart(draft, restarts) is some(at) and at < end
@@ -236,7 +233,30 @@ fn can_hold(draft: Draft, run: Draft, restarts: [Time]) -> Bool {
   // A late report can reveal a wrap. Across a restart, though, a reused id is the likelier cause.
   if (outlasts_restart or is_after_restart) and adds_a_wrap(draft, merged) { return false }
   if seems_new(run, draft) and costs_more_joined(draft, run) { return false }
-  not tally(merged).has_fallen
+  falls = tally(merged).falls
+  falls == 0 or falls <= tally(draft).falls + tally(run).falls
+}
+
+fn is_parted_by_a_stop(draft: Draft, run: Draft) -> Bool {
+  draft_stop = draft.reports.first_where(report => report.kind is :stop)
+  run_stop = run.reports.first_where(report => report.kind is :stop)
+  if draft_stop is some(first) and run_stop is some(second) {
+    if draft.reports.any(report => is_same_stop(report, second)) { return false }
+
+    // Sessions that a router's time limit ends all have the same age, so only their counts differ.
+    if have_different_counts(first, second) { return true }
+  }
+
+  overrun = last_report_time(Draft { ..run, start: draft.start }) - last_report_time(draft)
+  (draft_stop is not none and overrun > 0) or (run_stop is not none and overrun < 0)
+}
+
+// A router may work out the age afresh each time that it sends a Stop.
+fn is_same_stop(report: Report, stop: Report) -> Bool {
+  report.kind is :stop
+    and report.has_bytes()
+    and report.upload == stop.upload
+    and report.download == stop.download
 }
 
 // Two sessions' 32-bit counters can always be read as one, by supposing enough wraps. That isn't
@@ -264,13 +284,6 @@ fn costs_more_joined(draft: Draft, run: Draft) -> Bool {
 
 fn joined(draft: Draft, run: Draft) -> Draft {
   Draft { ..draft, reports: draft.reports + run.reports }
-}
-
-// Sessions that a router's time limit ends all have the same age, so only their counts differ.
-fn have_different_stops(draft: Draft, run: Draft) -> Bool {
-  first = draft.reports.first_where(report => report.kind is :stop) else return false
-  second = run.reports.first_where(report => report.kind is :stop) else return false
-  have_different_counts(first, second)
 }
 
 // A router updates each of its sessions at the same ages.
@@ -303,23 +316,30 @@ fn adds_a_wrap(draft: Draft, merged: Draft) -> Bool {
 data Tally {
   totals: Traffic,
   inferred: Traffic,  // The bytes of the wraps that had to be supposed.
-  has_fallen: Bool,   // A counter with Gigawords went down.
+  falls: Int,         // At how many reports a counter with Gigawords went down.
 }
 
 fn tally(draft: Draft, until: Time = Int.max_value()) -> Tally {
-  var totals = Traffic {}, inferred = Traffic {}, has_fallen = false
+  var totals = Traffic {}, shown = Traffic {}, inferred = Traffic {}, falls = 0
   for report in draft.counted_reports() {
     if report.time_from(draft.start) > until { break }
-    if is_below(report.upload, totals.upload) or is_below(report.download, totals.download) {
-      has_fallen = true
+    if is_below(report.upload, shown.upload) or is_below(report.download, shown.download) {
+      falls += 1
     }
 
+    shown.upload = shown_bytes(report.upload, shown.upload)
+    shown.download = shown_bytes(report.download, shown.download)
     totals = report.totals_after(totals)
     inferred.upload = max(inferred.upload, inferred_bytes(report.upload, totals.upload))
     inferred.download = max(inferred.download, inferred_bytes(report.download, totals.download))
   }
 
-  Tally { totals, inferred, has_fallen }
+  Tally { totals, inferred, falls }
+}
+
+// Unlike a total, this follows a counter down, so that one fall is counted once.
+fn shown_bytes(counter: Counter, before: ByteCount) -> ByteCount {
+  if is_below(counter, before) { counter.stated() } else { counter.total_after(before) }
 }
 
 fn inferred_bytes(counter: Counter, total: ByteCount) -> ByteCount {

@@ -26,6 +26,8 @@ pub fn Report.time_from(self, start: Time) -> Time {
   if @age is some(age) { start + Int(age) } else { @at }
 }
 
+pub fn Report.has_bytes(self) -> Bool { @upload.stated() > 0 or @download.stated() > 0 }
+
 pub spec fn Report.counter(self, direction: Direction) -> Counter {
   match direction {
     :upload => @upload
@@ -52,11 +54,10 @@ pub fn Report.repeats(self, original: Report) -> Bool {
     result == (@upload.octets + @upload.gigawords + @download.octets + @download.gigawords > 0)
   }
 
-  has_bytes = @upload.stated() > 0 or @download.stated() > 0
   comes_after = if @at == original.at {
     original.is_dated or not @is_dated
   } else {
-    has_bytes and @at > original.at
+    @has_bytes() and @at > original.at
   }
 
   @subscriber == original.subscriber
