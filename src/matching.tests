@@ -20,6 +20,10 @@ test "a late report joins its session, even after a restart" {
   expect outline([start(9000), stop(600, 600, 80)]) == [(0, 600, 80)]
 }
 
+test "a late Stop from the second of a shutdown joins a session that was dated a second late" {
+  expect outline([start(1), interim(301, 300, 50), stop(2000, 600, 80)], [600]) == [(1, 601, 80)]
+}
+
 test "a late Stop from the same second as the last update joins its session" {
   expect outline([start(0), interim(300, 300, 50), stop(9000, 300, 51)]) == [(0, 300, 51)]
 }
