@@ -241,6 +241,27 @@ test "however odd a session is, a report that agrees with the one before may be 
   }
 }
 
+type Lag = Int where 0 <= it <= 5
+
+test "any report from before a restart may be late, though the others lag by seconds" (
+  intervals: List<u8>,
+  punctual_count: u8,
+  lag: Lag,
+  until_restart: u8,
+  delay: u16,
+  has_stop: Bool,
+) {
+  var delivered: List<Report> = [start(lag)], age = 0
+  for index, interval in intervals {
+    age += 1 + Int(interval)
+    at = age + lag + if index < punctual_count { 0 } else { Int(delay) }
+    is_stop = has_stop and index == intervals.size - 1
+    delivered.push(if is_stop { stop(at, age, age) } else { interim(at, age, age) })
+  }
+
+  expect outline(delivered, [age + until_restart]) == [(lag, lag + age, age)]
+}
+
 const histories_per_seed = 40
 
 fn rebuilt_from(history: History) -> List<Outline> {
