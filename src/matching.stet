@@ -226,7 +226,7 @@ fn can_hold(draft: Draft, run: Draft, restarts: [Time]) -> Bool {
   end = last_report_time(merged)
 
   // A restart that came after the run began may only be a repeated Accounting-On.
-  outlasts_restart = next_restart(draft, restarts) is some(at) and at < end
+  outlasts_restart = next_restart(draft, restarts) is some(at) and at + slack_seconds < end
   is_after_restart = follows_restart(run, draft, restarts)
   if is_after_restart and (outlasts_restart or have_different_updates(draft, run)) { return false }
 
