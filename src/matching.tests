@@ -145,6 +145,11 @@ test "a counter that fell earlier doesn't make a late Stop count twice" {
   expect outline(sent.map(report => with_gigawords(report))) == [(0, 900, 80)]
 }
 
+test "a Stop with a zero for its age and bytes doesn't erase the session" {
+  delivered = [start(0), interim(300, 300, 50), stop(400, 0, 0), stop(460, 460, 80)]
+  expect outline(delivered) == [(0, 460, 80)]
+}
+
 test "subscribers who share an id are kept apart, and a report with no name joins one of them" {
   delivered = [
     stop(600, 600, 80),
