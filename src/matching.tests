@@ -246,6 +246,13 @@ test "however odd a session is, a report that agrees with the one before may be 
   }
 }
 
+test "a Stop of all zeros changes no usage, whenever it comes" (odds: Odds, at: u8, delay: u16) {
+  var sent = odd_session(odds.filter(odd => not odd.is_stop))
+  last = sent[sent.size - 1]
+  sent.push(Report { ..last, kind: :stop, at: last.at + 1 + delay, age: u32(last.at + 1) })
+  expect outline(sent + [stop(at, 0, 0)]).sum(each => each.2) == outline(sent).sum(each => each.2)
+}
+
 type Lag = Int where 0 <= it <= 5
 
 test "any report from before a restart may be late, though the others lag by seconds" (

@@ -67,6 +67,11 @@ pub fn Draft.close(self, router: Str, id: Str, restarts: [Time]) -> Session {
     if report.time_from(@start) <= result.end() { covers(result.totals(), report) }
   }
 
+  // Only a Stop that has counted some time or bytes can make a session lose any.
+  claim (any stop in @reports {
+    stop.kind is :stop and (stop.age != 0 or stop.upload.stated() + stop.download.stated() > 0)
+  }) or every report in @reports { covers(result.totals(), report) }
+
   claim result.readings == readings_of(@start, @counted_reports())
 
   counted = @counted_reports()
