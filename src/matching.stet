@@ -238,8 +238,8 @@ fn can_hold(draft: Draft, run: Draft, restarts: [Time]) -> Bool {
 }
 
 fn is_parted_by_a_stop(draft: Draft, run: Draft) -> Bool {
-  draft_stop = draft.reports.first_where(report => report.kind is :stop)
-  run_stop = run.reports.first_where(report => report.kind is :stop)
+  draft_stop = stop_of(draft)
+  run_stop = stop_of(run)
   if draft_stop is some(first) and run_stop is some(second) {
     if draft.reports.any(report => is_same_stop(report, second)) { return false }
 
@@ -249,6 +249,11 @@ fn is_parted_by_a_stop(draft: Draft, run: Draft) -> Bool {
 
   overrun = last_report_time(Draft { ..run, start: draft.start }) - last_report_time(draft)
   (draft_stop is not none and overrun > 0) or (run_stop is not none and overrun < 0)
+}
+
+fn stop_of(draft: Draft) -> read Report? {
+  is_instant = draft.reports.all(report => report.time_from(draft.start) == draft.start)
+  draft.reports.first_where(report => report.is_final() or (is_instant and report.kind is :stop))
 }
 
 // A router may work out the age afresh each time that it sends a Stop.

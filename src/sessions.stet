@@ -44,18 +44,24 @@ pub fn Draft.close(self, router: Str, id: Str, restarts: [Time]) -> Session {
 
   claim result.router == router, result.id == id, result.subscriber == @subscriber
   claim result.start() == @start
-  claim result.is_complete() == @reports.any(report => report.kind is :stop)
 
-  // It ends at its first Stop if it has one, and otherwise at its last report.
+  // It's complete if it has a Stop that's final, or that no report came after.
+  claim result.is_complete() == any stop in @reports {
+    stop.is_final()
+      or (stop.kind is :stop
+        and every report in @reports { report.time_from(@start) <= stop.time_from(@start) })
+  }
+
+  // It ends at its first final Stop if it has one, and otherwise at its last report.
   claim any report in @reports {
     result.end() == report.time_from(@start) and result.is_complete() == (report.kind is :stop)
   }
 
   claim every report in @reports {
-    if report.kind is :stop { result.end() <= report.time_from(@start) }
+    if report.is_final() { result.end() <= report.time_from(@start) }
   }
 
-  claim if not result.is_complete() {
+  claim if not @reports.any(report => report.is_final()) {
     every report in @reports { report.time_from(@start) <= result.end() }
   }
 
@@ -85,7 +91,7 @@ pub fn Draft.close(self, router: Str, id: Str, restarts: [Time]) -> Session {
   Session { router, id, subscriber: @subscriber, readings: readings_of(@start, counted), ending }
 }
 
-// Returns the reports in the order that they were made, up to the second of the first Stop.
+// Returns the reports in the order that they were made, up to the second of the first final Stop.
 pub fn Draft.counted_reports(self) -> List<Report> {
   claim result.is_empty() == @reports.is_empty()
   claim every report in result { @reports.has(report) }
@@ -93,21 +99,26 @@ pub fn Draft.counted_reports(self) -> List<Report> {
   claim if result.last() is some(last) {
     every report in @reports {
       (if report.time_from(@start) <= last.time_from(@start) { result.has(report) })
-        and (if report.kind is :stop { last.time_from(@start) <= report.time_from(@start) })
+        and (if report.is_final() { last.time_from(@start) <= report.time_from(@start) })
     }
   }
 
   claim if result.last() is some(last) and last.kind is not :stop {
     every report in @reports {
-      report.kind is not :stop and report.time_from(@start) <= last.time_from(@start)
+      not report.is_final()
+        and (if report.kind is :stop { report.time_from(@start) < last.time_from(@start) })
     }
+  }
+
+  claim if result.last() is some(last) and not @reports.any(report => report.is_final()) {
+    every report in @reports { report.time_from(@start) <= last.time_from(@start) }
   }
 
   // Within one second the lower count goes first, as it's likelier to have been made first.
   var counted = @reports.sorted_by(
     report => (report.time_from(@start), report.kind is :stop, report.upload, report.download)
   )
-  if counted.find_where(report => report.kind is :stop) is some(first) {
+  if counted.find_where(report => report.is_final()) is some(first) {
     end = counted[first].time_from(@start)
     last =
       counted.find_last_where(report => report.kind is :stop and report.time_from(@start) == end)

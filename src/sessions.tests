@@ -33,6 +33,12 @@ test "a Stop is final, and comes after an update of the same second" {
   expect (closed.end(), closed.totals().download) == (600, 80)
 }
 
+test "a Stop of all zeros ends a session only if nothing comes after it" {
+  expect session([start(0), stop(0, 0, 0)]).is_complete()
+  going = session([start(0), stop(100, 0, 0), interim(300, 300, 50)])
+  expect (going.end(), going.is_complete()) == (300, false)
+}
+
 test "a copy of the Stop that lost its counters doesn't hide the whole one" {
   expect session([stop(600, 600, 0), stop(600, 600, 80)]).totals().download == 80
 }
