@@ -40,6 +40,11 @@ test "a block whose last line is cut short isn't used" {
   expect parse("{block}\nThu Ja") == [restart, :damaged(5, :cut_short)]
 }
 
+test "a block that breaks off between two lines, before its Timestamp, isn't used" {
+  stamped = "{block}\tTimestamp = {noon}\n"
+  expect parse("{stamped}\n{block}{stamped}") is [:event(_), :damaged(6, _), :event(_)]
+}
+
 test "a heading may have other words before its date" {
   expect parse("radius1 {block}Timestamp={noon}\n") == [restart]
 }
