@@ -123,6 +123,28 @@ test "a block that breaks off inside any line is reported, and the others are re
   }
 }
 
+// FreeRADIUS writes this as each block's last line.
+fn Sample.stamped(self) -> Text { @lines().join("") + "\tTimestamp = {noon}\n" }
+
+test "in a log with Timestamps, a block that breaks off at any byte is reported" (
+  first: Sample,
+  broken: Sample,
+  next: Sample,
+  chunk_size: ChunkSize,
+) {
+  before = first.stamped() + "\n"
+  whole = broken.stamped()
+  for size in 1..whole.size {
+    log = before + whole[..size]
+    expect parse(log, chunk_size) is [:event(_), :damaged(_, _)]
+    entries = parse(log + next.stamped(), chunk_size)
+    expect entries is [_, :damaged(line, _), _] and line == before.count("\n") + 1
+    expect (entries[0], entries[2]) == (first.entry(), next.entry())
+  }
+
+  expect parse(before + whole + next.stamped(), chunk_size) == entries_of([first, broken, next])
+}
+
 type Fault =
   | stray_line(before: u8)
   | lost_line_break(line: u8)
