@@ -31,6 +31,7 @@ pub type Damage =
   | stray_line
   | torn
   | cut_short
+  | unfinished
   | missing(Attribute)
   | invalid(Attribute)
   | conflicting(Attribute)
@@ -42,6 +43,7 @@ pub fn Damage.message(self) -> Text {
     :stray_line => "it has a line that isn't an attribute"
     :torn => "the next block begins in the middle of a line"
     :cut_short => "the log ends in the middle of a line"
+    :unfinished => "it breaks off before its Timestamp"
     :missing(attribute) => "it has no {attribute.label}"
     :invalid(attribute) => "its {attribute.label} is invalid"
     :conflicting(attribute) => "it has two values for {attribute.label}"
@@ -63,6 +65,8 @@ pub fn Block.set(edit self, label: [u8], written: [u8]) {
   if @text(attribute) is some(earlier) and earlier != value { fail Damage.conflicting(attribute) }
   @values[Int(attribute)] = value
 }
+
+pub fn Block.has_timestamp(self) -> Bool { @text(:timestamp) is not none }
 
 // Times that don't give their zone are read in `local`.
 pub fn Block.event(self, local: Zone) -> Event {

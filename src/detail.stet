@@ -17,6 +17,7 @@ pub type Parser {
   line_number: Int = 0,
   current: OpenBlock? = none,
   finished: List<Entry> = [],
+  expects_timestamp: Bool = false,
 }
 
 type OpenBlock { line: Int, block: Block, damage: Damage? = none }
@@ -50,7 +51,7 @@ pub fn Parser.finish(take self) -> List<Entry> {
     return [:damaged(@current?.line else (@line_number + 1), :cut_short)]
   }
 
-  @end_block()
+  @break_off_block()
   @finished
 }
 
@@ -109,7 +110,7 @@ fn Parser.is_heading(self, line: [u8]) -> Bool {
 }
 
 fn Parser.begin_block(edit self, heading: [u8]) {
-  @end_block()
+  @break_off_block()
   @current = OpenBlock { line: @line_number, block: Block(heading) }
 }
 
@@ -126,8 +127,19 @@ fn Parser.mark(edit self, damage: Damage) {
   if edit @current is some(open) { open.damage = open.damage else damage }
 }
 
+// Ends a block that has no blank line. A server that writes Timestamps writes them last, so in its
+// log such a block is whole only if it has one.
+fn Parser.break_off_block(edit self) {
+  if @expects_timestamp and @current is some(open) and not open.block.has_timestamp() {
+    @mark(:unfinished)
+  }
+
+  @end_block()
+}
+
 fn Parser.end_block(edit self) {
   open = @current.take() else return
+  if open.block.has_timestamp() { @expects_timestamp = true }
   @finished.push(open.entry(@local))
 }
 
