@@ -37,3 +37,7 @@ test "the server's clock is set back by the delay" {
   expect event_time(none, noon + 60, 60) == noon
   expect event_time(45, none, none) is none
 }
+
+test "a router that boots with its clock in 2000 isn't believed" {
+  expect event_time(earliest_credible + 30, noon, none) == noon
+}
