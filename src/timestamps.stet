@@ -13,6 +13,11 @@ fn is_credible(at: Time) -> Bool { earliest_credible <= at <= 0xffff_ffff }
 // Returns when a report was made, from the router's clock, the server's, and how long the router
 // says that it held the report. Returns none if neither clock is credible.
 pub fn event_time(router_time: Time?, received: Time?, delay: u32?) -> Time? {
+  // No router's clock can move a report over a year back, or 5 minutes on, from the server's time.
+  claim if received is some(logged) and 946_684_800 <= logged - (delay else 0) <= 0xffff_ffff {
+    result is some(made) and -365 * 86_400 <= made - (logged - (delay else 0)) <= 300
+  }
+
   by_router = if router_time is some(at) and is_credible(at) { router_time } else { none }
   arrival = received else return by_router
   by_server = arrival - Int(delay else 0)
