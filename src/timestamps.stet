@@ -6,6 +6,7 @@ import ./reports { Time }
 pub const earliest_credible: Time = 946_684_800
 
 const max_clock_error_seconds = 300
+const max_lateness_seconds = 365 * 86_400
 
 // RADIUS holds a time in 32 bits.
 fn is_credible(at: Time) -> Bool { earliest_credible <= at <= 0xffff_ffff }
@@ -24,9 +25,10 @@ pub fn event_time(router_time: Time?, received: Time?, delay: u32?) -> Time? {
   if not is_credible(by_server) { return by_router }
   stated = by_router else return by_server
 
-  // Unless the delay is given, a clock that's behind can't be told from a report that's late.
+  // Unless the delay is given, only its size tells a clock that's behind from a report that's late.
+  max_behind = if delay is none { max_lateness_seconds } else { max_clock_error_seconds }
   is_ahead = stated > by_server + max_clock_error_seconds
-  is_behind = delay is not none and stated < by_server - max_clock_error_seconds
+  is_behind = stated < by_server - max_behind
   if is_ahead or is_behind { by_server } else { stated }
 }
 
