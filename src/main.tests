@@ -1,6 +1,8 @@
 // These tests run the real main on a simulated machine.
 import random
+import time
 import server/scenarios { CommandResult, run_command, start_command }
+import ./samples { noon }
 
 const sample: [u8] = embed "../sample/detail"
 
@@ -175,4 +177,41 @@ test "a name can't run as a formula or control the terminal" with scenarios {
     result = run_command("sessions -", input: sample.replace("joão", "=A1,\u{1b}[2J"))
     expect result.stdout.contains(",\"'=A1,\u{fffd}[2J\",")
   })
+}
+
+// Writes a block of the session that began at `start`. Times are in seconds after noon.
+fn block_of(status: Str, at: Int, name: Str = "", start: Int = 0) -> Text {
+  """
+    Acct-Status-Type = {status}
+    NAS-IP-Address = 10.0.0.1
+    User-Name = {name}
+    Acct-Session-Id = {name}{start}
+    Acct-Session-Time = {at - start}
+    Timestamp = {noon + at}
+
+    """
+}
+
+// Returns the start and end of each outage of two subscribers.
+fn outage_periods(log: [Text]) -> List<(Int, Int)> {
+  result = run_command("outages - --min-subscribers 2", input: log.join("\n"))
+  expect result.exit_code == 0
+  result.stdout.lines()[1..].map(row => {
+    cells = row.split(',').list()
+    (seconds_after_noon(cells[1]), seconds_after_noon(cells[2]))
+  })
+}
+
+fn seconds_after_noon(cell: Str) -> Int {
+  (time.parse(cell) else panic("the cell holds a time")).seconds() - noon
+}
+
+fn for_both(status: Str, at: Int, start: Int) -> List<Text> {
+  ["ana", "bia"].map(name => block_of(status, at, name, start))
+}
+
+test "an outage doesn't begin before the router's Accounting-Off" with scenarios {
+  notices = [block_of("Accounting-Off", 3000), block_of("Accounting-On", 3120)]
+  log = for_both("Start", 0, 0) + notices + for_both("Start", 3130, 3130)
+  with_tool(() => { expect outage_periods(log) == [(3000, 3130)] })
 }
