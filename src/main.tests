@@ -215,3 +215,44 @@ test "an outage doesn't begin before the router's Accounting-Off" with scenarios
   log = for_both("Start", 0, 0) + notices + for_both("Start", 3130, 3130)
   with_tool(() => { expect outage_periods(log) == [(3000, 3130)] })
 }
+
+// A router that serves ana and bia from noon, goes down, and is back `downtime` later.
+data Failure {
+  bia_start: u8,
+  uptime: Minutes,
+  downtime: Minutes,
+  interval: Minutes,
+  has_updates: Bool,
+}
+
+type Minutes = Int where 1 <= it <= 20
+
+fn Failure.down_at(self) -> Int { Int(@bia_start) + 60 * @uptime }
+fn Failure.up_at(self) -> Int { @down_at() + 60 * @downtime }
+
+// Returns what the router sent before it went down, and when it was last heard.
+fn Failure.reports(self) -> (List<Text>, Int) {
+  var log = List<Text>(), last_heard = 0
+  for (name, start) in [("ana", 0), ("bia", Int(@bia_start))] {
+    var at = start
+    while at == start or (@has_updates and at <= @down_at()) {
+      log.push(block_of(if at == start { "Start" } else { "Interim-Update" }, at, name, start))
+      last_heard = max(last_heard, at)
+      at += 60 * @interval
+    }
+  }
+
+  (log, last_heard)
+}
+
+test "an outage runs from the router's last word of any kind until people are back" (
+  failure: Failure,
+  is_shutdown: Bool,
+) with scenarios {
+  (before, last_heard) = failure.reports()
+  back = failure.up_at()
+  var log = before + [block_of("Accounting-On", back)] + for_both("Start", back, back)
+  if is_shutdown { log.push(block_of("Accounting-Off", failure.down_at())) }
+  expected = (if is_shutdown { failure.down_at() } else { last_heard }, back)
+  with_tool(() => { expect outage_periods(log) == [expected] })
+}
