@@ -25,6 +25,7 @@ pub table Attribute | label: Str {
 pub type Event =
   | report(router: Text, session_id: Text, Report)
   | restart(router: Text, at: Time)
+  | shutdown(router: Text, at: Time)
   | other  // This is about a tunnel or a failed login, and not a subscriber's session.
 
 pub type Damage =
@@ -75,7 +76,8 @@ pub fn Block.event(self, local: Zone) -> Event {
     "start" | "1" => @report(:start, local)
     "stop" | "2" => @report(:stop, local)
     "interim-update" | "alive" | "3" => @report(:interim, local)
-    "accounting-on" | "accounting-off" | "7" | "8" => :restart(@router(), @time(local).at)
+    "accounting-on" | "7" => :restart(@router(), @time(local).at)
+    "accounting-off" | "8" => :shutdown(@router(), @time(local).at)
     "failed" | "9" | "10" | "11" | "12" | "13" | "14" | "15" => :other
     word if word.starts_with("tunnel-") => :other
     else => fail Damage.invalid(:status)

@@ -51,8 +51,9 @@ test "a report is dated if the router gives a delay, or a time that's believed" 
 }
 
 test "restarts, and records that aren't about sessions" {
-  status = each("Accounting-On", "Accounting-Off", "7")
-  expect stop_with([("Acct-Status-Type", status)]) == :restart("10.0.0.1", noon)
+  (on, off) = each(("Accounting-On", "Accounting-Off"), ("7", "8"))
+  expect stop_with([("Acct-Status-Type", on)]) == :restart("10.0.0.1", noon)
+  expect stop_with([("Acct-Status-Type", off)]) == :shutdown("10.0.0.1", noon)
   expect stop_with([("Acct-Status-Type", "Tunnel-Start")]) == :other
 }
 

@@ -1,5 +1,5 @@
 // Finds when each subscriber had no session on any router.
-import ./reports { Time }
+import ./reports { Notice, Time }
 import ./sessions { Ending, Session }
 
 pub data Gap {
@@ -15,8 +15,8 @@ pub data Gap {
 }
 
 // `all` is in the order that the sessions began.
-pub fn find(all: [Session]) -> List<Gap> {
-  activity = activity_by_router(all)
+pub fn find(all: [Session], notices: [Notice]) -> List<Gap> {
+  activity = activity_by_router(all, notices)
   var found = List<Gap>()
   var last_to_end = Map<Text, Int>()  // For each subscriber, a position in `all`.
   for index, session in all {
@@ -53,9 +53,13 @@ fn gap_after(session: Session, until: Time?, activity: Map<Text, Activity>) -> G
 }
 
 // Both lists are sorted.
-type Activity { signs_of_life: List<Time> = [], report_intervals: List<Int> = [] }
+type Activity {
+  signs_of_life: List<Time> = [],
+  report_intervals: List<Int> = [],
+  shutdowns: Set<Time> = Set(),
+}
 
-fn activity_by_router(all: [Session]) -> Map<Text, Activity> {
+fn activity_by_router(all: [Session], notices: [Notice]) -> Map<Text, Activity> {
   var by_router = Map<Text, Activity>()
   for session in all {
     edit activity = by_router.get_or_insert(session.router, Activity {})
@@ -68,6 +72,12 @@ fn activity_by_router(all: [Session]) -> Map<Text, Activity> {
 
     if session.ending is :restart(_) { activity.signs_of_life.push(session.end()) }
     if report_interval(session) is some(seconds) { activity.report_intervals.push(seconds) }
+  }
+
+  for notice in notices {
+    if notice.is_shutdown {
+      by_router.get_or_insert(notice.router, Activity {}).shutdowns.add(notice.at)
+    }
   }
 
   for _, edit activity in by_router {
@@ -91,15 +101,14 @@ fn report_interval(session: Session) -> Int? {
 fn Activity.drop_time(self, session: Session) -> Time {
   claim result >= session.end()
 
-  var deadline = match session.ending {
-    :stop => return session.end()
-    :restart(at) => at - 1
-    :silence => Int.max_value()
-  }
-
   usual_interval = @report_intervals.get(@report_intervals.size / 2)
-  if (report_interval(session) else usual_interval) is some(seconds) {
-    deadline = min(deadline, session.end() + seconds)
+  interval = report_interval(session) else usual_interval
+  due = interval.map(seconds => session.end() + seconds) else Int.max_value()
+  deadline = match session.ending {
+    :stop => return session.end()
+    :restart(at) if @shutdowns.has(at) and session.end() <= at <= due => return at
+    :restart(at) => min(at - 1, due)
+    :silence => due
   }
 
   heard = @signs_of_life[..@signs_of_life.partition_point(at => at <= deadline)]

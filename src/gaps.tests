@@ -1,7 +1,7 @@
 import ./samples { interim, session, start, stop }
 
 fn outline(all: [Session]) -> List<(Text, Time, Time?)> {
-  find(all).map(gap => (gap.subscriber, gap.from, gap.until))
+  find(all, []).map(gap => (gap.subscriber, gap.from, gap.until))
 }
 
 // Bia reports every 100 seconds, and so shows that the router is working.
@@ -13,7 +13,7 @@ fn neighbor(until: Time, restarts: [Time] = []) -> Session {
 test "a gap runs from a Stop to the next session, on any router" {
   all = [session([stop(100, 100, 0)]), session([stop(900, 400, 0)], router: "south")]
   expect outline(all) == [("ana", 100, 500), ("ana", 900, none)]
-  expect find(all).map(gap => gap.router) == ["north", "south"]
+  expect find(all, []).map(gap => gap.router) == ["north", "south"]
 }
 
 test "there's no gap while another of the subscriber's sessions is open" {
@@ -59,7 +59,7 @@ test "a subscriber's gaps overlap neither each other nor a session" (
     session([last], [Int(restart)], if visit.is_bia { "bia" } else { "ana" })
   })
 
-  own_gaps = find(all).filter(gap => gap.subscriber == "ana")
+  own_gaps = find(all, []).filter(gap => gap.subscriber == "ana")
   for at in 0..520 {
     is_online = all.any(own => own.subscriber == "ana" and own.start() <= at < own.end())
     covering = own_gaps.count(gap => gap.from <= at < (gap.until else 520))

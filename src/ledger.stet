@@ -2,22 +2,23 @@
 // session's next report, or a repeat of its first, may be anywhere in them.
 import ./blocks { Event }
 import ./matching
-import ./reports { Report, Time }
+import ./reports { Notice, Report }
 import ./sessions { Session }
 
-pub type Ledger { routers: Map<Text, RouterLog> }
+pub type Ledger { routers: Map<Text, ReportsById>, pub readonly notices: List<Notice> }
 
-type RouterLog { reports_by_id: Map<Text, List<Report>> = Map(), restarts: List<Time> = [] }
+type ReportsById = Map<Text, List<Report>>
 
-pub fn Ledger.new() -> Ledger { Ledger { routers: Map() } }
+pub fn Ledger.new() -> Ledger { Ledger { routers: Map(), notices: [] } }
 
 pub fn Ledger.add(edit self, take event: Event) {
   match take event {
     :report(router, id, report) => {
-      edit log = @routers.get_or_insert(router, RouterLog {})
-      log.reports_by_id.get_or_insert(id, []).push(report)
+      edit reports_by_id = @routers.get_or_insert(router, Map())
+      reports_by_id.get_or_insert(id, []).push(report)
     }
-    :restart(router, at) => @routers.get_or_insert(router, RouterLog {}).restarts.push(at)
+    :restart(router, at) => @notices.push(Notice { router, at, is_shutdown: false })
+    :shutdown(router, at) => @notices.push(Notice { router, at, is_shutdown: true })
     :other => {}
   }
 }
@@ -25,9 +26,10 @@ pub fn Ledger.add(edit self, take event: Event) {
 // Returns the sessions in the order that they began.
 pub fn Ledger.into_sessions(take self) -> List<Session> {
   var all = List<Session>()
-  for router, log in take @routers {
-    restarts = matching.distinct_restarts(log.restarts)
-    for id, delivered in take log.reports_by_id {
+  for router, reports_by_id in take @routers {
+    own_notices = @notices.filter(notice => notice.router == router)
+    restarts = matching.distinct_restarts(own_notices.map(notice => notice.at))
+    for id, delivered in take reports_by_id {
       all.append(matching.rebuild(router, id, delivered, restarts))
     }
   }

@@ -84,13 +84,14 @@ fn main() -> u8 {
     intake.read_log(log, local) catch e { return io.report(exit_unreadable, "radsessions: {e}") }
   }
 
+  notices = intake.events.notices
   all = (take intake.events).into_sessions()
   output = match options.command {
     :sessions(_) => tables.of_sessions(all, local)
     :daily(_) => tables.of_days(all, local)
     :shares(_) => tables.of_shares(all, local)
-    :outages(_, chosen) => tables.of_outages(outages.find(all, chosen.thresholds()), local)
-    :credits(_, chosen) => tables.of_credits(outages.find(all, chosen.thresholds()), local)
+    :outages(_, chosen) => tables.of_outages(outages.find(all, notices, chosen.thresholds()), local)
+    :credits(_, chosen) => tables.of_credits(outages.find(all, notices, chosen.thresholds()), local)
   }
 
   io.write_stdout(output) catch e {

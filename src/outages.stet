@@ -1,6 +1,6 @@
 // Finds the periods when many subscribers of one router were disconnected together.
 import ./gaps { Gap }
-import ./reports { Time }
+import ./reports { Notice, Time }
 import ./sessions { Session }
 
 pub type Headcount = Int where it >= 1
@@ -21,9 +21,9 @@ pub fn Outage.seconds_offline(self, gap: Gap) -> Int {
 }
 
 // `all` is in the order that the sessions began, and so are the outages.
-pub fn find(all: [Session], thresholds: Thresholds) -> List<Outage> {
+pub fn find(all: [Session], notices: [Notice], thresholds: Thresholds) -> List<Outage> {
   logs_end = all.map(session => last_news(session)).max() else return []
-  from_gaps(gaps.find(all), logs_end, thresholds)
+  from_gaps(gaps.find(all, notices), logs_end, thresholds)
 }
 
 fn last_news(session: Session) -> Time {

@@ -133,7 +133,7 @@ test "credits cover only time when many were offline, and no second twice" (
   })
 
   var credited = Set<(Text, Time)>()
-  for outage in find(all, Thresholds { subscribers, window_seconds, min_seconds: 0 }) {
+  for outage in find(all, [], Thresholds { subscribers, window_seconds, min_seconds: 0 }) {
     credited_before = credited.size
     for now in outage.start..outage.end {
       offline = outage.affected.filter(own => own.from <= now < (own.until else outage.end))

@@ -4,6 +4,9 @@ import ./counters { Counter, Direction, Traffic }
 // Seconds since 1970, which is as fine as RADIUS measures.
 pub type Time = Int
 
+// An Accounting-On or an Accounting-Off. Either shows that the router's sessions are over.
+pub data Notice { router: Text, at: Time, is_shutdown: Bool }
+
 pub type Kind = start | interim | stop
 
 pub data Report {
