@@ -256,3 +256,9 @@ test "an outage runs from the router's last word of any kind until people are ba
   expected = (if is_shutdown { failure.down_at() } else { last_heard }, back)
   with_tool(() => { expect outage_periods(log) == [expected] })
 }
+
+test "a Stop soon after a crash with no Accounting-On doesn't hide the outage" with scenarios {
+  crash = for_both("Interim-Update", 3600, 0) + for_both("Start", 5400, 5400)
+  log = crash + [block_of("Stop", 6000, "ana", 5400)]
+  with_tool(() => { expect outage_periods(log) == [(3600, 5400)] })
+}
