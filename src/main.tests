@@ -262,3 +262,24 @@ test "a Stop soon after a crash with no Accounting-On doesn't hide the outage" w
   log = crash + [block_of("Stop", 6000, "ana", 5400)]
   with_tool(() => { expect outage_periods(log) == [(3600, 5400)] })
 }
+
+test "nothing that a router sends once it's back moves the start of a crash" (
+  drawn: Failure,
+  update_ages: List<u8>,
+  bia_wait: u8,
+  notice_delay: Minutes?,
+) with scenarios {
+  // The router has to be up for long enough to show how often it reports.
+  failure = Failure { ..drawn, has_updates: true, uptime: max(drawn.uptime, drawn.interval) }
+  (before, last_heard) = failure.reports()
+  back = failure.up_at()
+  bia_back = back + bia_wait
+  var log =
+    before + [block_of("Start", back, "ana", back), block_of("Start", bia_back, "bia", bia_back)]
+  for age in update_ages {
+    log.push(block_of("Interim-Update", back + age, "ana", back))
+  }
+
+  if notice_delay is some(minutes) { log.push(block_of("Accounting-On", bia_back + 60 * minutes)) }
+  with_tool(() => { expect outage_periods(log) == [(last_heard, back)] })
+}
