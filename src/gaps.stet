@@ -43,7 +43,7 @@ fn gap_after(session: Session, until: Time?, activity: Map<Text, Activity>) -> G
   router_activity = activity.get(session.router) else panic("every session's router is listed")
   Gap {
     subscriber: session.subscriber,
-    from: router_activity.drop_time(session),
+    from: router_activity.drop_time(session, until),
     until,
     router: session.router,
     session_id: session.id,
@@ -52,10 +52,11 @@ fn gap_after(session: Session, until: Time?, activity: Map<Text, Activity>) -> G
   }
 }
 
-// Both lists are sorted.
+// The lists are sorted.
 type Activity {
   signs_of_life: List<Time> = [],
   report_intervals: List<Int> = [],
+  lulls: List<Time> = [],  // The times after which none of the sessions so far was heard again.
   shutdowns: Set<Time> = Set(),
 }
 
@@ -72,6 +73,11 @@ fn activity_by_router(all: [Session], notices: [Notice]) -> Map<Text, Activity> 
 
     if session.ending is :restart(_) { activity.signs_of_life.push(session.end()) }
     if report_interval(session) is some(seconds) { activity.report_intervals.push(seconds) }
+    if edit activity.lulls.last() is some(lull) and session.start() <= lull {
+      lull = max(lull, session.end())
+    } else {
+      activity.lulls.push(session.end())
+    }
   }
 
   for notice in notices {
@@ -98,17 +104,24 @@ fn report_interval(session: Session) -> Int? {
 // A session without a Stop ends at its last report, but the subscriber was online for some time
 // after that. Counting from the router's last sign of life before the next report was due keeps an
 // outage from being overstated, and gives all the victims of one crash the same time.
-fn Activity.drop_time(self, session: Session) -> Time {
+fn Activity.drop_time(self, session: Session, back_at: Time?) -> Time {
   claim result >= session.end()
 
   usual_interval = @report_intervals.get(@report_intervals.size / 2)
   interval = report_interval(session) else usual_interval
   due = interval.map(seconds => session.end() + seconds) else Int.max_value()
-  deadline = match session.ending {
+  var deadline = match session.ending {
     :stop => return session.end()
     :restart(at) if @shutdowns.has(at) and session.end() <= at <= due => return at
     :restart(at) => min(at - 1, due)
     :silence => due
+  }
+
+  // Coming back before any restart may follow a crash that wasn't announced. No session outlasts a
+  // crash, so what's heard after a lull doesn't count. Without updates, a lull shows nothing.
+  is_announced = session.ending is :restart(at) and at <= (back_at else at)
+  if not is_announced and interval is not none {
+    deadline = min(deadline, @lulls[@lulls.partition_point(lull => lull < session.end())])
   }
 
   heard = @signs_of_life[..@signs_of_life.partition_point(at => at <= deadline)]

@@ -281,5 +281,9 @@ test "nothing that a router sends once it's back moves the start of a crash" (
   }
 
   if notice_delay is some(minutes) { log.push(block_of("Accounting-On", bia_back + 60 * minutes)) }
+
+  // Both sessions are heard after a late Accounting-On, or it would look like a second crash.
+  log.push(block_of("Interim-Update", back + 3600, "ana", back))
+  log.push(block_of("Interim-Update", back + 3600, "bia", bia_back))
   with_tool(() => { expect outage_periods(log) == [(last_heard, back)] })
 }
