@@ -287,3 +287,8 @@ test "nothing that a router sends once it's back moves the start of a crash" (
   log.push(block_of("Interim-Update", back + 3600, "bia", bia_back))
   with_tool(() => { expect outage_periods(log) == [(last_heard, back)] })
 }
+
+test "an ongoing outage lasts to an Accounting-On that ends the logs" with scenarios {
+  log = for_both("Stop", 600, 0) + [block_of("Accounting-On", 4200)]
+  with_tool(() => { expect outage_periods(log) == [(600, 4200)] })
+}
