@@ -292,3 +292,18 @@ test "an ongoing outage lasts to an Accounting-On that ends the logs" with scena
   log = for_both("Stop", 600, 0) + [block_of("Accounting-On", 4200)]
   with_tool(() => { expect outage_periods(log) == [(600, 4200)] })
 }
+
+test "an ongoing outage is measured to the last event of any kind, on any router" (
+  later: List<(u8, u16, Bool)>,
+) with scenarios {
+  statuses = ["Start", "Interim-Update", "Stop", "Accounting-On", "Accounting-Off"]
+  var log = for_both("Stop", 600, 0), end = 600
+  for (kind, seconds, is_elsewhere) in later {
+    at = 600 + Int(seconds)
+    block = block_of(statuses[kind % 5], at, start: at)
+    log.push(if is_elsewhere { block.replace("10.0.0.1", "10.0.0.2") } else { block })
+    end = max(end, at)
+  }
+
+  with_tool(() => { expect outage_periods(log) == [(600, end)] })
+}
