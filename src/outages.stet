@@ -22,12 +22,9 @@ pub fn Outage.seconds_offline(self, gap: Gap) -> Int {
 
 // `all` is in the order that the sessions began, and so are the outages.
 pub fn find(all: [Session], notices: [Notice], thresholds: Thresholds) -> List<Outage> {
-  logs_end = all.map(session => last_news(session)).max() else return []
+  times = all.map(session => session.end()) + notices.map(notice => notice.at)
+  logs_end = times.max() else return []
   from_gaps(gaps.find(all, notices), logs_end, thresholds)
-}
-
-fn last_news(session: Session) -> Time {
-  if session.ending is :restart(at) { at } else { session.end() }
 }
 
 fn from_gaps(take all: List<Gap>, logs_end: Time, thresholds: Thresholds) -> List<Outage> {

@@ -123,6 +123,7 @@ data Visit { who: Person, start: Short, seconds: Short, has_stop: Bool, is_south
 test "credits cover only time when many were offline, and no second twice" (
   visits: List<Visit>,
   restart: Short,
+  is_shutdown: Bool,
   subscribers: Few,
   window_seconds: Short,
 ) {
@@ -132,8 +133,9 @@ test "credits cover only time when many were offline, and no second twice" (
     session([last], [3 * restart], visit.who.name, if visit.is_south { "south" } else { "north" })
   })
 
+  notices = ["north", "south"].map(router => Notice { router, at: 3 * restart, is_shutdown })
   var credited = Set<(Text, Time)>()
-  for outage in find(all, [], Thresholds { subscribers, window_seconds, min_seconds: 0 }) {
+  for outage in find(all, notices, Thresholds { subscribers, window_seconds, min_seconds: 0 }) {
     credited_before = credited.size
     for now in outage.start..outage.end {
       offline = outage.affected.filter(own => own.from <= now < (own.until else outage.end))
