@@ -47,6 +47,11 @@ test "someone whose Stop was lost long before a crash didn't drop with it" {
     == [("ana", 100, none), ("bia", 9000, none)]
 }
 
+test "an extra update doesn't make someone seem to have left before a crash" {
+  ana = session([interim(900, 900, 0), interim(902, 902, 0)], [5000])
+  expect outline([ana, neighbor(1000, [5000])]) == [("ana", 1000, none), ("bia", 1000, none)]
+}
+
 data Visit { start: u8, seconds: u8, has_stop: Bool, is_bia: Bool }
 
 test "a subscriber's gaps overlap neither each other nor a session" (
