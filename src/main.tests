@@ -193,8 +193,8 @@ fn block_of(status: Str, at: Int, name: Str = "", start: Int = 0) -> Text {
 }
 
 // Returns the start and end of each outage of two subscribers.
-fn outage_periods(log: [Text]) -> List<(Int, Int)> {
-  result = run_command("outages - --min-subscribers 2", input: log.join("\n"))
+fn outage_periods(log: [Text], window: Str = "5m") -> List<(Int, Int)> {
+  result = run_command("outages - --min-subscribers 2 --window {window}", input: log.join("\n"))
   expect result.exit_code == 0
   result.stdout.lines()[1..].map(row => {
     cells = row.split(',').list()
@@ -229,6 +229,11 @@ type Minutes = Int where 1 <= it <= 20
 
 fn Failure.down_at(self) -> Int { Int(@bia_start) + 60 * @uptime }
 fn Failure.up_at(self) -> Int { @down_at() + 60 * @downtime }
+
+// The router is then up for long enough to show how often it reports.
+fn Failure.with_updates(self) -> Failure {
+  Failure { ..self, has_updates: true, uptime: max(@uptime, @interval) }
+}
 
 // Returns what the router sent before it went down, and when it was last heard.
 fn Failure.reports(self) -> (List<Text>, Int) {
@@ -269,8 +274,7 @@ test "nothing that a router sends once it's back moves the start of a crash" (
   bia_wait: u8,
   notice_delay: Minutes?,
 ) with scenarios {
-  // The router has to be up for long enough to show how often it reports.
-  failure = Failure { ..drawn, has_updates: true, uptime: max(drawn.uptime, drawn.interval) }
+  failure = drawn.with_updates()
   (before, last_heard) = failure.reports()
   back = failure.up_at()
   bia_back = back + bia_wait
@@ -306,4 +310,21 @@ test "an ongoing outage is measured to the last event of any kind, on any router
   }
 
   with_tool(() => { expect outage_periods(log) == [(600, end)] })
+}
+
+test "all who were online at a crash drop together, whatever extra updates they had" (
+  drawn: Failure,
+  extra_times: List<u16>,
+) with scenarios {
+  failure = drawn.with_updates()
+  (before, last_heard) = failure.reports()
+  back = failure.up_at()
+  var log = before + [block_of("Accounting-On", back)] + for_both("Start", back, back)
+  for at in extra_times {
+    log.push(block_of("Interim-Update", Int(at) % (last_heard + 1), "ana"))
+  }
+
+  with_tool(() => {
+    expect outage_periods(log, window: "0s") == [(last_heard, back)]
+  })
 }
