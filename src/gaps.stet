@@ -107,8 +107,9 @@ fn report_interval(session: Session) -> Int? {
 fn Activity.drop_time(self, session: Session, back_at: Time?) -> Time {
   claim result >= session.end()
 
+  // An update out of turn doesn't bring the next one forward.
   usual_interval = @report_intervals.get(@report_intervals.size / 2)
-  interval = report_interval(session) else usual_interval
+  interval = usual_interval.map(usual => max(usual, report_interval(session) else usual))
   due = interval.map(seconds => session.end() + seconds) else Int.max_value()
   var deadline = match session.ending {
     :stop => return session.end()
