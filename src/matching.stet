@@ -251,9 +251,11 @@ fn is_parted_by_a_stop(draft: Draft, run: Draft) -> Bool {
   (draft_stop is not none and overrun > 0) or (run_stop is not none and overrun < 0)
 }
 
+// A Stop of all zeros counts only if no report came after it.
 fn stop_of(draft: Draft) -> read Report? {
-  is_instant = draft.reports.all(report => report.time_from(draft.start) == draft.start)
-  draft.reports.first_where(report => report.is_final() or (is_instant and report.kind is :stop))
+  draft.reports.first_where(report => {
+    report.is_final() or (report.kind is :stop and last_report_time(draft) == draft.start)
+  })
 }
 
 // A router may work out the age afresh each time that it sends a Stop.
