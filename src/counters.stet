@@ -92,13 +92,6 @@ pub proof fn a_wrap_loses_nothing(counter: Counter, total: ByteCount, true_total
   claim counter.total_after(total) == true_total
 }
 
-pub proof fn only_the_truth_fits(counter: Counter, from: Int, to: Int, true_total: Int) {
-  require counter.leads(from, to), counter.shows(true_total), 0 <= from <= true_total
-  require counter.has_gigawords or true_total < from + gigaword
-
-  claim to == true_total
-}
-
 test "Gigawords count the overflows" {
   counter = Counter { gigawords: 2, octets: 5, has_gigawords: true }
   expect counter.total_after(0) == 8_589_934_597

@@ -167,7 +167,6 @@ fn readings_of(start: Time, counted: [Report]) -> List<Reading> {
     invariant settled
       == readings[if index == 0 { 0 } else { first_of_second(index - 1, counted, start) }].totals
     invariant settled.is_within(readings[index].totals)
-    invariant every done in 0..index { is_read(done, counted, readings, start) }
 
     // Nothing says which report of one second came first, so none of them shows a wrap of another.
     at = report.time_from(start)

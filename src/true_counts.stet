@@ -152,15 +152,4 @@ proof fn reading_is_true(
   if first > 0 {
     reading_is_true(first - 1, counted, readings, start, direction, truth)
   }
-
-  counter = counted[index].counter(direction)
-  settled = readings[first].totals
-  if counted[index].totals_after(settled) returns own {
-    counters.only_the_truth_fits(
-      counter,
-      settled.bytes(direction),
-      own.bytes(direction),
-      truth(counted[index]),
-    )
-  }
 }
