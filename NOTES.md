@@ -3,15 +3,20 @@
 ## Open questions
 - **How many subscribers are "many", and what is "together"?** For now, an outage takes 5 subscribers of one router who dropped within 5 minutes, and were all offline for a minute. Options change all three. People who switch off one by one at night aren't an outage.
 - **Where does a day end?** For now at midnight in America/Sao_Paulo. Brazil has four time zones, so `--zone` changes it.
-- **What do the logs look like?** There was no sample, so they're taken to be FreeRADIUS "detail" files.
-- **Does every router send Gigawords?** Without them, a counter that falls is taken to have wrapped once. A counter that was reset looks the same, and a second wrap between two reports can't be seen.
+- **What do the logs look like?** There was no sample, so they're taken to be FreeRADIUS "detail" files. An attribute whose value is an unquoted date in a heading's style is reported as damage.
+- **Does every router send Gigawords?** Without them, a counter that falls is taken to have wrapped once. A counter that was reset looks the same, and adds up to 4 GiB even if a later report's Gigawords deny it. A second wrap between two reports can't be seen. Knowing the lines' top speed would rule out some false wraps.
 - **Can a router's dates be trusted outright?** For now they aren't, since a report may be dated by when it was sent again. So when one subscriber gets the same id again, or a report is very late, some logs can be read in two ways, and a wrong guess breaks rule 1, 3 or 4:
   - A new session with no confirmed Start is joined to an earlier one that it fits, and loses usage. If it has neither dates nor Gigawords, that can add a false wrap instead.
   - An undated report may be taken for another session's if it's so late that it seems to begin after a restart or after the id's next use, or if it fits between two reports of a session from the hour before.
   - An undated Start that's late or repeated opens a session if it follows a restart, or is exactly as late as another report. A late or repeated Accounting-On with no date looks like a restart.
   - Two Starts within 5 seconds, with no Stop between them, are one session.
-  - A report with no Acct-Session-Time goes with the reports before it, even across a restart.
-- **Does every block end with a blank line?** For now it needn't. So a block that's cut exactly between two lines is used, if what's left is valid. A changed letter or digit can't be seen either.
+  - A Stop and an update with a greater age are two sessions, if one of them is later than the session is long.
+  - A report that's held for over 5 minutes without its Acct-Delay-Time growing is dated by its arrival, and runs the risks of an undated one.
+- **Are the routers' clocks kept right?** With no Acct-Delay-Time, a clock that's up to a year behind is believed, and one such report moves its whole session back, perhaps out of the billing period. An age that grew when a clock was set is believed back to 2000, and the subscriber then seems online throughout. Limits on how late a report and how long a session can be would narrow both.
+- **Does every router send Acct-Session-Time?** A report without it goes with the reports before it, even across a restart, which can add a false wrap or hide an outage. So can one that's late and undated. One whose counts haven't changed is taken for a repeat, so an idle session with no Stop ends early. The alternative is to skip such reports as damaged.
+- **Do a session's reports always name its subscriber and router in the same way?** If `ana` becomes `ana@isp`, or only some reports have the router's address, there are two sessions and the bytes count twice. The alternative is a rule for which names are the same.
+- **Can a session go on after a Stop that counts time or bytes?** For now it can't, and what's reported afterward isn't billed.
+- **Does every block end with a blank line?** For now it needn't. So a block that's cut exactly between two lines is used if what's left is valid, unless an earlier block of its log had a Timestamp. A changed letter or digit can't be seen either.
 
 ## Rules that must always hold
 1. A repeated or late report never adds usage twice.
@@ -26,8 +31,8 @@
 ### Logs
 - A router is known by its NAS-IP-Address, or else its NAS-IPv6-Address or NAS-Identifier. A subscriber is a User-Name, exactly as it's spelled. Text that isn't UTF-8 is read as Latin-1.
 - Accounting-On and Accounting-Off both count as a restart. Records of tunnels and failed logins are ignored.
-- A report is dated by its Event-Timestamp. Timestamp less Acct-Delay-Time is used instead if the Event-Timestamp is unreadable, before 2000, over 5 minutes ahead of that, or over 5 minutes behind it although a delay is given. The heading, read in `--zone`, is the last resort.
-- A block is damaged if it lacks a status, router, session id or time, has a bad number, a stray line or two values for an attribute, implies a start before 2000, or breaks off inside a line, either where the log ends or where the next heading follows on that line. A line is stray if it isn't an attribute, has a zero byte, or has a tab inside its name or value. A value that's read is bad if it has lost a quote. Of a restart, only the router and the time are read.
+- A report is dated by its Event-Timestamp. Timestamp less Acct-Delay-Time is used instead if the Event-Timestamp is unreadable, before 2000, over 5 minutes ahead of that, or behind it by over 5 minutes if a delay is given, and over a year if not. The heading, read in `--zone`, is the last resort.
+- A block is damaged if it lacks a status, router, session id or time, has a bad number, a stray line or two values for an attribute, implies a start before 2000, or breaks off inside a line, either where the log ends or where the next heading follows on that line. It's damaged too if it has neither a Timestamp nor a blank line after it, and an earlier block of its log had a Timestamp. A line is stray if it isn't an attribute, has a zero byte, or has a tab inside its name or value. A value that's read is bad if it has lost a quote. Of a restart, only the router and the time are read.
 
 ### Sessions
 - Upload is the router's input, and download its output.
@@ -37,14 +42,16 @@
 - A late report goes to the latest session that it fits, unless one that began within the hour before already spans it with no new wrap. An Accounting-On that came after the report's session seems to have begun may be a repeat, so it keeps the report out of a session only if a wrap would be added.
 - Reports that began after a session's last one aren't taken as its late ones, if that would bill more than keeping them apart and there's a sign that they're new: they have an Acct-Delay-Time or a believed Event-Timestamp, either side has Gigawords, or both have an update of one age with different counts. After a restart, that last sign is enough by itself.
 - A report with no User-Name goes to whoever had its id. If nobody did, its usage is listed under a blank name, and it's left out of outages.
-- A Stop is final, and reports from after it are ignored.
+- A Stop is final, and reports from after it are ignored, unless it has zeros for its age and bytes. One that has the same bytes as an earlier Stop is that Stop again, whatever its age, unless a confirmed Start shows a new session.
+- A late report may seem up to 5 seconds after a restart and still join the session before it. A counter that fell or a Stop that was passed within a session doesn't keep its late reports out.
 - A counter of zero is a lost count, and not a wrap. One with Gigawords that falls adds nothing until it passes its earlier high.
 - Bytes are spread evenly over the time between two reports. A byte that midnight divides goes to the later day.
 
 ### Outages
 - A subscriber is offline from a Stop until their next session on any router. The Stop's cause isn't looked at, so suspending many accounts at once looks like an outage.
-- Without a Stop, they're offline from when the router was last heard, before it restarted and before their next report was due. With no restart and no later session, they may still be online, and aren't counted.
-- An outage runs from when enough of those who dropped together are offline until fewer are. If that hasn't happened by the end of the logs, it's `ongoing`, and measured to there. Separate waves of drops are separate outages, even if they overlap.
+- Without a Stop, they're offline from when the router was last heard, before it restarted and before their next report was due. An Accounting-Off counts as being heard. A report is due after their last interval or the router's usual one, whichever is longer. With no restart and no later session, they may still be online, and aren't counted.
+- If they come back before any restart is logged, what the router sent after all its sessions had fallen silent doesn't count. That finds a crash with no Accounting-On, if the router sends updates.
+- An outage runs from when enough of those who dropped together are offline until fewer are. If that hasn't happened by the end of the logs, it's `ongoing`, and measured to their last report or restart. Separate waves of drops are separate outages, even if they overlap.
 - `orphaned_by_restart` counts a restart only if it's dated no later than the outage's end, so a late, undated Accounting-On isn't counted.
 - `outage_seconds` is only the part of a subscriber's time offline that falls inside the outage.
 
