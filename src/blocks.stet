@@ -1,7 +1,7 @@
 // What one block of accounting attributes means (RFC 2866 and RFC 2869).
 import zone { Zone }
 import ./counters { Counter }
-import ./reports { Kind, Report, Time }
+import ./reports { Dating, Kind, Report, Time }
 import ./timestamps
 
 // Any other attribute is ignored.
@@ -93,7 +93,7 @@ fn Block.report(self, kind: Kind, local: Zone) -> Event {
     subscriber: @text(:user_name) else "",
     kind,
     at: time.at,
-    is_dated: time.is_dated,
+    dating: time.dating,
     age: if kind is :start { 0 } else { age },
     upload: @counter(:input_gigawords, :input_octets),
     download: @counter(:output_gigawords, :output_octets),
@@ -113,7 +113,7 @@ fn Block.router(self) -> Text {
   fail Damage.no_router
 }
 
-data BlockTime { at: Time, is_dated: Bool }
+data BlockTime { at: Time, dating: Dating }
 
 fn Block.time(self, local: Zone) -> BlockTime {
   router_time = timestamps.parse_event_timestamp(@text(:event_timestamp) else "", local)
@@ -124,7 +124,14 @@ fn Block.time(self, local: Zone) -> BlockTime {
   at = timestamps.event_time(router_time, received, delay)
     else timestamps.event_time(none, timestamps.parse_heading(@heading.utf8_lossy(), local), delay)
     else fail Damage.no_time
-  BlockTime { at, is_dated: delay is not none or router_time == at }
+  BlockTime { at, dating: dating_of(router_time == at, delay is not none) }
+}
+
+table dating_of(is_clock_believed: Bool, has_delay: Bool) -> Dating {
+  false | false => :undated
+  true  | false => :by_clock
+  false | true  => :by_delay
+  true  | true  => :by_both
 }
 
 fn Block.counter(self, high: Attribute, low: Attribute) -> Counter {

@@ -30,7 +30,7 @@ test "a report's attributes" {
     subscriber: "ana",
     kind: :stop,
     at: noon - 7,
-    is_dated: true,
+    dating: :by_delay,
     age: 600,
     upload: Counter { octets: 1 },
     download: Counter { gigawords: 3, octets: 0xffff_ffff, has_gigawords: true },
@@ -40,14 +40,23 @@ test "a report's attributes" {
 }
 
 test "a report is dated if the router gives a delay, or a time that's believed" {
-  (label, value, is_dated) = each(
-    ("Acct-Delay-Time", 0, true),
-    ("Event-Timestamp", noon, true),
-    ("Event-Timestamp", 45, false),
-    ("Timestamp", noon, false),
+  (label, value, dating) = each(
+    ("Acct-Delay-Time", 0, Dating.by_delay),
+    ("Event-Timestamp", noon, Dating.by_clock),
+    ("Event-Timestamp", 45, Dating.undated),
+    ("Timestamp", noon, Dating.undated),
   )
   written = "{value}"
-  expect stop_with([(label, written)]) is :report(_, _, report) and report.is_dated == is_dated
+  expect stop_with([(label, written)]) is :report(_, _, report) and report.dating == dating
+}
+
+test "a report with a delay is dated by both only if its Event-Timestamp is believed" {
+  clock_error = each(-301, -300, 0, 300, 301)
+  (received, stated) = ("{noon + 7}", "{noon + clock_error}")
+  event =
+    stop_with([("Timestamp", received), ("Acct-Delay-Time", "7"), ("Event-Timestamp", stated)])
+  expected: Dating = if clock_error.abs() <= 300 { :by_both } else { :by_delay }
+  expect event is :report(_, _, report) and report.dating == expected
 }
 
 test "restarts, and records that aren't about sessions" {

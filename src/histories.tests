@@ -1,7 +1,7 @@
 // Makes up what really happened under one router and session id, and what reached the log.
 import random { Rng }
 import ./counters { ByteCount, Counter, Traffic }
-import ./reports { Kind, Report, Time }
+import ./reports { Dating, Kind, Report, Time }
 
 const four_gib = 4_294_967_296
 
@@ -15,7 +15,7 @@ pub data TrueSession { subscriber: Text, start: Time, sent: List<Sent> = [] }
 
 pub data History {
   gigawords: Gigawords,
-  is_dated: Bool,
+  dating: Dating,
   sessions: List<TrueSession> = [],
   restarts: List<Time> = [],
 }
@@ -26,8 +26,8 @@ pub data Outline { start: Time, end: Time, subscriber: Text, is_complete: Bool, 
 // Returns a number below one of the limits, so that both tiny and huge ones are common.
 pub fn below_any(edit rng: Rng, limits: [Int]) -> Int { rng.below(limits[rng.below(limits.size)]) }
 
-pub fn History.new(edit rng: Rng, gigawords: Gigawords, is_dated: Bool = false) -> History {
-  var history = History { gigawords, is_dated }, now = 0
+pub fn History.new(edit rng: Rng, gigawords: Gigawords, dating: Dating = :undated) -> History {
+  var history = History { gigawords, dating }, now = 0
   is_regular = rng.chance(0.5)
   for _ in 0..rng.between(1, 4) {
     var session = TrueSession {
@@ -142,7 +142,7 @@ pub fn History.log(self) -> List<Report> {
     .flat_map(sent => sent.delays.map(delay => Report {
       ..sent.report,
       at: sent.report.at + delay,
-      is_dated: @is_dated,
+      dating: @dating,
     }))
 }
 

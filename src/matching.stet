@@ -270,7 +270,7 @@ fn is_same_stop(report: Report, stop: Report) -> Bool {
 // done if the router says that the run isn't late, counts its own wraps or reports one age twice.
 fn seems_new(run: Draft, draft: Draft) -> Bool {
   if overlaps(run, draft) { return false }
-  run.reports.any(report => report.is_dated)
+  run.reports.any(report => report.dating is not :undated)
     or has_gigawords(run)
     or has_gigawords(draft)
     or have_different_updates(draft, run)

@@ -1,5 +1,6 @@
 import random
 import ./histories { Gigawords, History, Outline, Sent, TrueSession }
+import ./reports { Dating }
 import ./samples { interim, start, stop }
 
 // Returns each session's start, end and download.
@@ -58,7 +59,9 @@ test "without its Start, a session is new if it can't be part of the old one" {
   expect outline(first + [lower]) == [(0, 600, 50), (1000, 1900, 7)]
 }
 
-fn dated(report: Report) -> Report { Report { ..report, is_dated: true } }
+fn dated(report: Report) -> Report {
+  Report { ..report, dating: each(Dating.by_clock, Dating.by_delay) }
+}
 
 test "a dated report whose Start was lost isn't billed as a wrap of the session before" {
   first: List<Report> = [start(0), interim(600, 600, 50)]
@@ -312,12 +315,12 @@ fn is_plainly_new(session: TrueSession, history: History) -> Bool {
 
 test "lost reports and restarts change nothing else, if each reuse of the id shows" (
   seed: u32,
-  is_dated: Bool,
+  dating: Dating,
   gigawords: Gigawords,
 ) {
   var rng = random.new(seed)
   for _ in 0..histories_per_seed {
-    var history = History(edit rng, gigawords, is_dated)
+    var history = History(edit rng, gigawords, dating)
     history.lose_reports(edit rng)
     if has_blurred_starts(history) { continue }
     if not history.sessions.all(session => is_plainly_new(session, history)) { continue }
@@ -337,9 +340,10 @@ test "whatever is lost, a router that dates its reports bills nobody more than i
   seed: u32,
   gigawords: Gigawords,
 ) {
+  dating = each(Dating.by_clock, Dating.by_delay, Dating.by_both)
   var rng = random.new(seed)
   for _ in 0..histories_per_seed {
-    var history = History(edit rng, gigawords, is_dated: true)
+    var history = History(edit rng, gigawords, dating)
     history.lose_reports(edit rng)
     if has_blurred_starts(history) { continue }
     rebuilt = rebuilt_from(history)

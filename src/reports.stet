@@ -9,12 +9,19 @@ pub data Notice { router: Text, at: Time, is_shutdown: Bool }
 
 pub type Kind = start | interim | stop
 
+// What the router said of when it made a report, from the least to the most.
+pub type Dating =
+  | undated   // The report's time is just its arrival.
+  | by_clock  // It has an Event-Timestamp that's believed.
+  | by_delay  // It has an Acct-Delay-Time.
+  | by_both
+
 pub data Report {
   subscriber: Text,  // This is empty if the report names nobody.
   kind: Kind,
   at: Time,
-  is_dated: Bool = false,  // The router gave a time or a delay, so `at` isn't just the arrival.
-  age: u32?,               // How many seconds the session had lasted.
+  dating: Dating = :undated,
+  age: u32?,  // How many seconds the session had lasted.
   upload: Counter = Counter {},
   download: Counter = Counter {},
 }
@@ -53,7 +60,7 @@ pub fn Report.totals_after(self, totals: Traffic) -> Traffic {
 // no bytes, such as Starts, look alike in different sessions, and so need the same time too.
 pub fn Report.repeats(self, original: Report) -> Bool {
   // A repeat differs only in its date, and a later copy that counts any bytes always is one.
-  spec is_copy = self == Report { ..original, at: @at, is_dated: @is_dated }
+  spec is_copy = self == Report { ..original, at: @at, dating: @dating }
   claim if result { is_copy }
   claim if self == original { result }
   claim if is_copy and @at > original.at {
@@ -61,7 +68,7 @@ pub fn Report.repeats(self, original: Report) -> Bool {
   }
 
   comes_after = if @at == original.at {
-    original.is_dated or not @is_dated
+    Int(@dating) <= Int(original.dating)
   } else {
     @has_bytes() and @at > original.at
   }
@@ -77,9 +84,9 @@ pub fn Report.repeats(self, original: Report) -> Bool {
 // The time comes last, so that sorting puts a report just before its repeats.
 fn Report.sorts_before(self, other: Report) -> Bool { @sort_key() < other.sort_key() }
 
-fn Report.sort_key(self) -> (Int, Int, Counter, Counter, Str, Time, Bool) {
+fn Report.sort_key(self) -> (Int, Int, Counter, Counter, Str, Time, Int) {
   age = if @age is some(seconds) { Int(seconds) } else { -1 }
-  (age, Int(@kind), @upload, @download, @subscriber[..], @at, not @is_dated)
+  (age, Int(@kind), @upload, @download, @subscriber[..], @at, -Int(@dating))
 }
 
 spec fn is_original(report: Report, reports: [Report]) -> Bool {
@@ -138,7 +145,9 @@ test "Starts at different times may be different sessions" {
   expect originals([second, first, second]) == [first, second]
 }
 
-test "of two copies with one time, the one that the router dated is kept" {
-  dated = Report { subscriber: "ana", kind: :start, at: 0, is_dated: true, age: 0 }
-  expect originals([Report { ..dated, is_dated: false }, dated]) == [dated]
+test "of two copies with one time, the one that the router dated best is kept" {
+  copies =
+    Dating.all.map(dating => Report { subscriber: "ana", kind: :start, at: 0, dating, age: 0 })
+  best = each(1..copies.size)
+  expect originals(copies[..best + 1]) == [copies[best]]
 }
