@@ -2,7 +2,8 @@
 import random
 import time
 import server/scenarios { CommandResult, run_command, start_command }
-import ./samples { noon }
+import ./reports { Report }
+import ./samples { counting, interim, noon, sent_for, start, stop }
 
 const sample: [u8] = embed "../sample/detail"
 
@@ -326,5 +327,66 @@ test "all who were online at a crash drop together, whatever extra updates they 
 
   with_tool(() => {
     expect outage_periods(log, window: "0s") == [(last_heard, back)]
+  })
+}
+
+const midnight = noon - 12 * 3600
+
+// Writes a block for each report. Their times are in seconds after 7 January began.
+fn log_of(sent: [Report], id: Str = "1", router: Str = "10.0.0.1") -> Text {
+  var log = ""
+  for report in sent {
+    status = if report.kind is :interim { "Interim-Update" } else { report.kind.name }
+    at = midnight + report.at
+    log.add("Acct-Status-Type = {status}\nNAS-IP-Address = {router}\n")
+    log.add("User-Name = \"{report.subscriber}\"\nAcct-Session-Id = {id}\n")
+    if report.age is some(age) { log.add("Acct-Session-Time = {age}\n") }
+    for (side, counter) in [("Input", report.upload), ("Output", report.download)] {
+      log.add("Acct-{side}-Octets = {counter.octets}\n")
+      if counter.has_gigawords { log.add("Acct-{side}-Gigawords = {counter.gigawords}\n") }
+    }
+
+    if report.dating is :by_clock | :by_both { log.add("Event-Timestamp = {at}\n") }
+    if report.dating is :by_delay | :by_both { log.add("Acct-Delay-Time = 0\n") }
+    log.add("Timestamp = {at}\n\n")
+  }
+
+  log
+}
+
+// Returns a table without its column names, from a log that deserves no warning.
+fn rows_of(command: Str, log: Str) -> List<Text> {
+  result = run_command("{command} -", input: log)
+  expect result.exit_code == 0 and result.stderr.is_empty()
+  result.stdout.lines()[1..].map(row => "{row}")
+}
+
+test "an age that jumps by 20 days doesn't erase an outage" with scenarios {
+  var log = block_of("Accounting-On", -10 * 3600) + "\n"
+  before = [start(0), counting(interim(300, 300), 10, 40)]
+  after = [start(7260), counting(interim(7560, 20 * 86_400 + 300), 20, 60)]
+  for name in ["ana", "bia"] {
+    log.add(log_of(sent_for(name, :by_delay, before), "{name}1"))
+    log.add(log_of(sent_for(name, :by_delay, after), "{name}2"))
+  }
+
+  with_tool(() => {
+    expect rows_of("outages --min-subscribers 2", log)
+      == ["10.0.0.1,2027-01-07T00:05:00-03:00,2027-01-07T02:01:00-03:00,6960,ended,2,2"]
+  })
+}
+
+test "an age may reach 5 minutes before a Start with a delay, and further if it has none"
+    with scenarios {
+  bia = [start(3600), counting(interim(3900, 300), 1, 2), counting(stop(4200, 901), 3, 4)]
+  log = log_of(sent_for("ana", :by_both, [start(3600), counting(stop(4200, 900), 1, 2)]), "1")
+    + log_of(sent_for("bia", :by_both, bia), "2")
+    + log_of(sent_for("caio", :undated, [start(3600), counting(stop(4200, 2400), 5, 6)]), "3")
+  with_tool(() => {
+    expect rows_of("sessions", log) == [
+      "10.0.0.1,3,caio,2027-01-07T00:30:00-03:00,2027-01-07T01:10:00-03:00,2400,complete,stop,5,6,11",
+      "10.0.0.1,1,ana,2027-01-07T00:55:00-03:00,2027-01-07T01:10:00-03:00,900,complete,stop,1,2,3",
+      "10.0.0.1,2,bia,2027-01-07T01:00:00-03:00,2027-01-07T01:10:00-03:00,600,complete,stop,3,4,7",
+    ]
   })
 }

@@ -2,7 +2,7 @@
 import tzdata
 import zone { Zone }
 import ./counters { Counter }
-import ./reports { Report, Time }
+import ./reports { Dating, Report, Time }
 import ./sessions { Draft, Session }
 
 pub const noon: Time = 1_799_334_000  // 7 January 2027, in São Paulo.
@@ -14,7 +14,7 @@ pub fn sao_paulo() -> Zone {
 pub fn start(at: Time) -> Report { Report { subscriber: "ana", kind: :start, at, age: 0 } }
 
 // This has no Gigawords, so the download wraps at 32 bits.
-pub fn interim(at: Time, age: Int, download: Int) -> Report {
+pub fn interim(at: Time, age: Int, download: Int = 0) -> Report {
   Report {
     subscriber: "ana",
     kind: :interim,
@@ -24,8 +24,21 @@ pub fn interim(at: Time, age: Int, download: Int) -> Report {
   }
 }
 
-pub fn stop(at: Time, age: Int, download: Int) -> Report {
+pub fn stop(at: Time, age: Int, download: Int = 0) -> Report {
   Report { ..interim(at, age, download), kind: :stop }
+}
+
+pub fn sent_for(subscriber: Str, dating: Dating, sent: [Report]) -> List<Report> {
+  sent.map(report => Report { ..report, subscriber, dating })
+}
+
+// Both counts have Gigawords.
+pub fn counting(report: Report, upload: Int, download: Int) -> Report {
+  Report { ..report, upload: in_full(upload), download: in_full(download) }
+}
+
+pub fn in_full(bytes: Int) -> Counter {
+  Counter { gigawords: u32(bytes >> 32), octets: u32.wrap(bytes), has_gigawords: true }
 }
 
 // The first report gives the session's start.
