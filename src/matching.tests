@@ -328,6 +328,39 @@ test "lost reports and restarts change nothing else, if each reuse of the id sho
   }
 }
 
+// Makes the ages jump partway through each session, to reach over 5 minutes before its subscriber's
+// first Start. A later session keeps one true age, which is what confirms its Start.
+fn with_jumps(take history: History, edit rng: random.Rng) -> History {
+  var first_starts = Map<Text, Time>()
+  for edit session in history.sessions {
+    since_first = session.start - first_starts.get_or_insert(session.subscriber, session.start)
+    jump = since_first + 301 + histories.below_any(edit rng, [2, 3000, 100_000_000])
+    true_count = rng.between(if since_first == 0 { 1 } else { 2 }, 4)
+    for index, edit sent in session.sent {
+      if index >= true_count { sent.report.age = u32(sent.report.at - session.start + jump) }
+    }
+  }
+
+  history
+}
+
+test "after a first Start with a delay, ages that jump to before it change no session" (
+  seed: u32,
+  gigawords: Gigawords,
+) {
+  dating = each(Dating.by_delay, Dating.by_both)
+  var rng = random.new(seed)
+  for _ in 0..histories_per_seed {
+    history = History(edit rng, gigawords, dating)
+
+    // Only a Stop that has an age can part two Starts that are seconds apart.
+    starts = history.sessions.map(session => session.start)
+    if starts.any(first => starts.any(next => 0 < next - first <= 5)) { continue }
+    if not history.sessions.all(session => is_plainly_new(session, history)) { continue }
+    expect rebuilt_from(with_jumps(history, edit rng)) == history.outlines()
+  }
+}
+
 fn billed_to(name: Str, outlines: [Outline]) -> Traffic {
   own = outlines.filter(each => each.subscriber == name)
   Traffic {
