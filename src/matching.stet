@@ -15,11 +15,59 @@ const slack_seconds = 5
 // If two sessions with one id began this close together, a late report could well be from either.
 const rival_seconds = 3600
 
+// How far a report's implied start may be from a time that its router vouches for.
+const tolerance_seconds = 300
+
 // Takes the reports that have one router and session id, and that router's `distinct_restarts`.
 pub fn rebuild(router: Str, id: Str, delivered: [Report], restarts: [Time]) -> List<Session> {
-  claim result == sessions_of(router, id, originals(delivered), restarts)
+  claim result == sessions_of(router, id, without_false_ages(originals(delivered)), restarts)
 
-  sessions_of(router, id, originals(delivered), restarts)
+  sessions_of(router, id, without_false_ages(originals(delivered)), restarts)
+}
+
+// An age jumps when a router sets its clock. That shows if it reaches back past a Start that came
+// before all its subscriber's other reports, and whose delay says that it wasn't late.
+fn without_false_ages(take kept: List<Report>) -> List<Report> {
+  // A report can lose its age, but nothing else.
+  claim is_permutation(
+    result.map(report => ageless(report)),
+    (old kept).map(report => ageless(report)),
+  )
+
+  kept.sort_by(report => report.implied_start())
+  proof permutation_map(kept, old kept, report => ageless(report))
+
+  // These names are provisional, since a false age can suggest the wrong one.
+  var named = copy kept
+  fill_in_subscribers(edit named)
+  openings = opening_starts(named)
+  for index, report in named {
+    if openings.get(report.subscriber) is some(at)
+        and report.implied_start() < at - tolerance_seconds {
+      kept[index].age = none
+    }
+  }
+
+  kept
+}
+
+// Returns the time of each subscriber's earliest report, where that's a Start with a delay.
+fn opening_starts(named: [Report]) -> Map<Text, Time> {
+  var openings = Map<Text, Time>()
+  for report in named {
+    if report.kind is :start and report.has_delay() {
+      edit at = openings.get_or_insert(report.subscriber, report.at)
+      at = min(at, report.at)
+    }
+  }
+
+  for report in named {
+    if openings.get(report.subscriber) is some(at) and report.at < at {
+      _ = openings.swap_remove(report.subscriber)
+    }
+  }
+
+  openings
 }
 
 fn sessions_of(router: Str, id: Str, take kept: List<Report>, restarts: [Time]) -> List<Session> {
@@ -53,7 +101,8 @@ fn match_up(take kept: List<Report>, restarts: [Time]) -> List<Draft> {
 
   claim every draft in result { is_sound(draft) }
 
-  kept.sort_by(report => report.implied_start())
+  // A report with no age goes with those before it, and not with a Start of the same second.
+  kept.sort_by(report => (report.implied_start(), report.age is not none))
   spec sorted = kept
   prove is_by_start(kept)
   fill_in_subscribers(edit kept)
@@ -92,6 +141,7 @@ fn fill_in_subscribers(edit in_order: List<Report>) {
   claim in_order.map(report => unnamed(report)) == (old in_order).map(report => unnamed(report))
   claim if is_by_start(old in_order) { is_by_start(in_order) }
 
+  if not in_order.any(report => report.subscriber.is_empty()) { return }
   named = in_order.filter(report => not report.subscriber.is_empty())
   if named.is_empty() { return }
   for edit report in in_order {

@@ -1,7 +1,7 @@
 import random
 import ./histories { Gigawords, History, Outline, Sent, TrueSession }
 import ./reports { Dating }
-import ./samples { interim, start, stop }
+import ./samples { interim, sent_for, start, stop }
 
 // Returns each session's start, end and download.
 fn outline(delivered: [Report], restarts: [Time] = []) -> List<(Time, Time, Int)> {
@@ -178,6 +178,31 @@ test "reports without an age follow the Start before them, and their repeats add
 test "a report that began during the latest session joins it, even if it fits nowhere" {
   both: List<Report> = [stop(600, 600, 80), start(1000), stop(1600, 600, 70)]
   expect outline(both + [interim(2000, 900, 90)]) == [(0, 600, 80), (1000, 1600, 70)]
+}
+
+test "only a subscriber's earliest report, if it's a Start with a delay, shows an age to be false" {
+  jumped: List<Report> = [stop(9600, 5000, 80)]
+  opening = sent_for("ana", :by_delay, [start(9000)])
+  expect outline(opening + jumped + [interim(9000, 0, 1)]) == [(9000, 9600, 80)]
+  expect outline(opening + jumped + sent_for("bia", :undated, [stop(60, 60, 5)]))
+    == [(0, 60, 5), (9000, 9600, 80)]
+
+  expect outline(opening + jumped + [interim(8999, 4399, 50)]) == [(4600, 9600, 80)]
+  expect outline(sent_for("ana", :by_clock, [start(9000)]) + jumped) == [(4600, 9600, 80)]
+  expect outline(sent_for("bia", :by_delay, [start(9000)]) + jumped)
+    == [(4600, 9600, 80), (9000, 9000, 0)]
+}
+
+test "a report with a false age and no name goes to whoever had its id when it was made" {
+  delivered = sent_for("bia", :by_delay, [start(0), stop(60, 60, 5)])
+    + sent_for("ana", :by_delay, [start(9000)])
+    + sent_for("", :by_delay, [stop(9600, 50_000, 80)])
+  expect outline(delivered) == [(0, 60, 5), (9000, 9600, 80)]
+}
+
+test "with false ages, a copy is still a repeat, and an idle session's update isn't one" {
+  sent = [start(0), interim(300, 9300, 50), interim(600, 9600, 50), interim(900, 9300, 50)]
+  expect outline(sent_for("ana", :by_delay, sent)) == [(0, 600, 50)]
 }
 
 // A report's real increase in age and bytes, and how late each of its copies comes.

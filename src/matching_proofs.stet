@@ -31,6 +31,8 @@ spec fn reports_in(drafts: [Draft]) -> [Report] { drafts.flat_map(draft => draft
 
 spec fn unnamed(report: Report) -> Report { Report { ..report, subscriber: "" } }
 
+spec fn ageless(report: Report) -> Report { Report { ..report, age: none } }
+
 // A session has only its subscriber's reports, and starts at the earliest time that one implies.
 spec fn is_sound(draft: Draft) -> Bool {
   draft.reports.size > 0

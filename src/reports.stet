@@ -36,6 +36,8 @@ pub fn Report.time_from(self, start: Time) -> Time {
   if @age is some(age) { start + Int(age) } else { @at }
 }
 
+pub fn Report.has_delay(self) -> Bool { @dating is :by_delay | :by_both }
+
 pub fn Report.has_bytes(self) -> Bool { @upload.stated() > 0 or @download.stated() > 0 }
 
 // A Stop of all zeros may be from a server that only took the session for stale.
