@@ -390,3 +390,28 @@ test "an age may reach 5 minutes before a Start with a delay, and further if it 
     ]
   })
 }
+
+test "a Stop ten days later, with both dates, isn't the lost one" with scenarios {
+  sent = [start(0), counting(interim(300, 300), 10, 40), counting(stop(864_600, 600), 20, 60)]
+  with_tool(() => {
+    expect rows_of("daily", log_of(sent_for("ana", :by_both, sent)))
+      == ["2027-01-07,ana,1,1,10,40,50", "2027-01-17,ana,1,0,20,60,80"]
+  })
+}
+
+test "a lone Start with both dates is new after 5 minutes, but a copied Stop isn't" with scenarios {
+  ended: List<Report> = [start(0), counting(stop(600, 600), 1, 2)]
+  log = log_of(sent_for("ana", :by_both, ended + [start(901)]), "1")
+    + log_of(sent_for("bia", :by_both, ended + [start(900)]), "2")
+    + log_of(sent_for("caio", :by_delay, ended + [start(4200)]), "3")
+    + log_of(sent_for("davi", :by_both, ended + [counting(stop(4200, 600), 1, 2)]), "4")
+  with_tool(() => {
+    expect rows_of("sessions", log) == [
+      "10.0.0.1,1,ana,2027-01-07T00:00:00-03:00,2027-01-07T00:10:00-03:00,600,complete,stop,1,2,3",
+      "10.0.0.1,2,bia,2027-01-07T00:00:00-03:00,2027-01-07T00:10:00-03:00,600,complete,stop,1,2,3",
+      "10.0.0.1,3,caio,2027-01-07T00:00:00-03:00,2027-01-07T00:10:00-03:00,600,complete,stop,1,2,3",
+      "10.0.0.1,4,davi,2027-01-07T00:00:00-03:00,2027-01-07T00:10:00-03:00,600,complete,stop,1,2,3",
+      "10.0.0.1,1,ana,2027-01-07T00:15:01-03:00,2027-01-07T00:15:01-03:00,0,incomplete,silence,0,0,0",
+    ]
+  })
+}
