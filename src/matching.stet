@@ -100,6 +100,7 @@ fn match_up(take kept: List<Report>, restarts: [Time]) -> List<Draft> {
   }
 
   claim every draft in result { is_sound(draft) }
+  claim every draft in result { bridges_no_gap(draft) }
 
   // A report with no age goes with those before it, and not with a Start of the same second.
   kept.sort_by(report => (report.implied_start(), report.age is not none))

@@ -411,6 +411,40 @@ test "whatever is lost, a router that dates its reports bills nobody more than i
   }
 }
 
+// Returns true if the log shows nothing of the subscriber in the 5 minutes before a session.
+fn follows_a_gap(session: TrueSession, history: History) -> Bool {
+  history.outlines().all(other => {
+    other.subscriber != session.subscriber
+      or other.start >= session.start
+      or other.end + 300 < session.start
+  })
+}
+
+test "with both dates, sessions over 5 minutes apart are found, whatever is lost or repeated" (
+  seed: u32,
+  gigawords: Gigawords,
+) {
+  var rng = random.new(seed), tried = 0
+  while tried < histories_per_seed {
+    var history = History(edit rng, gigawords, :by_both)
+    history.lose_reports(edit rng)
+    if not history.sessions.all(session => follows_a_gap(session, history)) { continue }
+
+    // A true copy has its original's date. One that counts bytes may be dated afresh too.
+    for edit session in history.sessions {
+      for edit sent in session.sent {
+        if sent.delays.is_empty() or rng.chance(0.5) { continue }
+        sent.delays.push(
+          if sent.report.kind is :start { 0 } else { histories.below_any(edit rng, [1, 200_000]) }
+        )
+      }
+    }
+
+    expect rebuilt_from(history) == history.outlines()
+    tried += 1
+  }
+}
+
 // Returns true if an undated report that comes this late could as well be from another session.
 fn is_ambiguous(sent: Sent, delay: Int, session: TrueSession, history: History) -> Bool {
   own = session.outline(history.gigawords)

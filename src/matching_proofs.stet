@@ -42,6 +42,18 @@ spec fn is_sound(draft: Draft) -> Bool {
     }
 }
 
+// A report with an age and both dates never joins a session that was last heard over 5 minutes
+// before the start that it implies. A Start's age is zero.
+spec fn bridges_no_gap(draft: Draft) -> Bool {
+  every index, report in draft.reports {
+    if index > 0 and report.dating is :by_both and report.age is not none {
+      any earlier in 0..index {
+        began(report) <= sessions.made_at(draft.reports[earlier], draft.start) + 300
+      }
+    }
+  }
+}
+
 // Unlike `implied_start`, this can't overflow.
 spec fn began(report: Report) -> Int { report.at - (report.age else 0) }
 

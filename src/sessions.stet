@@ -129,7 +129,7 @@ pub fn Draft.counted_reports(self) -> List<Report> {
 }
 
 // Unlike `time_from`, this can't overflow.
-spec fn made_at(report: Report, start: Time) -> Int {
+pub spec fn made_at(report: Report, start: Time) -> Int {
   if report.age is some(age) { start + age } else { report.at }
 }
 
