@@ -25,6 +25,7 @@
 4. A counter that overflows loses no usage, and nobody is billed for more than the router counted.
 5. An outage covers only time when many subscribers of one router were offline, and nobody is credited twice for the same time.
 6. A damaged block is never used or dropped silently, and doesn't spoil the others.
+7. Where a router gives true dates, delays and ages, a session is never joined to one that ended over 5 minutes before it began.
 
 ## Other rules
 
@@ -39,7 +40,8 @@
 - A report that counts some bytes is a repeat if it differs from another only in its time.
 - A session starts at the earliest time that any of its reports implies, even if that's before the logs begin. Each report's time is that start plus its Acct-Session-Time, if it has one.
 - If a subscriber's earliest report for a router and id is a Start with an Acct-Delay-Time, an age that reaches back over 5 minutes before it isn't believed. That report is placed as one with no age is, and keeps its bytes. Its age still tells it from a repeat. A Start that shares the earliest second counts as the earliest.
-- A reused id is a new session if it began after the last one's last report, and either its Start is confirmed by another report or a restart, or its reports can't fit an earlier session. So a lone Start is taken for a repeat, and reports that fit an earlier session are taken as late.
+- A report with both an Acct-Delay-Time and a believed Event-Timestamp is taken at its word. If it's a Start or has an age, and implies a start over 5 minutes after a session's last report, it isn't that session's. Reports that agree with its start to within 5 seconds go with it.
+- Otherwise a reused id is a new session if it began after the last one's last report, and either its Start is confirmed by another report or a restart, or its reports can't fit an earlier session. So a lone Start is taken for a repeat, and reports that fit an earlier session are taken as late.
 - A late report goes to the latest session that it fits, unless one that began within the hour before already spans it with no new wrap. An Accounting-On that came after the report's session seems to have begun may be a repeat, so it keeps the report out of a session only if a wrap would be added.
 - Reports that began after a session's last one aren't taken as its late ones, if that would bill more than keeping them apart and there's a sign that they're new: they have an Acct-Delay-Time or a believed Event-Timestamp, either side has Gigawords, or both have an update of one age with different counts. After a restart, that last sign is enough by itself.
 - A report with no User-Name goes to whoever had its id. If nobody did, its usage is listed under a blank name, and it's left out of outages.

@@ -111,7 +111,7 @@ fn match_up(take kept: List<Report>, restarts: [Time]) -> List<Draft> {
   var drafts = List<Draft>()
   by_subscriber = kept.group_by(report => report.subscriber)
   for name, own in by_subscriber {
-    invariant every draft in drafts { is_sound(draft) }
+    invariant every draft in drafts { is_sound(draft) and bridges_no_gap(draft) }
     invariant every report: Report {
       reports_in(drafts).count_of(report)
         == if _rest.has(report.subscriber) { 0 } else { kept.count_of(report) }
@@ -164,6 +164,7 @@ fn runs_by_start(in_order: [Report]) -> List<Draft> {
   var runs = List<Draft>(), latest_start = 0
   for done, report in in_order {
     invariant reports_in(runs) == in_order[..done], are_runs(runs)
+    invariant if runs.last() is some(run) { latest_start <= run.start + slack_seconds }
     invariant every run in runs {
       done > 0
         and run.subscriber == in_order[0].subscriber
@@ -195,7 +196,7 @@ fn join_runs(take runs: List<Draft>, restarts: [Time]) -> List<Draft> {
     reports_in(result).count_of(report) == reports_in(old runs).count_of(report)
   }
 
-  claim every draft in result { is_sound(draft) }
+  claim every draft in result { is_sound(draft) and bridges_no_gap(draft) }
 
   var drafts = List<Draft>()
   for done, run in take runs {
@@ -206,6 +207,7 @@ fn join_runs(take runs: List<Draft>, restarts: [Time]) -> List<Draft> {
     invariant every draft in drafts {
       done > 0
         and is_sound(draft)
+        and bridges_no_gap(draft)
         and draft.subscriber == (old runs)[0].subscriber
         and draft.start <= (old runs)[done - 1].start
     }
@@ -225,7 +227,11 @@ fn join_runs(take runs: List<Draft>, restarts: [Time]) -> List<Draft> {
 
 // Returns which of the earlier sessions a run belongs to, or none if it's a new one.
 fn find_session(run: Draft, earlier: [Draft], restarts: [Time]) -> Int? {
-  claim if result is some(index) { 0 <= index < earlier.size }
+  proved require agrees_on_start(run)
+
+  claim if result is some(index) {
+    0 <= index < earlier.size and can_follow(run, earlier[index])
+  }
 
   // However late it is, a run never opens a session while the latest is known to have been going.
   claim if earlier.last() is some(going) {
@@ -272,7 +278,9 @@ fn spans(draft: Draft, run: Draft) -> Bool {
 // Returns true if the run could be late reports of this session: together they go on past no Stop
 // or restart, and their counters tell one story. What's odd in just one of them is no evidence.
 fn can_hold(draft: Draft, run: Draft, restarts: [Time]) -> Bool {
-  if is_parted_by_a_stop(draft, run) { return false }
+  claim if result { can_follow(run, draft) }
+
+  if is_parted_by_a_gap(draft, run) or is_parted_by_a_stop(draft, run) { return false }
   merged = joined(draft, run)
   end = last_report_time(merged)
 
@@ -286,6 +294,15 @@ fn can_hold(draft: Draft, run: Draft, restarts: [Time]) -> Bool {
   if seems_new(run, draft) and costs_more_joined(draft, run) { return false }
   falls = tally(merged).falls
   falls == 0 or falls <= tally(draft).falls + tally(run).falls
+}
+
+// A report with an age and both dates is taken at its word, so its start isn't put down to
+// lateness.
+fn is_parted_by_a_gap(draft: Draft, run: Draft) -> Bool {
+  latest_start = last_report_time(draft) + tolerance_seconds
+  run.reports.any(report => {
+    report.dating is :by_both and report.age is not none and report.implied_start() > latest_start
+  })
 }
 
 fn is_parted_by_a_stop(draft: Draft, run: Draft) -> Bool {

@@ -54,14 +54,31 @@ spec fn bridges_no_gap(draft: Draft) -> Bool {
   }
 }
 
+spec fn can_follow(run: Draft, draft: Draft) -> Bool {
+  every report in run.reports {
+    if report.dating is :by_both and report.age is not none {
+      any earlier in draft.reports {
+        began(report) <= sessions.made_at(earlier, draft.start) + 300
+      }
+    }
+  }
+}
+
+spec fn agrees_on_start(run: Draft) -> Bool {
+  every report in run.reports {
+    report.age is none or began(report) <= run.start + slack_seconds
+  }
+}
+
 // Unlike `implied_start`, this can't overflow.
 spec fn began(report: Report) -> Int { report.at - (report.age else 0) }
 
 spec fn is_by_start(in_order: [Report]) -> Bool { in_order.sorted((a, b) => began(a) < began(b)) }
 
 spec fn are_runs(runs: [Draft]) -> Bool {
-  runs.sorted((a, b) => a.start < b.start)
-    and every run in runs { is_sound(run) and run.subscriber == runs[0].subscriber }
+  runs.sorted((a, b) => a.start < b.start) and every run in runs {
+    is_sound(run) and agrees_on_start(run) and run.subscriber == runs[0].subscriber
+  }
 }
 
 proof fn filter_keeps_order(in_order: [Report], name: Str) {
