@@ -3,7 +3,7 @@ import random
 import time
 import server/scenarios { CommandResult, run_command, start_command }
 import ./reports { Report }
-import ./samples { counting, interim, noon, sent_for, start, stop }
+import ./samples { counting, in_full, interim, noon, sent_for, start, stop }
 
 const sample: [u8] = embed "../sample/detail"
 
@@ -412,6 +412,26 @@ test "a lone Start with both dates is new after 5 minutes, but a copied Stop isn
       "10.0.0.1,3,caio,2027-01-07T00:00:00-03:00,2027-01-07T00:10:00-03:00,600,complete,stop,1,2,3",
       "10.0.0.1,4,davi,2027-01-07T00:00:00-03:00,2027-01-07T00:10:00-03:00,600,complete,stop,1,2,3",
       "10.0.0.1,1,ana,2027-01-07T00:15:01-03:00,2027-01-07T00:15:01-03:00,0,incomplete,silence,0,0,0",
+    ]
+  })
+}
+
+test "a fall is a wrap unless the next Gigawords state a lower count that isn't zero"
+    with scenarios {
+  before: List<Report> = [start(-900), interim(-600, 300, 4_000_000_000)]
+  wrapped = interim(-300, 600, 305_032_704)
+  ending = Report { ..stop(300, 1200), download: in_full(5_000_000_000) }
+  log = log_of(sent_for("ana", :by_both, before + [interim(-300, 600, 3_999_999_990), ending]), "1")
+    + log_of(sent_for("bia", :by_both, before + [wrapped, ending]), "2")
+    + log_of(sent_for("caio", :by_both, before + [wrapped, counting(ending, 0, 0)]), "3")
+  with_tool(() => {
+    expect rows_of("daily", log) == [
+      "2027-01-06,ana,1,0,0,4500000000,4500000000",
+      "2027-01-06,bia,1,0,0,4800000000,4800000000",
+      "2027-01-06,caio,1,0,0,4600000000,4600000000",
+      "2027-01-07,ana,1,0,0,500000000,500000000",
+      "2027-01-07,bia,1,0,0,200000000,200000000",
+      "2027-01-07,caio,1,0,0,0,0",
     ]
   })
 }
