@@ -68,6 +68,15 @@ pub fn Draft.close(self, router: Str, id: Str, restarts: [Time]) -> Session {
   // With Gigawords, nobody is billed for more than the router counted.
   claim is_backed_by(result.totals(), @reports)
 
+  // Up to a report whose Gigawords state a count, no wrap is billed that the router didn't state.
+  claim every index, report in @counted_reports() {
+    every direction: Direction {
+      if report.counter(direction).has_gigawords and report.counter(direction).stated() > 0 {
+        was_stated(result.readings[index + 1].totals, @counted_reports(), index, direction)
+      }
+    }
+  }
+
   // No count that was reported by the session's end is lost.
   claim every report in @reports {
     if report.time_from(@start) <= result.end() { covers(result.totals(), report) }
@@ -196,6 +205,15 @@ spec fn is_backed_by(totals: Traffic, evidence: [Report]) -> Bool {
     and (any report in evidence {
       not report.download.is_exact() or totals.download <= report.download.stated()
     })
+}
+
+// One of the reports up to `last` stated at least this total, with no wrap supposed.
+spec fn was_stated(totals: Traffic, counted: [Report], last: Int, direction: Direction) -> Bool {
+  require 0 <= last < counted.size
+
+  any index in 0..=last {
+    totals.bytes(direction) <= counted[index].counter(direction).least_total()
+  }
 }
 
 spec fn covers(totals: Traffic, report: Report) -> Bool {

@@ -1,4 +1,4 @@
-import ./samples { interim, session, start, stop }
+import ./samples { in_full, interim, session, start, stop }
 
 test "a session with a Stop is complete, and has the Stop's count" {
   closed = session([start(100), stop(700, 600, 80), interim(400, 300, 50)], restarts: [900])
@@ -64,4 +64,28 @@ test "Gigawords may be left out until they're above zero" {
   over = counters.Counter { gigawords: 3, octets: 20, has_gigawords: true }
   closed = session([interim(300, 300, 50), Report { ..stop(600, 600, 0), download: over }])
   expect closed.totals().download == 3 * 4_294_967_296 + 20
+}
+
+// A true increase, or else a count that slips to somewhere between its last wrap and its high.
+data Move { is_slip: Bool, bytes: u32 }
+
+test "if Gigawords come only above zero, a count that slips adds nothing at any report" (
+  moves: List<Move>,
+) {
+  var sent: List<Report> = [start(0)], expected: List<Int> = [0, 0], high = 2
+  for index, move in [Move { is_slip: false, bytes: 0 }] + moves {
+    if not move.is_slip { high += Int(move.bytes) % (gigaword - high) }
+    shown = if move.is_slip { 1 + Int(move.bytes) % (high - 1) } else { high }
+    sent.push(interim(index + 1, index + 1, shown))
+    expected.push(high)
+  }
+
+  // As a wrap, any slip would lift the last update just above this.
+  stated = gigaword + Int(sent[sent.size - 1].download.octets) - 1
+  sent.push(Report { ..stop(sent.size, sent.size), download: in_full(stated) })
+  expect downloads(sent) == expected + [stated]
+}
+
+fn downloads(matched: [Report]) -> List<Int> {
+  session(matched).readings.map(reading => Int(reading.totals.download))
 }
