@@ -22,7 +22,7 @@
 1. A repeated or late report never adds usage twice.
 2. A session's daily shares add up exactly to its byte count, and none is negative.
 3. A session without a stop record ends at its last report, and is marked incomplete.
-4. A counter that overflows loses no usage, and nobody is billed for more than the router counted.
+4. A counter that overflows loses no usage, and nobody is billed for more than the router counted, or for a wrap that its own Gigawords deny.
 5. An outage covers only time when many subscribers of one router were offline, and nobody is credited twice for the same time.
 6. A damaged block is never used or dropped silently, and doesn't spoil the others.
 7. Where a router gives true dates, delays and ages, a session is never joined to one that ended over 5 minutes before it began.
@@ -48,6 +48,7 @@
 - A Stop is final, and reports from after it are ignored, unless it has zeros for its age and bytes. One that has the same bytes as an earlier Stop is that Stop again, whatever its age, unless a confirmed Start shows a new session.
 - A late report may seem up to 5 seconds after a restart and still join the session before it. A counter that fell or a Stop that was passed within a session doesn't keep its late reports out.
 - A counter of zero is a lost count, and not a wrap. One with Gigawords that falls adds nothing until it passes its earlier high.
+- Without Gigawords, a counter that falls has wrapped once, unless that would put the count, then or at a report in between, above what the session's next report with Gigawords for that direction states. It then adds nothing until the count passes its earlier high. A count of zero is passed over for the next one. Within one second, a Stop comes last, and otherwise the lower counts come first.
 - Bytes are spread evenly over the time between two reports. A byte that midnight divides goes to the later day.
 
 ### Outages

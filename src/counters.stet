@@ -41,6 +41,9 @@ pub Counter is Ordered
 
 pub fn Counter.stated(self) -> ByteCount { i128(@gigawords) * gigaword + i128(@octets) }
 
+// A zero is a lost count, even with Gigawords.
+pub fn Counter.is_full_count(self) -> Bool { @has_gigawords and @stated() > 0 }
+
 // True if no wrap has to be inferred. That includes a Start's counters, which are left out.
 pub spec fn Counter.is_exact(self) -> Bool { @has_gigawords or @octets == 0 }
 
@@ -78,6 +81,25 @@ pub fn Counter.total_after(self, total: ByteCount) -> ByteCount {
 
   unwrapped = total - total % gigaword + i128(@octets)
   if unwrapped >= total { unwrapped } else { unwrapped + gigaword }
+}
+
+// Returns the most that this counter can stand for, given the same of the next report's. It's none
+// if no Gigawords are still to come.
+pub fn Counter.ceiling(self, next: ByteCount?) -> ByteCount? {
+  if @is_full_count() { return @stated() }
+  most = try next
+
+  // Octets that are above the ceiling's were counted before its last wrap, if it has one.
+  if @octets <= most % gigaword { most } else { max(most - most % gigaword, gigaword) - 1 }
+}
+
+// Returns the count that this counter stands for, given the one before. A fall isn't a wrap if that
+// would pass the ceiling. Unlike a total, a count follows Gigawords down, or the next counter that
+// lacks them would seem to have fallen too.
+pub fn Counter.count_after(self, before: ByteCount, ceiling: ByteCount?) -> ByteCount {
+  if @is_full_count() { return @stated() }
+  supposed = @total_after(before)
+  if ceiling is some(most) and supposed > most { before } else { supposed }
 }
 
 pub proof fn reading_twice_adds_nothing(counter: Counter, total: ByteCount) {

@@ -43,7 +43,7 @@ pub fn Report.has_bytes(self) -> Bool { @upload.stated() > 0 or @download.stated
 // A Stop of all zeros may be from a server that only took the session for stale.
 pub fn Report.is_final(self) -> Bool { @kind is :stop and (@age != 0 or @has_bytes()) }
 
-pub spec fn Report.counter(self, direction: Direction) -> Counter {
+pub fn Report.counter(self, direction: Direction) -> Counter {
   match direction {
     :upload => @upload
     :download => @download

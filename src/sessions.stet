@@ -1,7 +1,7 @@
 // One connection, rebuilt from the reports that belong to it.
-part true_counts
+part denied_wraps, true_counts
 
-import ./counters { Direction, Traffic, gigaword }
+import ./counters { ByteCount, Direction, Traffic, gigaword }
 import ./reports { Report, Time }
 
 // A session's totals at one time.
@@ -97,7 +97,22 @@ pub fn Draft.close(self, router: Str, id: Str, restarts: [Time]) -> Session {
     none => :silence
   }
 
-  Session { router, id, subscriber: @subscriber, readings: readings_of(@start, counted), ending }
+  readings = readings_of(@start, counted)
+  proof no_denied_wrap_is_billed(
+    counted,
+    readings,
+    counts_of(@start, counted, :upload),
+    @start,
+    :upload,
+  )
+  proof no_denied_wrap_is_billed(
+    counted,
+    readings,
+    counts_of(@start, counted, :download),
+    @start,
+    :download,
+  )
+  Session { router, id, subscriber: @subscriber, readings, ending }
 }
 
 // Returns the reports in the order that they were made, up to the second of the first final Stop.
@@ -149,7 +164,8 @@ spec fn is_in_order(start: Time, counted: [Report]) -> Bool {
 // Returns the position of the first report that was made in the same second as this one.
 spec fn first_of_second(index: Int, counted: [Report], start: Time) -> Int {
   require 0 <= index < counted.size
-  claim 0 <= result <= index, made_at(counted[result], start) == made_at(counted[index], start)
+  claim 0 <= result <= index
+  claim every i in result..=index { made_at(counted[i], start) == made_at(counted[index], start) }
   claim result == 0 or made_at(counted[result - 1], start) != made_at(counted[index], start)
 
   if index == 0 or made_at(counted[index - 1], start) != made_at(counted[index], start) {
@@ -166,35 +182,76 @@ fn readings_of(start: Time, counted: [Report]) -> List<Reading> {
   claim result[counted.size].at == counted[counted.size - 1].time_from(start)
   claim is_backed_by(result[counted.size].totals, counted)
   claim every report in counted { covers(result[counted.size].totals, report) }
-  claim every index in 0..counted.size { is_read(index, counted, result, start) }
+  claim every direction: Direction {
+    counts_of(start, counted, direction) returns _
+      and are_highs(result, counts_of(start, counted, direction), direction)
+  }
 
+  uploads = counts_of(start, counted, :upload)
+  downloads = counts_of(start, counted, :download)
   var readings: List<Reading> = [Reading { at: start, totals: Traffic {} }]
-  var settled = Traffic {}  // The totals before the current second.
   for index, report in counted {
     invariant readings.size == index + 1
     invariant if index > 0 { readings[index].at == counted[index - 1].time_from(start) }
-    invariant settled
-      == readings[if index == 0 { 0 } else { first_of_second(index - 1, counted, start) }].totals
-    invariant settled.is_within(readings[index].totals)
+    invariant are_highs(readings, uploads, :upload), are_highs(readings, downloads, :download)
 
-    // Nothing says which report of one second came first, so none of them shows a wrap of another.
-    at = report.time_from(start)
-    previous = readings[index]
-    if at > previous.at { settled = previous.totals }
-    readings.push(Reading { at, totals: report.totals_after(settled).at_least(previous.totals) })
+    counts = Traffic { upload: uploads[index + 1], download: downloads[index + 1] }
+    totals = counts.at_least(readings[index].totals)
+    readings.push(Reading { at: report.time_from(start), totals })
   }
 
   readings
 }
 
-// The reading after a report has what its counters add to the totals from before its second.
-spec fn is_read(index: Int, counted: [Report], readings: [Reading], start: Time) -> Bool {
-  require 0 <= index < counted.size, index + 1 < readings.size
+// Returns one direction's count at the start, and then after each report.
+fn counts_of(start: Time, counted: [Report], direction: Direction) -> List<ByteCount> {
+  claim are_counts(result, counted, start, direction)
+  claim every index, report in counted {
+    result[index + 1] >= report.counter(direction).least_total()
+  }
 
-  settled = readings[first_of_second(index, counted, start)].totals
-  counted[index].totals_after(settled) returns _
-    and readings[index + 1].totals
-      == counted[index].totals_after(settled).at_least(readings[index].totals)
+  claim every count in result {
+    count == 0 or any report in counted {
+      not report.counter(direction).is_exact() or count <= report.counter(direction).stated()
+    }
+  }
+
+  ceilings = ceilings_of(counted, direction)
+  var counts: List<ByteCount> = [0]
+  var settled: ByteCount = 0  // The count before the current second.
+  for index, report in counted {
+    invariant counts.size == index + 1, counts[0] == 0
+    invariant settled
+      == counts[if index == 0 { 0 } else { first_of_second(index - 1, counted, start) }]
+    invariant every done in 0..index { is_read(done, counted, counts, start, direction) }
+
+    // Nothing says which report of one second came first, so none of them shows a wrap of another.
+    is_first = index == 0 or report.time_from(start) != counted[index - 1].time_from(start)
+    if is_first { settled = counts[index] }
+    count = report.counter(direction).count_after(settled, ceilings[index])
+    counts.push(if is_first { count } else { max(count, counts[index]) })
+  }
+
+  counts
+}
+
+fn ceilings_of(counted: [Report], direction: Direction) -> List<ByteCount?> {
+  claim result.size == counted.size
+  claim every index in 0..counted.size { is_ceiling(result[index], index, counted, direction) }
+
+  var ceilings: List<ByteCount?> = List.filled(counted.size, none), ceiling: ByteCount? = none
+  for index in reverse 0..counted.size {
+    invariant ceilings.size == counted.size
+    invariant if index == counted.size { ceiling is none } else { ceiling == ceilings[index] }
+    invariant every done in index..counted.size {
+      is_ceiling(ceilings[done], done, counted, direction)
+    }
+
+    ceiling = counted[index].counter(direction).ceiling(ceiling)
+    ceilings[index] = ceiling
+  }
+
+  ceilings
 }
 
 // Unless a wrap had to be inferred, the router itself reported at least these totals.

@@ -89,3 +89,33 @@ test "if Gigawords come only above zero, a count that slips adds nothing at any 
 fn downloads(matched: [Report]) -> List<Int> {
   session(matched).readings.map(reading => Int(reading.totals.download))
 }
+
+// Returns the total after each of these counters, which come a second apart.
+fn totals_after(shown: [counters.Counter]) -> List<Int> {
+  sent = List.filled_by(shown.size, age => Report { ..interim(age, age), download: shown[age] })
+  copy downloads(sent)[1..]
+}
+
+fn low_bits(bytes: Int) -> counters.Counter { counters.Counter { octets: u32.wrap(bytes) } }
+
+test "a true wrap is counted when it happens, though a slip before or after it is denied" {
+  (high, wrapped, last) = (4_000_000_000, 4_600_000_000, each(4_600_000_000, 5_000_000_000))
+  shown = [high, high - 10, wrapped, wrapped - 10].map(bytes => low_bits(bytes))
+  expect totals_after(shown + [in_full(last)]) == [high, high, wrapped, wrapped, last]
+}
+
+test "a lost count doesn't hide the Gigawords after it" {
+  expect totals_after([low_bits(80), low_bits(70), in_full(0), in_full(90)]) == [80, 80, 80, 90]
+}
+
+test "a denied fall adds nothing until the count passes its high, even once Gigawords stop" {
+  shown = [low_bits(80), low_bits(10), in_full(20), low_bits(30), low_bits(90), low_bits(5)]
+  expect totals_after(shown) == [80, 80, 80, 80, 90, gigaword + 5]
+}
+
+test "a Stop denies a wrap in its own second, but not in the other direction" {
+  fallen: List<Report> = [interim(300, 300, 80), interim(600, 600, 70)]
+  expect downloads(fallen + [Report { ..stop(600, 600), download: in_full(90) }]).last() == 90
+  expect downloads(fallen + [Report { ..stop(900, 900, 75), upload: in_full(90) }]).last()
+    == gigaword + 75
+}

@@ -16,6 +16,9 @@ pub proof fn a_session_has_its_true_count(
   require not draft.reports.is_empty()
   require never_falls(draft, truth)
   require every report in draft.reports { is_faithful(report, draft, direction, truth) }
+  require every report in draft.reports {
+    is_undenied(report, draft.reports, draft.start, direction, truth)
+  }
 
   claim if draft.close(router, id, restarts) returns session {
     billed = session.totals().bytes(direction)
@@ -35,7 +38,13 @@ pub proof fn a_session_has_its_true_count(
       nearest_report_will_do(index, counted, draft, direction, truth)
     }
 
-    reading_is_true(counted.size - 1, counted, session.readings, draft.start, direction, truth)
+    counts = counts_of(draft.start, counted, direction)
+    prove every size in 0..=counted.size { counts[size] <= highest(size, counted, truth) } by {
+      count_is_true(size, counted, counts, draft.start, direction, truth)
+    }
+
+    count_is_true(counted.size, counted, counts, draft.start, direction, truth)
+    highs_end_at_the_highest(counted.size, session.readings, counts, direction)
     highest_is_last(counted, draft, truth)
   }
 }
@@ -64,6 +73,23 @@ spec fn is_faithful(
     and (counter.has_gigawords or truth(report) < gigaword or any other in draft.reports {
       made_at(other, draft.start) < at and truth(report) < truth(other) + gigaword
     })
+}
+
+// A count that has wrapped and lacks Gigawords isn't above a full count of its own second, which
+// could be taken to deny the wrap.
+spec fn is_undenied(
+  report: Report,
+  all: [Report],
+  start: Time,
+  direction: Direction,
+  truth: fn(Report) -> Int,
+) -> Bool {
+  report.counter(direction).has_gigawords or truth(report) < gigaword or every other in all {
+    if other.counter(direction).is_full_count()
+        and made_at(other, start) == made_at(report, start) {
+      truth(report) <= truth(other)
+    }
+  }
 }
 
 // Returns the highest true count among the first `size` reports.
@@ -126,30 +152,56 @@ proof fn nearest_report_will_do(
   claim hides_no_wrap(index, counted, draft.start, direction, truth)
 }
 
-proof fn reading_is_true(
-  index: Int,
+// A count may lag while a full count is still to come, but it's never too high.
+proof fn count_is_true(
+  size: Int,
   counted: [Report],
-  readings: [Reading],
+  counts: [ByteCount],
   start: Time,
   direction: Direction,
   truth: fn(Report) -> Int,
 ) {
-  require 0 <= index < counted.size,
-    readings.size == counted.size + 1,
-    readings[0].totals == Traffic {}
-  require every i in 0..counted.size { is_read(i, counted, readings, start) }
+  require 0 <= size <= counted.size, are_counts(counts, counted, start, direction)
+  require is_in_order(start, counted)
   require every i in 0..counted.size { hides_no_wrap(i, counted, start, direction, truth) }
-  decreases index
+  require every report in counted { is_undenied(report, counted, start, direction, truth) }
+  decreases size
 
-  claim readings[index + 1].totals.bytes(direction) == highest(index + 1, counted, truth)
-
-  if index > 0 {
-    reading_is_true(index - 1, counted, readings, start, direction, truth)
+  claim counts[size] <= highest(size, counted, truth)
+  claim if size > 0 {
+    every i in first_of_second(size - 1, counted, start)..size {
+      if counted[i].counter(direction).has_gigawords or truth(counted[i]) < gigaword {
+        counts[size] >= truth(counted[i])
+      }
+    }
   }
 
-  // The reading before this second is true, and the true count is within 4 GiB of it.
-  first = first_of_second(index, counted, start)
-  if first > 0 {
-    reading_is_true(first - 1, counted, readings, start, direction, truth)
+  claim if next_full_count(size, counted, direction) == counted.size {
+    counts[size] == highest(size, counted, truth)
+  }
+
+  if size > 0 {
+    index = size - 1
+    count_is_true(index, counted, counts, start, direction, truth)
+    count_is_true(first_of_second(index, counted, start), counted, counts, start, direction, truth)
+    prove is_read(index, counted, counts, start, direction)
+    prove hides_no_wrap(index, counted, start, direction, truth)
+  }
+}
+
+proof fn highs_end_at_the_highest(
+  size: Int,
+  readings: [Reading],
+  counts: [ByteCount],
+  direction: Direction,
+) {
+  require 0 <= size < readings.size, are_highs(readings, counts, direction)
+  decreases size
+
+  claim size == 0
+    or any index in 0..=size { readings[size].totals.bytes(direction) == counts[index] }
+
+  if size > 0 {
+    highs_end_at_the_highest(size - 1, readings, counts, direction)
   }
 }
