@@ -435,3 +435,54 @@ test "a fall is a wrap unless the next Gigawords state a lower count that isn't 
     ]
   })
 }
+
+fn warning(router: Str, id: Str, name: Str) -> Text {
+  "radsessions: router {router}, session {id}, subscriber \"{name}\": "
+    + "may be billed twice, under another name or router\n"
+}
+
+fn first_half() -> Text {
+  log_of(sent_for("ana", :by_both, [start(0), counting(interim(300, 300), 10, 40)]))
+}
+
+fn second_half(name: Str, at: Int, router: Str = "10.0.0.1") -> Text {
+  log_of(sent_for(name, :by_both, [counting(stop(at, 600), 20, 60)]), router: router)
+}
+
+test "a session whose subscriber is renamed is listed twice, with a warning" with scenarios {
+  rows = """
+    {sample_sessions.lines()[0]}
+    10.0.0.1,1,ana,2027-01-07T00:00:00-03:00,2027-01-07T00:05:00-03:00,300,incomplete,silence,10,40,50
+    10.0.0.1,1,ANA,2027-01-07T00:00:05-03:00,2027-01-07T00:10:05-03:00,600,complete,stop,20,60,80
+    """
+  stderr = warning("10.0.0.1", "1", "ana") + warning("10.0.0.1", "1", "ANA")
+  with_tool(() => {
+    expect run_command("sessions -", input: first_half() + second_half("ANA", 605))
+      == CommandResult { ..printed(rows), exit_code: 1, stderr }
+  })
+}
+
+test "a session whose router changes its address is billed twice, with a warning" with scenarios {
+  rows = "{sample_days.lines()[0]}\n2027-01-07,ana,2,1,30,100,130"
+  stderr = warning("10.0.0.1", "1", "ana") + warning("10.0.0.2", "1", "ana")
+  with_tool(() => {
+    expect run_command("daily -", input: first_half() + second_half("ana", 600, "10.0.0.2"))
+      == CommandResult { ..printed(rows), exit_code: 1, stderr }
+  })
+}
+
+test "sessions aren't suspect 6 seconds apart, with only an id in common, or with no bytes"
+    with scenarios {
+  log = first_half()
+    + second_half("bia", 606)
+    + log_of(sent_for("caio", :by_both, [counting(stop(600, 600), 3, 4)]), router: "10.0.0.2")
+    + log_of(sent_for("davi", :by_both, [start(0)]))
+  with_tool(() => {
+    expect rows_of("daily", log) == [
+      "2027-01-07,ana,1,1,10,40,50",
+      "2027-01-07,bia,1,0,20,60,80",
+      "2027-01-07,caio,1,0,3,4,7",
+      "2027-01-07,davi,1,1,0,0,0",
+    ]
+  })
+}
