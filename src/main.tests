@@ -486,3 +486,36 @@ test "sessions aren't suspect 6 seconds apart, with only an id in common, or wit
     ]
   })
 }
+
+// Compares every pair of rows in the table of sessions.
+fn warnings_for(listed: Str) -> Text {
+  rows = listed.lines()[1..].map(row => row.split(',').map(cell => "{cell}"))
+  billed = rows.filter(cells => cells[10] != "0")
+  suspect = billed.filter(cells => billed.any(other => {
+    shared_names = [0, 2].count(column => cells[column] == other[column])
+    apart = seconds_after_noon(cells[3]) - seconds_after_noon(other[3])
+    cells[1] == other[1] and shared_names == 1 and apart.abs() <= 5
+  }))
+
+  suspect.map(cells => warning(cells[0], cells[1], cells[2])).join("")
+}
+
+test "every command names each suspect session once, and no other" (seed: u32) with scenarios {
+  var rng = random.new(seed), log = ""
+  for _ in 0..rng.below(16) {
+    age = rng.between(1, 4)
+    report = counting(stop(rng.below(16) + age, age), rng.below(2), rng.below(3))
+    sent = sent_for(["ana", "ANA", ""][rng.below(3)], :by_both, [report])
+    log.add(log_of(sent, "{rng.below(2)}", "10.0.0.{rng.below(3)}"))
+  }
+
+  with_tool(() => {
+    expected = warnings_for(run_command("sessions -", input: log).stdout)
+    for command in ["sessions", "daily", "shares", "outages", "credits"] {
+      result = run_command("{command} -", input: log)
+      expect result.stderr == expected
+      expect result.exit_code == if expected.is_empty() { 0 } else { 1 }
+      expect not result.stdout.is_empty()
+    }
+  })
+}
