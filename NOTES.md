@@ -50,6 +50,7 @@
 - A counter of zero is a lost count, and not a wrap. One with Gigawords that falls adds nothing until it passes its earlier high.
 - Without Gigawords, a counter that falls has wrapped once, unless that would put the count, then or at a report in between, above what the session's next report with Gigawords for that direction states. It then adds nothing until the count passes its earlier high. A count of zero is passed over for the next one. Within one second, a Stop comes last, and otherwise the lower counts come first.
 - Bytes are spread evenly over the time between two reports. A byte that midnight divides goes to the later day.
+- In finding suspect sessions, two blank names count as the same subscriber.
 
 ### Outages
 - A subscriber is offline from a Stop until their next session on any router. The Stop's cause isn't looked at, so suspending many accounts at once looks like an outage.

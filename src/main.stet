@@ -1,14 +1,17 @@
 // The command line. Only this module reads and prints.
 import cli
 import io
+import printf
 import tzdata
 import zone { Zone }
 import ./detail { Entry, Parser }
 import ./ledger { Ledger }
 import ./outages { Headcount, Thresholds }
+import ./sessions { Session }
+import ./suspects
 import ./tables
 
-const exit_damaged: u8 = 1
+const exit_warned: u8 = 1
 const exit_unreadable: u8 = 2
 const exit_output_lost: u8 = 3
 
@@ -73,6 +76,13 @@ fn Intake.add(edit self, log_name: Str, take entries: List<Entry>) {
   }
 }
 
+fn warn_of_suspect(session: Session) {
+  names = printf.replace_control_chars(
+    "router {session.router}, session {session.id}, subscriber \"{session.subscriber}\""
+  )
+  io.print_error("radsessions: {names}: may be billed twice, under another name or router")
+}
+
 fn main() -> u8 {
   options = cli.read<Options>("radsessions") catch e { return cli.report(e) }
   local = tzdata.load(options.zone) else return cli.report(
@@ -86,6 +96,9 @@ fn main() -> u8 {
 
   notices = intake.events.notices
   all = (take intake.events).into_sessions()
+  suspected = suspects.find(all)
+  for index in suspected { warn_of_suspect(all[index]) }
+
   output = match options.command {
     :sessions(_) => tables.of_sessions(all, local)
     :daily(_) => tables.of_days(all, local)
@@ -98,5 +111,5 @@ fn main() -> u8 {
     return io.report(exit_output_lost, "radsessions: the output is incomplete: {e}")
   }
 
-  if intake.damaged_blocks > 0 { exit_damaged } else { 0 }
+  if intake.damaged_blocks > 0 or not suspected.is_empty() { exit_warned } else { 0 }
 }

@@ -519,3 +519,11 @@ test "every command names each suspect session once, and no other" (seed: u32) w
     }
   })
 }
+
+test "a suspect's name can't add a line to the warnings or control the terminal" with scenarios {
+  with_tool(() => {
+    result = run_command("daily -", input: first_half() + second_half(`a\012\033[31m`, 601))
+    expect result.stderr
+      == warning("10.0.0.1", "1", "ana") + warning("10.0.0.1", "1", "a\u{fffd}\u{fffd}[31m")
+  })
+}
