@@ -280,7 +280,7 @@ fn spans(draft: Draft, run: Draft) -> Bool {
 fn can_hold(draft: Draft, run: Draft, restarts: [Time]) -> Bool {
   claim if result { can_follow(run, draft) }
 
-  if is_parted_by_a_gap(draft, run) or is_parted_by_a_stop(draft, run) { return false }
+  if is_parted_by_a_stop(draft, run) or is_parted_by_a_gap(draft, run) { return false }
   merged = joined(draft, run)
   end = last_report_time(merged)
 
