@@ -1,22 +1,7 @@
 # Notes
 
 ## Open questions
-- **How many subscribers are "many", and what is "together"?** For now, an outage takes 5 subscribers of one router who dropped within 5 minutes, and were all offline for a minute. Options change all three. People who switch off one by one at night aren't an outage.
-- **Where does a day end?** For now at midnight in America/Sao_Paulo. Brazil has four time zones, so `--zone` changes it.
-- **What do the logs look like?** There was no sample, so they're taken to be FreeRADIUS "detail" files. An attribute whose value is an unquoted date in a heading's style is reported as damage.
-- **Does every router send Gigawords?** Without them, a counter that falls is taken to have wrapped once. A counter that was reset looks the same, and adds up to 4 GiB even if a later report's Gigawords deny it. A second wrap between two reports can't be seen. Knowing the lines' top speed would rule out some false wraps.
-- **Can a router's dates be trusted outright?** For now they aren't, since a report may be dated by when it was sent again. So when one subscriber gets the same id again, or a report is very late, some logs can be read in two ways, and a wrong guess breaks rule 1, 3 or 4:
-  - A new session with no confirmed Start is joined to an earlier one that it fits, and loses usage. If it has neither dates nor Gigawords, that can add a false wrap instead.
-  - An undated report may be taken for another session's if it's so late that it seems to begin after a restart or after the id's next use, or if it fits between two reports of a session from the hour before.
-  - An undated Start that's late or repeated opens a session if it follows a restart, or is exactly as late as another report. A late or repeated Accounting-On with no date looks like a restart.
-  - Two Starts within 5 seconds, with no Stop between them, are one session.
-  - A Stop and an update with a greater age are two sessions, if one of them is later than the session is long.
-  - A report that's held for over 5 minutes without its Acct-Delay-Time growing is dated by its arrival, and runs the risks of an undated one.
-- **Are the routers' clocks kept right?** With no Acct-Delay-Time, a clock that's up to a year behind is believed, and one such report moves its whole session back, perhaps out of the billing period. An age that grew when a clock was set is believed back to 2000, and the subscriber then seems online throughout. Limits on how late a report and how long a session can be would narrow both.
-- **Does every router send Acct-Session-Time?** A report without it goes with the reports before it, even across a restart, which can add a false wrap or hide an outage. So can one that's late and undated. One whose counts haven't changed is taken for a repeat, so an idle session with no Stop ends early. The alternative is to skip such reports as damaged.
-- **Do a session's reports always name its subscriber and router in the same way?** If `ana` becomes `ana@isp`, or only some reports have the router's address, there are two sessions and the bytes count twice. The alternative is a rule for which names are the same.
-- **Can a session go on after a Stop that counts time or bytes?** For now it can't, and what's reported afterward isn't billed.
-- **Does every block end with a blank line?** For now it needn't. So a block that's cut exactly between two lines is used if what's left is valid, unless an earlier block of its log had a Timestamp. A changed letter or digit can't be seen either.
+- **Do Gigawords for one direction say anything of the other?** For now they don't. If a Stop has only Acct-Output-Gigawords, a fall in the upload is still a wrap. Reading the missing attribute as zero would deny that wrap, but would lose real ones on a router that sends Gigawords for one direction only.
 
 ## Rules that must always hold
 1. A repeated or late report never adds usage twice.
@@ -28,17 +13,18 @@
 7. Where a router gives true dates, delays and ages, a session is never joined to one that ended over 5 minutes before it began.
 
 ## Other rules
+Where the log can't settle an answer, no further guess is made. README.md gives the limits that follow.
 
 ### Logs
 - A router is known by its NAS-IP-Address, or else its NAS-IPv6-Address or NAS-Identifier. A subscriber is a User-Name, exactly as it's spelled. Text that isn't UTF-8 is read as Latin-1.
 - Accounting-On and Accounting-Off both count as a restart. Records of tunnels and failed logins are ignored.
 - A report is dated by its Event-Timestamp. Timestamp less Acct-Delay-Time is used instead if the Event-Timestamp is unreadable, before 2000, over 5 minutes ahead of that, or behind it by over 5 minutes if a delay is given, and over a year if not. The heading, read in `--zone`, is the last resort.
-- A block is damaged if it lacks a status, router, session id or time, has a bad number, a stray line or two values for an attribute, implies a start before 2000, or breaks off inside a line, either where the log ends or where the next heading follows on that line. It's damaged too if it has neither a Timestamp nor a blank line after it, and an earlier block of its log had a Timestamp. A line is stray if it isn't an attribute, has a zero byte, or has a tab inside its name or value. A value that's read is bad if it has lost a quote. Of a restart, only the router and the time are read.
+- A block is damaged if it lacks a status, router, session id or time, has a bad number, a stray line or two values for an attribute, implies a start before 2000, or breaks off inside a line, either where the log ends or where the next heading follows on that line. It's damaged too if it has neither a Timestamp nor a blank line after it, and an earlier block of its log had a Timestamp. A line is stray if it isn't an attribute, has a zero byte, or has a tab inside its name or value. An attribute whose value is an unquoted date in a heading's style is damage. A value that's read is bad if it has lost a quote. Of a restart, only the router and the time are read.
 
 ### Sessions
 - Upload is the router's input, and download its output.
 - A report that counts some bytes is a repeat if it differs from another only in its time.
-- A session starts at the earliest time that any of its reports implies, even if that's before the logs begin. Each report's time is that start plus its Acct-Session-Time, if it has one.
+- A session starts at the earliest time that any of its reports implies, even if that's before the logs begin. Each report's time is that start plus its age, the Acct-Session-Time. One with no age keeps its own time, and goes with the reports before it, even across a restart.
 - If a subscriber's earliest report for a router and id is a Start with an Acct-Delay-Time, an age that reaches back over 5 minutes before it isn't believed. That report is placed as one with no age is, and keeps its bytes. Its age still tells it from a repeat. A Start that shares the earliest second counts as the earliest.
 - A report with both an Acct-Delay-Time and a believed Event-Timestamp is taken at its word. If it's a Start or has an age, and implies a start over 5 minutes after a session's last report, it isn't that session's. Reports that agree with its start to within 5 seconds go with it.
 - Otherwise a reused id is a new session if it began after the last one's last report, and either its Start is confirmed by another report or a restart, or its reports can't fit an earlier session. So a lone Start is taken for a repeat, and reports that fit an earlier session are taken as late.
