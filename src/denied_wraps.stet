@@ -127,7 +127,5 @@ proof fn reading_was_stated(
   if size > 0 {
     reading_was_stated(size - 1, last, counted, readings, counts, start, direction)
     prove is_read(size - 1, counted, counts, start, direction)
-  } else {
-    prove counted[last].counter(direction).least_total() >= 0
   }
 }

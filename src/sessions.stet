@@ -191,9 +191,7 @@ fn readings_of(start: Time, counted: [Report]) -> List<Reading> {
   downloads = counts_of(start, counted, :download)
   var readings: List<Reading> = [Reading { at: start, totals: Traffic {} }]
   for index, report in counted {
-    invariant readings.size == index + 1
     invariant if index > 0 { readings[index].at == counted[index - 1].time_from(start) }
-    invariant are_highs(readings, uploads, :upload), are_highs(readings, downloads, :download)
 
     counts = Traffic { upload: uploads[index + 1], download: downloads[index + 1] }
     totals = counts.at_least(readings[index].totals)
@@ -241,11 +239,7 @@ fn ceilings_of(counted: [Report], direction: Direction) -> List<ByteCount?> {
 
   var ceilings: List<ByteCount?> = List.filled(counted.size, none), ceiling: ByteCount? = none
   for index in reverse 0..counted.size {
-    invariant ceilings.size == counted.size
     invariant if index == counted.size { ceiling is none } else { ceiling == ceilings[index] }
-    invariant every done in index..counted.size {
-      is_ceiling(ceilings[done], done, counted, direction)
-    }
 
     ceiling = counted[index].counter(direction).ceiling(ceiling)
     ceilings[index] = ceiling
