@@ -1,7 +1,7 @@
 # Notes
 
 ## Open questions
-- **Do Gigawords for one direction say anything of the other?** For now they don't. If a Stop has only Acct-Output-Gigawords, a fall in the upload is still a wrap. Reading the missing attribute as zero would deny that wrap, but would lose real ones on a router that sends Gigawords for one direction only.
+None.
 
 ## Rules that must always hold
 1. A repeated or late report never adds usage twice.
@@ -11,6 +11,9 @@
 5. An outage covers only time when many subscribers of one router were offline, and nobody is credited twice for the same time.
 6. A damaged block is never used or dropped silently, and doesn't spoil the others.
 7. Where a router gives true dates, delays and ages, a session is never joined to one that ended over 5 minutes before it began.
+8. From the same files and options, a subscriber's bytes and seconds for two adjoining periods add up exactly to those for both together.
+9. No second is credited during its router's maintenance. A credit is never negative or above the fee, and credit plus due is exactly the fee.
+10. A cause never changes a session or its usage, even when copies of a Stop disagree on it.
 
 ## Other rules
 Where the log can't settle an answer, no further guess is made. README.md gives the limits that follow.
@@ -20,10 +23,11 @@ Where the log can't settle an answer, no further guess is made. README.md gives 
 - Accounting-On and Accounting-Off both count as a restart. Records of tunnels and failed logins are ignored.
 - A report is dated by its Event-Timestamp. Timestamp less Acct-Delay-Time is used instead if the Event-Timestamp is unreadable, before 2000, over 5 minutes ahead of that, or behind it by over 5 minutes if a delay is given, and over a year if not. The heading, read in `--zone`, is the last resort.
 - A block is damaged if it lacks a status, router, session id or time, has a bad number, a stray line or two values for an attribute, implies a start before 2000, or breaks off inside a line, either where the log ends or where the next heading follows on that line. It's damaged too if it has neither a Timestamp nor a blank line after it, and an earlier block of its log had a Timestamp. A line is stray if it isn't an attribute, has a zero byte, or has a tab inside its name or value. An attribute whose value is an unquoted date in a heading's style is damage. A value that's read is bad if it has lost a quote. Of a restart, only the router and the time are read.
+- An Acct-Terminate-Cause is garbled if it has lost a quote, or if its block also gives a different one. It then matches nothing, and the block is still used.
 
 ### Sessions
 - Upload is the router's input, and download its output.
-- A report that counts some bytes is a repeat if it differs from another only in its time.
+- A report that counts some bytes is a repeat if it differs from another only in its time or its cause.
 - A session starts at the earliest time that any of its reports implies, even if that's before the logs begin. Each report's time is that start plus its age, the Acct-Session-Time. One with no age keeps its own time, and goes with the reports before it, even across a restart.
 - If a subscriber's earliest report for a router and id is a Start with an Acct-Delay-Time, an age that reaches back over 5 minutes before it isn't believed. That report is placed as one with no age is, and keeps its bytes. Its age still tells it from a repeat. A Start that shares the earliest second counts as the earliest.
 - A report with both an Acct-Delay-Time and a believed Event-Timestamp is taken at its word. If it's a Start or has an age, and implies a start over 5 minutes after a session's last report, it isn't that session's. Reports that agree with its start to within 5 seconds go with it.
@@ -34,17 +38,25 @@ Where the log can't settle an answer, no further guess is made. README.md gives 
 - A Stop is final, and reports from after it are ignored, unless it has zeros for its age and bytes. One that has the same bytes as an earlier Stop is that Stop again, whatever its age, unless a confirmed Start shows a new session.
 - A late report may seem up to 5 seconds after a restart and still join the session before it. A counter that fell or a Stop that was passed within a session doesn't keep its late reports out.
 - A counter of zero is a lost count, and not a wrap. One with Gigawords that falls adds nothing until it passes its earlier high.
-- Without Gigawords, a counter that falls has wrapped once, unless that would put the count, then or at a report in between, above what the session's next report with Gigawords for that direction states. It then adds nothing until the count passes its earlier high. A count of zero is passed over for the next one. Within one second, a Stop comes last, and otherwise the lower counts come first.
+- Without Gigawords, a counter that falls has wrapped once, unless that would put the count, then or at a report in between, above what the session's next report with Gigawords for that direction states. It then adds nothing until the count passes its earlier high. Gigawords for one direction say nothing of the other. A count of zero is passed over for the next one. Within one second, a Stop comes last, and otherwise the lower counts come first.
 - Bytes are spread evenly over the time between two reports. A byte that midnight divides goes to the later day.
 - In finding suspect sessions, two blank names count as the same subscriber.
 
 ### Outages
-- A subscriber is offline from a Stop until their next session on any router. The Stop's cause isn't looked at, so suspending many accounts at once looks like an outage.
+- A subscriber is offline from a Stop until their next session on any router.
 - Without a Stop, they're offline from when the router was last heard, before it restarted and before their next report was due. An Accounting-Off counts as being heard. A report is due after their last interval or the router's usual one, whichever is longer. With no restart and no later session, they may still be online, and aren't counted.
 - If they come back before any restart is logged, what the router sent after all its sessions had fallen silent doesn't count. That finds a crash with no Accounting-On, if the router sends updates.
+- `--ignore-cause` goes by the session whose end left the subscriber offline. If several that were open together end in that second, a listed cause on any of them is enough. Every Stop of a complete session counts, even one of all zeros or one from after its end.
 - An outage runs from when enough of those who dropped together are offline until fewer are. If that hasn't happened by the end of the logs, it's `ongoing`, and measured to their last report or restart. Separate waves of drops are separate outages, even if they overlap.
 - `orphaned_by_restart` counts a restart only if it's dated no later than the outage's end, so a late, undated Accounting-On isn't counted.
 - `outage_seconds` is only the part of a subscriber's time offline that falls inside the outage.
+
+### Bills
+- The logs cover a period by the dates of their reports and restarts, repeats included. A start that's only implied by an age doesn't count, and nor does a damaged block.
+- Usage under a blank name gets a row, which can have no plan, and so a warning.
+- A period that's just a day which `--zone` skipped is refused as impossible.
+- In the plans and maintenance files, headers are exact and cells aren't trimmed. A cell of only spaces is blank, and a row of blank cells, which is how a spreadsheet saves an empty row, is a blank line. LINE counts every line of the file.
+- A window's times need the `T`, whole seconds and an offset, which may be `Z`. Its router is spelled as the tables print it.
 
 ### Tables
 - A cell that a spreadsheet would run as a formula gets a leading `'`, and control characters are replaced.
