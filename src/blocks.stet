@@ -1,5 +1,6 @@
 // What one block of accounting attributes means (RFC 2866 and RFC 2869).
 import zone { Zone }
+import ./causes { Cause, Causes }
 import ./counters { Counter }
 import ./reports { Dating, Kind, Report, Time }
 import ./timestamps
@@ -20,6 +21,7 @@ pub table Attribute | label: Str {
   nas_address       | "NAS-IP-Address"
   nas_ipv6_address  | "NAS-IPv6-Address"
   nas_identifier    | "NAS-Identifier"
+  terminate_cause   | "Acct-Terminate-Cause"
 }
 
 pub type Event =
@@ -53,7 +55,11 @@ pub fn Damage.message(self) -> Text {
   }
 }
 
-pub type Block { heading: List<u8>, values: List<Text?> }
+pub type Block {
+  heading: List<u8>,
+  values: List<Text?>,
+  stated_causes: List<Cause?> = [],  // An unknown or garbled one is none.
+}
 
 pub fn Block.new(heading: [u8]) -> Block {
   Block { heading, values: List.filled(Attribute.all.size, none) }
@@ -62,6 +68,13 @@ pub fn Block.new(heading: [u8]) -> Block {
 pub fn Block.set(edit self, label: [u8], written: [u8]) {
   attribute =
     Attribute.all.first_where(known => label.equals_no_case_ascii(known.label)) else return
+
+  // A bad cause isn't damage, since the block's bytes are still good.
+  if attribute is :terminate_cause {
+    @stated_causes.push_unique(decode_cause(written))
+    return
+  }
+
   value = decode(written) else fail Damage.invalid(attribute)
   if @text(attribute) is some(earlier) and earlier != value { fail Damage.conflicting(attribute) }
   @values[Int(attribute)] = value
@@ -97,6 +110,11 @@ fn Block.report(self, kind: Kind, local: Zone) -> Event {
     age: if kind is :start { 0 } else { age },
     upload: @counter(:input_gigawords, :input_octets),
     download: @counter(:output_gigawords, :output_octets),
+    causes: if kind is :stop and @stated_causes is [some(cause)] {
+      Causes.of([cause])
+    } else {
+      Causes()
+    },
   }
 
   // A router that sets its clock during a session may report an age of decades.
@@ -150,6 +168,8 @@ fn Block.number(self, attribute: Attribute) -> u32? {
 }
 
 fn Block.text(self, attribute: Attribute) -> Str? { (try @values[Int(attribute)])[..] }
+
+fn decode_cause(written: [u8]) -> Cause? { Cause.parse(try decode(written)) }
 
 // Returns none if the value has lost one of its quotes.
 fn decode(written: [u8]) -> Text? {

@@ -92,3 +92,29 @@ test "quotes, escapes and accents" {
   expect decode(each(`"joão"`, `"jo\303\243o"`, `"jo\343o"`)) == "joão"
   expect decode(each(`"`, `"ana`, `"ana\"`)) is none
 }
+
+fn causes_in(status: Str, written: [Str]) -> Causes {
+  var block = Block("Thu Jan  7 12:00:00 2027")
+  block.set("Acct-Status-Type", status)
+  block.set("Acct-Session-Id", "1")
+  block.set("NAS-IP-Address", "10.0.0.1")
+  for value in written { block.set("Acct-Terminate-Cause", value) }
+  :report(_, _, report) = block.event(sao_paulo()) else panic("the block is a report")
+  report.causes
+}
+
+test "a Stop's cause is read by name or number, and no other report's is" {
+  written = each("Admin-Reset", "ADMIN-reset", `"Admin-Reset"`, "6")
+  expect causes_in("Stop", [written]) == Causes.of([:admin_reset])
+  expect causes_in("Stop", [written, "6"]) == Causes.of([:admin_reset])
+  expect causes_in(each("Start", "Interim-Update"), [written]) == Causes()
+}
+
+test "a missing, unknown or garbled cause is no cause, and no damage" {
+  expect causes_in("Stop", []) == Causes()
+  for written in ["", "0", "19", "4294967302", "Stale-Session", `"Admin-Reset`, `6"`] {
+    expect causes_in("Stop", [written]) == Causes()
+  }
+
+  expect causes_in("Stop", ["6", each("1", "Stale-Session"), "6"]) == Causes()
+}

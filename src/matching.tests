@@ -1,7 +1,8 @@
 import random
+import ./causes { Cause, Causes }
 import ./histories { Gigawords, History, Outline, Sent, TrueSession }
 import ./reports { Dating }
-import ./samples { interim, sent_for, start, stop }
+import ./samples { caused_by, interim, sent_for, start, stop }
 
 // Returns each session's start, end and download.
 fn outline(delivered: [Report], restarts: [Time] = []) -> List<(Time, Time, Int)> {
@@ -513,4 +514,56 @@ test "lost, late and repeated reports and restarts give the true sessions" (
     expect rebuilt_from(history) == history.outlines()
     tried += 1
   }
+}
+
+fn causes_by_session(delivered: [Report]) -> List<Causes> {
+  rebuild("north", "1", delivered, []).map(session => session.causes)
+}
+
+test "any copy of a Stop gives its cause to its own session, and not to the id's next" {
+  sent: List<Report> = [start(0), stop(600, 600, 80), start(1000), stop(1300, 300, 5)]
+  again = each(stop(600, 600, 80), stop(9000, 600, 80), stop(630, 630, 80), Report {
+    ..stop(600, 600, 80),
+    subscriber: "",
+  })
+
+  expect causes_by_session(sent + [caused_by(again, :admin_reset)])
+    == [Causes.of([:admin_reset]), Causes()]
+}
+
+test "a Stop keeps its cause if its age isn't believed" {
+  sent = sent_for("ana", :by_delay, [start(0), caused_by(stop(600, 90_000, 80), :admin_reset)])
+  expect causes_by_session(sent) == [Causes.of([:admin_reset])]
+}
+
+test "the cause of a Stop that was passed counts only if the session is complete" {
+  passed: List<Report> = [start(0), caused_by(stop(0, 0), :admin_reset), interim(300, 300, 50)]
+  expect causes_by_session(passed) == [Causes()]
+  expect causes_by_session(passed + [stop(600, 600, 80)]) == [Causes.of([:admin_reset])]
+}
+
+test "causes change no session or usage, even if copies of a Stop disagree" (
+  seed: u32,
+  gigawords: Gigawords,
+  dating: Dating,
+) {
+  var rng = random.new(seed)
+  var history = History(edit rng, gigawords, dating)
+  history.lose_reports(edit rng)
+  history.delay_reports(edit rng)
+  for _ in 0..3 { history.repeat_reports(edit rng) }
+  var with_causes = history.log()
+  for edit report in with_causes {
+    if report.kind is :stop and rng.chance(0.8) {
+      report = caused_by(report, Cause.all[rng.below(Cause.all.size)])
+    }
+  }
+
+  rng.shuffle(edit with_causes)
+  [plain, caused] = [history.log(), with_causes].map(log => {
+    rebuilt = rebuild("north", "1", log, history.restarts)
+    rebuilt.map(session => (session.subscriber, session.readings, session.ending))
+  }) else panic("there are two logs")
+
+  expect caused == plain
 }

@@ -1,4 +1,5 @@
 // What a router says about a session, and which of its reports are repeats.
+import ./causes { Causes }
 import ./counters { Counter, Direction, Traffic }
 
 // Seconds since 1970, which is as fine as RADIUS measures.
@@ -24,6 +25,7 @@ pub data Report {
   age: u32?,  // How many seconds the session had lasted.
   upload: Counter = Counter {},
   download: Counter = Counter {},
+  causes: Causes = Causes(),  // Only a Stop has any. It has several if its copies disagree.
 }
 
 // Returns the latest time at which the session can have begun. A late report makes this late too.
@@ -61,8 +63,9 @@ pub fn Report.totals_after(self, totals: Traffic) -> Traffic {
 // A copy may be dated by when it was sent again, so it's known by its contents. Reports that count
 // no bytes, such as Starts, look alike in different sessions, and so need the same time too.
 pub fn Report.repeats(self, original: Report) -> Bool {
-  // A repeat differs only in its date, and a later copy that counts any bytes always is one.
-  spec is_copy = self == Report { ..original, at: @at, dating: @dating }
+  // A repeat differs only in its date and cause, and a later copy that counts any bytes always is
+  // one.
+  spec is_copy = self == Report { ..original, at: @at, dating: @dating, causes: @causes }
   claim if result { is_copy }
   claim if self == original { result }
   claim if is_copy and @at > original.at {
@@ -98,7 +101,7 @@ spec fn is_original(report: Report, reports: [Report]) -> Bool {
 }
 
 // Takes the reports that have one router and session id, and returns the earliest copy of each, in
-// an order that doesn't depend on how they arrived.
+// an order that doesn't depend on how they arrived. Each gets the causes of all its copies.
 pub fn originals(reports: [Report]) -> List<Report> {
   claim result.strictly_sorted((a, b) => a.sorts_before(b))
   claim every report in result { is_original(report, reports) }
@@ -117,8 +120,11 @@ pub fn originals(reports: [Report]) -> List<Report> {
       any original in kept { done.repeats(original) }
     }
 
-    if kept.last() is some(original) and report.repeats(original) { continue }
-    kept.push(report)
+    if edit kept.last() is some(original) and report.repeats(original) {
+      original.causes = original.causes.union(report.causes)
+    } else {
+      kept.push(report)
+    }
   }
 
   kept
@@ -152,4 +158,12 @@ test "of two copies with one time, the one that the router dated best is kept" {
     Dating.all.map(dating => Report { subscriber: "ana", kind: :start, at: 0, dating, age: 0 })
   best = each(1..copies.size)
   expect originals(copies[..best + 1]) == [copies[best]]
+}
+
+test "copies of a Stop that disagree on its cause are one report, with every cause" {
+  plain = Report { subscriber: "ana", kind: :stop, at: 60, age: 60, upload: Counter { octets: 9 } }
+  reset = Report { ..plain, at: each(60, 5000), causes: Causes.of([:admin_reset]) }
+  lost = Report { ..plain, causes: Causes.of([:lost_carrier]) }
+  expect originals([reset, plain, lost])
+    == [Report { ..plain, causes: Causes.of([:admin_reset, :lost_carrier]) }]
 }

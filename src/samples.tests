@@ -1,6 +1,7 @@
 // Short ways to write reports and sessions in tests.
 import tzdata
 import zone { Zone }
+import ./causes { Cause, Causes }
 import ./counters { Counter }
 import ./reports { Dating, Report, Time }
 import ./sessions { Draft, Session }
@@ -26,6 +27,10 @@ pub fn interim(at: Time, age: Int, download: Int = 0) -> Report {
 
 pub fn stop(at: Time, age: Int, download: Int = 0) -> Report {
   Report { ..interim(at, age, download), kind: :stop }
+}
+
+pub fn caused_by(report: Report, cause: Cause) -> Report {
+  Report { ..report, causes: Causes.of([cause]) }
 }
 
 pub fn sent_for(subscriber: Str, dating: Dating, sent: [Report]) -> List<Report> {

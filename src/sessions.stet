@@ -1,6 +1,7 @@
 // One connection, rebuilt from the reports that belong to it.
 part denied_wraps, true_counts
 
+import ./causes { Causes }
 import ./counters { ByteCount, Direction, Traffic, gigaword }
 import ./reports { Report, Time }
 
@@ -18,6 +19,7 @@ pub type Session {
   pub readonly subscriber: Text,
   pub readonly readings: List<Reading>,
   pub readonly ending: Ending,
+  pub readonly causes: Causes,  // Those of all its Stops, if it's complete.
 }
   claim is_history(@readings)
 
@@ -112,7 +114,14 @@ pub fn Draft.close(self, router: Str, id: Str, restarts: [Time]) -> Session {
     @start,
     :download,
   )
-  Session { router, id, subscriber: @subscriber, readings, ending }
+  stated = if ending is :stop { causes_of(@reports) } else { Causes() }
+  Session { router, id, subscriber: @subscriber, readings, ending, causes: stated }
+}
+
+fn causes_of(matched: [Report]) -> Causes {
+  var stated = Causes()
+  for report in matched { stated = stated.union(report.causes) }
+  stated
 }
 
 // Returns the reports in the order that they were made, up to the second of the first final Stop.
