@@ -41,6 +41,22 @@ pub fn Causes.of(listed: [Cause]) -> Causes {
 pub fn Causes.union(self, other: Causes) -> Causes { Causes { bits: @bits | other.bits } }
 pub fn Causes.has_any(self, other: Causes) -> Bool { (@bits & other.bits) != 0 }
 
+pub Causes is Shown {
+  fn text(self) -> Text {
+    Cause.all.filter(cause => @has_any(Causes.of([cause]))).map(cause => cause.label).join(",")
+  }
+}
+
+pub Causes is FromText {
+  misfit = "has to list RFC 2866's causes by name or number, as in Admin-Reset,1"
+
+  fn read(text: Str) -> Causes? {
+    var listed = List<Cause>()
+    for item in text.split(',') { listed.push(try Cause.parse(item.trim())) }
+    Causes.of(listed)
+  }
+}
+
 test "a cause goes by its number, or its name in any letter case" {
   expect Cause.parse(each("6", "Admin-Reset", "admin-reset", "ADMIN-RESET")) == :admin_reset
   expect Cause.parse(each("", "0", "19", "+6", "6x", "Admin", "99999999999999999999")) is none
@@ -53,4 +69,10 @@ test "a set has just the causes that were put in it" (first: List<Cause>, second
   for cause in Cause.all {
     expect both.has_any(Causes.of([cause])) == (first.has(cause) or second.has(cause))
   }
+}
+
+test "a list has a known cause between each two commas" {
+  listed = Causes.of([:user_request, :admin_reset])
+  expect Causes.read(each("admin-reset,1", "6, 1,6", "{listed}")) == listed
+  expect Causes.read(each("", "6,", "6;1", "6,19")) is none
 }

@@ -1,4 +1,5 @@
 // Finds when each subscriber had no session on any router.
+import ./causes { Causes }
 import ./reports { Notice, Time }
 import ./sessions { Ending, Session }
 
@@ -6,6 +7,7 @@ pub data Gap {
   subscriber: Text,
   from: Time,
   until: Time?,  // This is none if the subscriber hadn't come back when the logs ended.
+  causes: Causes = Causes(),  // Those of the sessions that ended as it began.
 
   // The session that came before the gap.
   router: Text,
@@ -14,37 +16,50 @@ pub data Gap {
   ending: Ending,
 }
 
+// `position` is a session's place in a list. `causes` also has those of any that ended with it.
+data Departure { position: Int, causes: Causes }
+
 // `all` is in the order that the sessions began.
 pub fn find(all: [Session], notices: [Notice]) -> List<Gap> {
   activity = activity_by_router(all, notices)
   var found = List<Gap>()
-  var last_to_end = Map<Text, Int>()  // For each subscriber, a position in `all`.
+  var last_to_end = Map<Text, Departure>()  // This is by subscriber.
   for index, session in all {
     if session.subscriber.is_empty() { continue }
-    if last_to_end.get(session.subscriber) is some(position) {
-      previous = all[position]
+    var stated = session.causes
+    if last_to_end.get(session.subscriber) is some(last) {
+      previous = all[last.position]
       if session.end() < previous.end() { continue }
-      gap = gap_after(previous, session.start(), activity)
+      if session.start() < previous.end() and session.end() == previous.end() {
+        stated = stated.union(last.causes)
+      }
+
+      gap = gap_after(previous, last.causes, session.start(), activity)
       if gap.from < session.start() { found.push(gap) }
     }
 
-    last_to_end[session.subscriber] = index
+    last_to_end[session.subscriber] = Departure { position: index, causes: stated }
   }
 
   // A last session that only fell silent may still be going.
-  for _, position in last_to_end {
-    if all[position].ending is not :silence { found.push(gap_after(all[position], none, activity)) }
+  for _, last in last_to_end {
+    session = all[last.position]
+    if session.ending is not :silence {
+      found.push(gap_after(session, last.causes, none, activity))
+    }
   }
 
   found
 }
 
-fn gap_after(session: Session, until: Time?, activity: Map<Text, Activity>) -> Gap {
+fn gap_after(session: Session, stated: Causes, until: Time?, activity: Map<Text, Activity>) -> Gap {
   router_activity = activity.get(session.router) else panic("every session's router is listed")
+  from = router_activity.drop_time(session, until)
   Gap {
     subscriber: session.subscriber,
-    from: router_activity.drop_time(session, until),
+    from,
     until,
+    causes: if from == session.end() { stated } else { Causes() },
     router: session.router,
     session_id: session.id,
     last_report: session.end(),

@@ -1,4 +1,4 @@
-import ./samples { interim, session, start, stop }
+import ./samples { caused_by, interim, session, start, stop }
 
 fn outline(all: [Session]) -> List<(Text, Time, Time?)> {
   find(all, []).map(gap => (gap.subscriber, gap.from, gap.until))
@@ -50,6 +50,25 @@ test "someone whose Stop was lost long before a crash didn't drop with it" {
 test "an extra update doesn't make someone seem to have left before a crash" {
   ana = session([interim(900, 900, 0), interim(902, 902, 0)], [5000])
   expect outline([ana, neighbor(1000, [5000])]) == [("ana", 1000, none), ("bia", 1000, none)]
+}
+
+fn causes_by_gap(all: [Session]) -> List<Causes> {
+  find(all, []).filter(gap => gap.subscriber == "ana").map(gap => gap.causes)
+}
+
+test "a gap has the causes of the sessions that ended as it began" {
+  reset = session([caused_by(stop(600, 600), :admin_reset)])
+  lost = session([caused_by(stop(600, 600), :lost_carrier)], router: "south")
+  both = Causes.of([:admin_reset, :lost_carrier])
+  expect causes_by_gap([reset, lost]) == [both]
+  expect causes_by_gap([lost, reset]) == [both]
+}
+
+test "a cause doesn't pass to the gap after a session that outlasted or followed it" {
+  reset = session([caused_by(stop(600, 600), :admin_reset)])
+  other = session([each(stop(601, 601), start(600), interim(600, 600))], [5000])
+  expect causes_by_gap([neighbor(1000, [5000]), reset, other]) == [Causes()]
+  expect causes_by_gap([reset, session([start(600)], [5000])]) == [Causes()]
 }
 
 data Visit { start: u8, seconds: u8, has_stop: Bool, is_bia: Bool }

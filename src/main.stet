@@ -4,9 +4,11 @@ import io
 import printf
 import tzdata
 import zone { Zone }
+import ./causes { Causes }
 import ./detail { Entry, Parser }
 import ./ledger { Ledger }
-import ./outages { Headcount, Thresholds }
+import ./outages { Headcount, Outage, Thresholds }
+import ./reports { Notice }
 import ./sessions { Session }
 import ./suspects
 import ./tables
@@ -34,11 +36,13 @@ data OutageOptions {
   min_subscribers: Headcount = 5,  // how many have to be offline at once
   window: Length = 5m,             // how close together they have to drop
   min_duration: Length = 1m,       // how long they have to stay offline
+  // leave out the time after Stops with these causes, as in Admin-Reset,1
+  ignore_cause: List<Causes>,
 }
 
 type Length = Duration where it >= 0s and it.micros() % 1_000_000 == 0, "has to be whole seconds"
 
-OutageOptions is cli.Cli
+OutageOptions is cli.Cli { ignore_cause as "--ignore-cause LIST" }
 
 Options is cli.Cli { zone as "--zone NAME", command as "COMMAND" }
 
@@ -48,12 +52,16 @@ fn Command.logs(self) -> [cli.FileOrDash] {
   }
 }
 
-fn OutageOptions.thresholds(self) -> Thresholds {
-  Thresholds {
+fn OutageOptions.find(self, all: [Session], notices: [Notice]) -> List<Outage> {
+  thresholds = Thresholds {
     subscribers: @min_subscribers,
     window_seconds: @window.seconds(),
     min_seconds: @min_duration.seconds(),
   }
+
+  var ignored = Causes()
+  for listed in @ignore_cause { ignored = ignored.union(listed) }
+  outages.find(all, notices, thresholds, ignored)
 }
 
 type Intake { events: Ledger = Ledger(), damaged_blocks: Int = 0 }
@@ -103,8 +111,8 @@ fn main() -> u8 {
     :sessions(_) => tables.of_sessions(all, local)
     :daily(_) => tables.of_days(all, local)
     :shares(_) => tables.of_shares(all, local)
-    :outages(_, chosen) => tables.of_outages(outages.find(all, notices, chosen.thresholds()), local)
-    :credits(_, chosen) => tables.of_credits(outages.find(all, notices, chosen.thresholds()), local)
+    :outages(_, chosen) => tables.of_outages(chosen.find(all, notices), local)
+    :credits(_, chosen) => tables.of_credits(chosen.find(all, notices), local)
   }
 
   io.write_stdout(output) catch e {

@@ -2,8 +2,9 @@
 import random
 import time
 import server/scenarios { CommandResult, run_command, start_command }
+import ./causes { Causes }
 import ./reports { Report }
-import ./samples { counting, in_full, interim, noon, sent_for, start, stop }
+import ./samples { caused_by, counting, in_full, interim, noon, sent_for, start, stop }
 
 const sample: [u8] = embed "../sample/detail"
 
@@ -158,6 +159,9 @@ test "nothing is printed if a log can't be read or an option is wrong" with scen
       "sessions detail --zone Brasil",
       "outages detail --min-subscribers 0",
       "outages detail --window 1500ms",
+      "outages detail --ignore-cause Suspended",
+      "credits detail --ignore-cause 6,19",
+      "daily detail --ignore-cause 6",
     ] {
       result = run_command(arguments)
       expect result.exit_code == 2 and result.stdout.is_empty()
@@ -348,6 +352,7 @@ fn log_of(sent: [Report], id: Str = "1", router: Str = "10.0.0.1") -> Text {
 
     if report.dating is :by_clock | :by_both { log.add("Event-Timestamp = {at}\n") }
     if report.dating is :by_delay | :by_both { log.add("Acct-Delay-Time = 0\n") }
+    if report.causes != Causes() { log.add("Acct-Terminate-Cause = {report.causes}\n") }
     log.add("Timestamp = {at}\n\n")
   }
 
@@ -525,5 +530,54 @@ test "a suspect's name can't add a line to the warnings or control the terminal"
     result = run_command("daily -", input: first_half() + second_half(`a\012\033[31m`, 601))
     expect result.stderr
       == warning("10.0.0.1", "1", "ana") + warning("10.0.0.1", "1", "a\u{fffd}\u{fffd}[31m")
+  })
+}
+
+const one_o_clock_stop = counting(stop(3600, 3600), 10, 40)
+
+// The subscriber is online all through 7 January, but for the hour after these Stops.
+fn an_hour_offline(name: Str, stops: [Report]) -> Text {
+  log_of(sent_for(name, :by_both, [start(0)] + stops), "{name}1") + log_of(
+    sent_for(name, :by_both, [start(7200), counting(interim(86_400, 79_200), 1, 2)]),
+    "{name}2",
+  )
+}
+
+fn five_causes() -> Text {
+  lost = caused_by(one_o_clock_stop, :lost_carrier)
+  an_hour_offline("ana", [lost])
+    + an_hour_offline("bia", [one_o_clock_stop])
+    + an_hour_offline("caio", [lost]).replace("Lost-Carrier", "6")
+    + an_hour_offline("davi", [lost, caused_by(one_o_clock_stop, :user_request)])
+    + an_hour_offline("eva", [lost]).replace("Lost-Carrier", "Stale-Session")
+}
+
+test "a listed cause on any copy of a Stop earns no credit" with scenarios {
+  (one, two) = ("2027-01-07T01:00:00-03:00", "2027-01-07T02:00:00-03:00")
+  with_tool(() => {
+    for ignored in ["admin-reset,1", "6 --ignore-cause USER-REQUEST"] {
+      expect rows_of("credits --min-subscribers 2 --ignore-cause {ignored}", five_causes())
+        == ["ana", "bia", "eva"].map(
+          name => "10.0.0.1,{one},{name},3600,{name}1,stop,{one},{one},{two}"
+        )
+    }
+
+    expect rows_of("credits", five_causes()).size == 5
+  })
+}
+
+test "a listed cause doesn't make up an outage's numbers" with scenarios {
+  with_tool(() => {
+    expect rows_of("outages --ignore-cause Idle-Timeout", five_causes()).size == 1
+    expect rows_of("outages --ignore-cause Admin-Reset", five_causes()) == []
+  })
+}
+
+test "a Stop with a listed cause can still be the logs' end" with scenarios {
+  log = log_of([stop(600, 600)])
+    + log_of(sent_for("bia", :by_both, [caused_by(stop(900, 900), :admin_reset)]), "2")
+  with_tool(() => {
+    expect rows_of("outages --min-subscribers 1 --ignore-cause 6", log)
+      == ["10.0.0.1,2027-01-07T00:10:00-03:00,2027-01-07T00:15:00-03:00,300,ongoing,1,0"]
   })
 }

@@ -1,4 +1,5 @@
 // Finds the periods when many subscribers of one router were disconnected together.
+import ./causes { Causes }
 import ./gaps { Gap }
 import ./reports { Notice, Time }
 import ./sessions { Session }
@@ -20,11 +21,19 @@ pub fn Outage.seconds_offline(self, gap: Gap) -> Int {
   min(gap.until else @end, @end) - max(gap.from, @start)
 }
 
-// `all` is in the order that the sessions began, and so are the outages.
-pub fn find(all: [Session], notices: [Notice], thresholds: Thresholds) -> List<Outage> {
+// `all` is in the order that the sessions began, and so are the outages. The time offline after a
+// Stop with an `ignored` cause is left out.
+pub fn find(
+  all: [Session],
+  notices: [Notice],
+  thresholds: Thresholds,
+  ignored: Causes = Causes(),
+) -> List<Outage> {
   times = all.map(session => session.end()) + notices.map(notice => notice.at)
   logs_end = times.max() else return []
-  from_gaps(gaps.find(all, notices), logs_end, thresholds)
+  var offline = gaps.find(all, notices)
+  offline.retain(gap => not gap.causes.has_any(ignored))
+  from_gaps(offline, logs_end, thresholds)
 }
 
 fn from_gaps(take all: List<Gap>, logs_end: Time, thresholds: Thresholds) -> List<Outage> {
