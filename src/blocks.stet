@@ -182,7 +182,7 @@ fn decode(written: [u8]) -> Text? {
 }
 
 // Bytes that aren't UTF-8 are read as Latin-1, so that "joão" keeps his name on an older system.
-fn text_of(bytes: [u8]) -> Text {
+pub fn text_of(bytes: [u8]) -> Text {
   if bytes.utf8() is some(text) { return text }
   var text = ""
   for byte in bytes { text.push_char(Char(byte)) }
