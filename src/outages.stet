@@ -16,9 +16,23 @@ pub data Outage {
   affected: List<Gap>,
 }
 
-// Returns how much of the outage one of its subscribers spent offline.
+// The part of an outage that one of its subscribers spent offline.
+pub data Downtime { subscriber: Text, router: Text, from: Time, until: Time }
+
+fn Outage.downtime(self, gap: Gap) -> Downtime {
+  Downtime {
+    subscriber: gap.subscriber,
+    router: @router,
+    from: max(gap.from, @start),
+    until: min(gap.until else @end, @end),
+  }
+}
+
+pub fn Outage.downtimes(self) -> List<Downtime> { @affected.map(gap => @downtime(gap)) }
+
 pub fn Outage.seconds_offline(self, gap: Gap) -> Int {
-  min(gap.until else @end, @end) - max(gap.from, @start)
+  downtime = @downtime(gap)
+  downtime.until - downtime.from
 }
 
 // `all` is in the order that the sessions began, and so are the outages. The time offline after a

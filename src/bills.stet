@@ -1,0 +1,93 @@
+// Closes a billing period: what each subscriber used, how long outages kept them offline, and what
+// they owe.
+import time { Date }
+import zone { Zone }
+import ./counters { Traffic }
+import ./maintenance { Schedule }
+import ./outages { Downtime }
+import ./plans { Fee, Reais }
+import ./reports { Time }
+import ./usage { DailyUsage }
+
+// A period includes both its days, and its start but not its end.
+pub data Period { first: Date, last: Date, start: Time, end: Time } where start < end
+
+// Returns none if that leaves no time, as when the days are the wrong way around.
+pub fn Period.between(first: Date, last: Date, local: Zone) -> Period? {
+  start = local.start_of_day(first).seconds()
+  end = match last.plus_days(1) {
+    some(next) => local.start_of_day(next).seconds()
+    none => local.start_of_day(last).seconds() + 86_400  // No Date follows 9999-12-31.
+  }
+
+  if first <= last and start < end { Period { first, last, start, end } } else { none }
+}
+
+// The maintenance seconds are among the outage seconds.
+pub data Totals {
+  used: Traffic = Traffic {},
+  outage_seconds: Int = 0,
+  maintenance_seconds: Int = 0,
+}
+
+pub data Charge { fee: Fee, credit: Reais, due: Reais }
+
+// A subscriber with no plan has no charge.
+pub data Bill { subscriber: Text, totals: Totals, charge: Charge? }
+
+// `days` and `downtimes` are those of all the logs.
+pub fn close(
+  period: Period,
+  days: [DailyUsage],
+  downtimes: [Downtime],
+  schedule: Schedule,
+  fees: Map<Text, Fee>,
+) -> List<Bill> {
+  by_subscriber = totals_by_subscriber(period, days, downtimes, schedule)
+  names = Set.of(fees.keys() + by_subscriber.keys()).keys().sorted()
+  names.map(subscriber => {
+    totals = by_subscriber.get(subscriber) else Totals {}
+    credited = totals.outage_seconds - totals.maintenance_seconds
+    charge = fees.get(subscriber).map(fee => charge_for(fee, credited, period.end - period.start))
+    Bill { subscriber, totals, charge }
+  })
+}
+
+fn totals_by_subscriber(
+  period: Period,
+  days: [DailyUsage],
+  downtimes: [Downtime],
+  schedule: Schedule,
+) -> Map<Text, Totals> {
+  var by_subscriber = Map<Text, Totals>()
+  for row in days {
+    if period.first <= row.day <= period.last {
+      edit totals = by_subscriber.get_or_insert(row.subscriber, Totals {})
+      totals.used = totals.used.plus(row.used)
+    }
+  }
+
+  for downtime in downtimes {
+    from = max(downtime.from, period.start)
+    until = min(downtime.until, period.end)
+    if from < until {
+      edit totals = by_subscriber.get_or_insert(downtime.subscriber, Totals {})
+      totals.outage_seconds += until - from
+      totals.maintenance_seconds += schedule.seconds_in(downtime.router, from, until)
+    }
+  }
+
+  by_subscriber
+}
+
+fn charge_for(fee: Fee, credited_seconds: Int, period_seconds: Int) -> Charge {
+  require period_seconds > 0, 0 <= credited_seconds <= period_seconds
+
+  // The credit is the fewest centavos that make up for the share of the period that was lost.
+  spec lost = fee.units * credited_seconds
+  claim (result.credit.units - 1) * period_seconds < lost <= result.credit.units * period_seconds
+  claim result.fee == fee, 0 <= result.credit <= fee, result.credit + result.due == fee
+
+  credit = fee.mul_div(credited_seconds, period_seconds, :ceiling) else never
+  Charge { fee, credit, due: fee - credit }
+}
