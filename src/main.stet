@@ -2,16 +2,22 @@
 import cli
 import io
 import printf
+import time { Date }
 import tzdata
 import zone { Zone }
+import ./bills { Bill, Period }
 import ./causes { Causes }
 import ./detail { Entry, Parser }
 import ./ledger { Ledger }
+import ./maintenance { Schedule }
 import ./outages { Headcount, Outage, Thresholds }
+import ./plans { Fee }
 import ./reports { Notice }
 import ./sessions { Session }
+import ./spreadsheets { Mistake }
 import ./suspects
 import ./tables
+import ./usage
 
 const exit_warned: u8 = 1
 const exit_unreadable: u8 = 2
@@ -31,6 +37,8 @@ type Command =
   | shares(logs: Logs)                  // show how each session is divided among days
   | outages(logs: Logs, OutageOptions)  // list when many subscribers of one router were offline
   | credits(logs: Logs, OutageOptions)  // list who was offline in each outage, and for how long
+  // close a billing period, with credits for its outages
+  | bill(logs: Logs, BillOptions, OutageOptions)
 
 data OutageOptions {
   min_subscribers: Headcount = 5,  // how many have to be offline at once
@@ -44,11 +52,21 @@ type Length = Duration where it >= 0s and it.micros() % 1_000_000 == 0, "has to 
 
 OutageOptions is cli.Cli { ignore_cause as "--ignore-cause LIST" }
 
+data BillOptions {
+  from: Date,              // the period's first day, as in 2027-01-01
+  to: Date,                // its last day
+  plans: cli.File,         // a CSV file with the columns subscriber,fee
+  maintenance: cli.File?,  // a CSV file with the columns router,start,end
+} where from <= to, "--to is before --from"
+
+BillOptions is cli.Cli { from as "--from DAY", to as "--to DAY" }
+
 Options is cli.Cli { zone as "--zone NAME", command as "COMMAND" }
 
 fn Command.logs(self) -> [cli.FileOrDash] {
   match self {
-    :sessions(logs) | :daily(logs) | :shares(logs) | :outages(logs, _) | :credits(logs, _) => logs
+    :sessions(logs) | :daily(logs) | :shares(logs) => logs
+    :outages(logs, _) | :credits(logs, _) | :bill(logs, _, _) => logs
   }
 }
 
@@ -91,11 +109,49 @@ fn warn_of_suspect(session: Session) {
   io.print_error("radsessions: {names}: may be billed twice, under another name or router")
 }
 
+// Why there's no table.
+data Refusal { message: Text }
+
+// What `bill` needs besides the logs.
+data Terms { period: Period, fees: Map<Text, Fee>, schedule: Schedule }
+
+fn BillOptions.read_terms(self, local: Zone) -> Terms {
+  period = Period.between(@from, @to, local) else fail Refusal { message: "--zone has no such day" }
+  fees = read_sheet(@plans, plans.parse)
+  schedule = match @maintenance {
+    some(file) => read_sheet(file, maintenance.parse)
+    none => Schedule([])
+  }
+
+  Terms { period, fees, schedule }
+}
+
+fn read_sheet<T: Owned>(file: cli.File, parse: fn([u8]) -> T fails Mistake) -> T {
+  contents = io.reader(file.path()).read_all() catch e { fail Refusal { message: "{e}" } }
+  parse(contents) catch e {
+    fail Refusal { message: "{file.text()}:{e.line}: {e.message}" }
+  }
+}
+
+fn warn_of_no_plan(bill: Bill) {
+  name = printf.replace_control_chars(bill.subscriber)
+  io.print_error("radsessions: subscriber \"{name}\" has no plan")
+}
+
 fn main() -> u8 {
   options = cli.read<Options>("radsessions") catch e { return cli.report(e) }
   local = tzdata.load(options.zone) else return cli.report(
     cli.invalid("radsessions", "--zone has to be a name such as America/Manaus")
   )
+
+  // These come before the logs, which can take a long time to read.
+  var terms: Terms? = none
+  if options.command is :bill(_, chosen, _) {
+    terms = chosen.read_terms(local) catch refusal {
+      io.print_error("radsessions: {refusal.message}")
+      return exit_unreadable
+    }
+  }
 
   var intake = Intake {}
   for log in options.command.logs() {
@@ -106,6 +162,7 @@ fn main() -> u8 {
   all = (take intake.events).into_sessions()
   suspected = suspects.find(all)
   for index in suspected { warn_of_suspect(all[index]) }
+  var has_warned = intake.damaged_blocks > 0 or not suspected.is_empty()
 
   output = match options.command {
     :sessions(_) => tables.of_sessions(all, local)
@@ -113,11 +170,23 @@ fn main() -> u8 {
     :shares(_) => tables.of_shares(all, local)
     :outages(_, chosen) => tables.of_outages(chosen.find(all, notices), local)
     :credits(_, chosen) => tables.of_credits(chosen.find(all, notices), local)
+    :bill(_, _, chosen) => {
+      some(Terms { period, fees, schedule }) = terms else panic("a bill's terms were read")
+      days = usage.by_day_and_subscriber(all, local)
+      downtimes = chosen.find(all, notices).flat_map(outage => outage.downtimes())
+      closed = bills.close(period, days, downtimes, schedule, fees)
+      for bill in closed.filter(each => each.charge is none) {
+        warn_of_no_plan(bill)
+        has_warned = true
+      }
+
+      tables.of_bills(closed)
+    }
   }
 
   io.write_stdout(output) catch e {
     return io.report(exit_output_lost, "radsessions: the output is incomplete: {e}")
   }
 
-  if intake.damaged_blocks > 0 or not suspected.is_empty() { exit_warned } else { 0 }
+  if has_warned { exit_warned } else { 0 }
 }

@@ -2,6 +2,7 @@
 import csv
 import printf
 import zone { Zone }
+import ./bills { Bill }
 import ./counters { Traffic }
 import ./outages { Outage }
 import ./reports { Time }
@@ -78,6 +79,24 @@ pub fn of_credits(all: [Outage], local: Zone) -> Text {
       sheet.add([gap.until.map(at => time_cell(at, local)) else ""])
       sheet.end_row()
     }
+  }
+
+  sheet.into_text()
+}
+
+pub fn of_bills(all: [Bill]) -> Text {
+  var sheet =
+    Sheet("subscriber,{traffic_columns},outage_seconds,maintenance_seconds,fee,credit,due")
+  for bill in all {
+    sheet.add([bill.subscriber])
+    sheet.add_traffic(bill.totals.used)
+    sheet.add(["{bill.totals.outage_seconds}", "{bill.totals.maintenance_seconds}"])
+    match bill.charge {
+      some(charge) => sheet.add(["{charge.fee}", "{charge.credit}", "{charge.due}"])
+      none => sheet.add(["", "", ""])
+    }
+
+    sheet.end_row()
   }
 
   sheet.into_text()
