@@ -3,6 +3,7 @@
 import time { Date }
 import zone { Zone }
 import ./counters { Traffic }
+import ./ledger { Extent }
 import ./maintenance { Schedule }
 import ./outages { Downtime }
 import ./plans { Fee, Reais }
@@ -21,6 +22,10 @@ pub fn Period.between(first: Date, last: Date, local: Zone) -> Period? {
   }
 
   if first <= last and start < end { Period { first, last, start, end } } else { none }
+}
+
+pub fn Period.is_covered_by(self, logs: Extent?) -> Bool {
+  logs is some(extent) and extent.first <= @start and @end <= extent.last
 }
 
 // The maintenance seconds are among the outage seconds.

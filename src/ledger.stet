@@ -2,10 +2,17 @@
 // session's next report, or a repeat of its first, may be anywhere in them.
 import ./blocks { Event }
 import ./matching
-import ./reports { Notice, Report }
+import ./reports { Notice, Report, Time }
 import ./sessions { Session }
 
-pub type Ledger { routers: Map<Text, ReportsById>, pub readonly notices: List<Notice> }
+pub type Ledger {
+  routers: Map<Text, ReportsById>,
+  pub readonly notices: List<Notice>,
+  pub readonly extent: Extent? = none,
+}
+
+// The dates of the logs' earliest and latest report or restart.
+pub data Extent { first: Time, last: Time }
 
 type ReportsById = Map<Text, List<Report>>
 
@@ -14,13 +21,24 @@ pub fn Ledger.new() -> Ledger { Ledger { routers: Map(), notices: [] } }
 pub fn Ledger.add(edit self, take event: Event) {
   match take event {
     :report(router, id, report) => {
+      @extend_to(report.at)
       edit reports_by_id = @routers.get_or_insert(router, Map())
       reports_by_id.get_or_insert(id, []).push(report)
     }
-    :restart(router, at) => @notices.push(Notice { router, at, is_shutdown: false })
-    :shutdown(router, at) => @notices.push(Notice { router, at, is_shutdown: true })
+    :restart(router, at) => @add_notice(Notice { router, at, is_shutdown: false })
+    :shutdown(router, at) => @add_notice(Notice { router, at, is_shutdown: true })
     :other => {}
   }
+}
+
+fn Ledger.add_notice(edit self, take notice: Notice) {
+  @extend_to(notice.at)
+  @notices.push(notice)
+}
+
+fn Ledger.extend_to(edit self, at: Time) {
+  before = @extent else Extent { first: at, last: at }
+  @extent = Extent { first: min(before.first, at), last: max(before.last, at) }
 }
 
 // Returns the sessions in the order that they began.

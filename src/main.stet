@@ -159,6 +159,7 @@ fn main() -> u8 {
   }
 
   notices = intake.events.notices
+  extent = intake.events.extent
   all = (take intake.events).into_sessions()
   suspected = suspects.find(all)
   for index in suspected { warn_of_suspect(all[index]) }
@@ -172,6 +173,11 @@ fn main() -> u8 {
     :credits(_, chosen) => tables.of_credits(chosen.find(all, notices), local)
     :bill(_, _, chosen) => {
       some(Terms { period, fees, schedule }) = terms else panic("a bill's terms were read")
+      if not period.is_covered_by(extent) {
+        io.print_error("radsessions: the logs don't cover all of {period.first} to {period.last}")
+        has_warned = true
+      }
+
       days = usage.by_day_and_subscriber(all, local)
       downtimes = chosen.find(all, notices).flat_map(outage => outage.downtimes())
       closed = bills.close(period, days, downtimes, schedule, fees)

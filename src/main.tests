@@ -731,3 +731,57 @@ test "there's no bill if an option is missing or wrong" with scenarios {
     }
   })
 }
+
+fn uncovered(date: Str) -> Text {
+  "radsessions: the logs don't cover all of {date} to {date}\n"
+}
+
+test "logs that end early are billed with a warning, and a short day by its real length"
+    with scenarios {
+  begin = 1_541_300_400 - midnight  // The clocks went forward as 4 November 2018 began.
+  sent = [start(begin), counting(stop(begin + hour, hour), 10, 40)]
+  log = dated_log("ana", 1, sent) + dated_log("bia", 1, sent) + restart_at(begin + 2 * hour)
+  with_tool(() => {
+    expect run_bill(log, "2018-11-04", "2018-11-04", "ana,23.00\nbia,0.00") == CommandResult {
+      ..billed(["ana,10,40,50,3600,0,23.00,1.00,22.00", "bia,10,40,50,3600,0,0.00,0.00,0.00"]),
+      exit_code: 1,
+      stderr: uncovered("2018-11-04"),
+    }
+  })
+}
+
+test "any report or restart can cover a period, to the second" with scenarios {
+  status = each("Start", "Interim-Update", "Stop", "Accounting-On", "Accounting-Off")
+  with_tool(() => {
+    for (late, early) in [(0, 0), (1, 0), (0, 1)] {
+      log = [12 * hour - early, late - 12 * hour].map(at => block_of(status, at, "ana", at))
+      result = run_bill(log.join("\n"), "2027-01-07", "2027-01-07", "ana,1")
+      expect result.stderr == if late + early == 0 { "" } else { uncovered("2027-01-07") }
+      expect result.exit_code == late + early
+    }
+  })
+}
+
+test "a period isn't covered by an empty log, a session's age or a failed login" with scenarios {
+  ending = restart_at(day)
+  logs = ["", log_of([interim(hour, day)]) + ending, ending + block_of("Failed", -day)]
+  with_tool(() => {
+    for log in logs {
+      expect run_bill(log, "2027-01-07", "2027-01-07", "ana,1") == CommandResult {
+        ..billed(["ana,0,0,0,0,0,1.00,0.00,1.00"]),
+        exit_code: 1,
+        stderr: uncovered("2027-01-07"),
+      }
+    }
+  })
+}
+
+test "a bill warns of damage and suspects as the other commands do" with scenarios {
+  trouble = each("Acct-Status-Type = Stop\n\n", second_half("ana", 600, "10.0.0.2"))
+  log = first_half() + trouble + restart_at(day)
+  with_tool(() => {
+    result = run_bill(log, "2027-01-07", "2027-01-07", "ana,1")
+    expect result.stderr == run_command("daily -", input: log).stderr
+    expect result.exit_code == 1 and result.stdout.lines().size == 2
+  })
+}
