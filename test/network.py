@@ -142,8 +142,8 @@ def write_router(log, router, names):
     return sessions, [(router.address, *times) for times in zip(cuts, first_restarts[1:])]
 
 
-def table(command):
-    arguments = [os.environ["PROGRAM"], command, *(router.address for router in ROUTERS)]
+def table(command, *options):
+    arguments = [os.environ["PROGRAM"], command, *options, *(router.address for router in ROUTERS)]
     output = subprocess.run(arguments, check=True, stdout=subprocess.PIPE, text=True).stdout
     return list(csv.DictReader(output.splitlines()))
 
@@ -182,6 +182,37 @@ def check_outages(cuts):
     assert len(table("credits")) == len(cuts) * PER_ROUTER
 
 
+def check_bills():
+    """Bills every day but the first, with the first router always under maintenance."""
+    start, end = BEGIN + DAY, BEGIN + DAYS * DAY
+    first, last = (time.strftime("%F", time.gmtime(at)) for at in [start, end - DAY])
+    used, offline, excused = (collections.Counter() for _ in range(3))
+    for row in table("daily"):
+        if first <= row["day"] <= last:
+            used[row["subscriber"]] += int(row["total_bytes"])
+    for row in table("credits"):
+        since = max(seconds(row["outage_start"]), seconds(row["offline_from"]))
+        inside = sum(start <= at < end for at in range(since, since + int(row["outage_seconds"])))
+        offline[row["subscriber"]] += inside
+        excused[row["subscriber"]] += inside if row["router"] == ROUTERS[0].address else 0
+
+    with open("plans.csv", "w") as plans:
+        plans.writelines(["subscriber;fee\n", *(f"{name};99,9\n" for name in used)])
+    with open("works.csv", "w") as works:
+        works.write("router,start,end\n")
+        works.write(f"{ROUTERS[0].address},2000-01-01T00:00:00-03:00,2100-01-01T00:00:00-03:00\n")
+
+    files = ["--plans", "plans.csv", "--maintenance", "works.csv"]
+    bills = table("bill", "--from", first, "--to", last, *files)
+    assert [row["subscriber"] for row in bills] == sorted(used)
+    for row in bills:
+        name = row["subscriber"]
+        due = 9990 * (end - start - offline[name] + excused[name]) // (end - start)
+        columns = ["total_bytes", "outage_seconds", "maintenance_seconds", "credit", "due"]
+        found = [int(row[column].replace(".", "")) for column in columns]
+        assert found == [used[name], offline[name], excused[name], 9990 - due, due], row
+
+
 all_sessions, all_cuts = [], []
 for each in ROUTERS:
     with open(each.address, "w") as file:
@@ -191,3 +222,5 @@ for each in ROUTERS:
     all_cuts += router_cuts
 check_usage(all_sessions)
 check_outages(all_cuts)
+if DAYS > 1:
+    check_bills()
