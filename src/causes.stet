@@ -29,8 +29,18 @@ pub fn Cause.parse(text: Str) -> Cause? {
 
 // A set of causes. It's kept as bits, since each of a month's millions of reports has one.
 pub type Causes { bits: u32 }
+  claim @bits < 1 << 18
 
-pub fn Causes.new() -> Causes { Causes { bits: 0 } }
+pub spec fn Causes.has(self, cause: Cause) -> Bool {
+  opaque
+  ((@bits >> Int(cause)) & 1) == 1
+}
+
+pub fn Causes.new() -> Causes {
+  claim every cause: Cause { not result.has(cause) }
+
+  Causes { bits: 0 }
+}
 
 pub fn Causes.of(listed: [Cause]) -> Causes {
   var bits: u32 = 0
@@ -38,8 +48,20 @@ pub fn Causes.of(listed: [Cause]) -> Causes {
   Causes { bits }
 }
 
-pub fn Causes.union(self, other: Causes) -> Causes { Causes { bits: @bits | other.bits } }
+pub fn Causes.union(self, other: Causes) -> Causes {
+  claim every cause: Cause { result.has(cause) == (@has(cause) or other.has(cause)) }
+
+  Causes { bits: @bits | other.bits }
+}
+
 pub fn Causes.has_any(self, other: Causes) -> Bool { (@bits & other.bits) != 0 }
+
+pub proof fn same_members_are_equal(first: Causes, second: Causes) {
+  require every cause: Cause { first.has(cause) == second.has(cause) }
+  claim first == second
+
+  prove Cause.all.all(cause => first.has(cause) == second.has(cause))
+}
 
 pub Causes is Shown {
   fn text(self) -> Text {

@@ -1,8 +1,8 @@
 // The terms and lemmas of the claims about matching.
 part of matching
 
-// `delivered` has all that was `sent`, in any order, and any number of repeats. `logged` has the
-// same times as `restarts`, in any order and any number of times.
+// `delivered` has all that was `sent`, in any order, and any number of repeats that add no cause.
+// `logged` has the same times as `restarts`, in any order and any number of times.
 pub proof fn order_and_repeats_change_no_session(
   router: Str,
   id: Str,
@@ -13,7 +13,9 @@ pub proof fn order_and_repeats_change_no_session(
 ) {
   require every report in sent { delivered.has(report) }
   require every report in delivered {
-    any original in sent { report.repeats(original) }
+    any original in sent {
+      report.repeats(original) and reports.adds_no_cause(report, original)
+    }
   }
 
   require every at in restarts { logged.has(at) }

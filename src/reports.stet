@@ -1,5 +1,7 @@
 // What a router says about a session, and which of its reports are repeats.
-import ./causes { Causes }
+part reports_proofs
+
+import ./causes { Cause, Causes }
 import ./counters { Counter, Direction, Traffic }
 
 // Seconds since 1970, which is as fine as RADIUS measures.
@@ -94,17 +96,12 @@ fn Report.sort_key(self) -> (Int, Int, Counter, Counter, Str, Time, Int) {
   (age, Int(@kind), @upload, @download, @subscriber[..], @at, -Int(@dating))
 }
 
-spec fn is_original(report: Report, reports: [Report]) -> Bool {
-  reports.has(report) and every other in reports {
-    if report.repeats(other) { other == report }
-  }
-}
-
 // Takes the reports that have one router and session id, and returns the earliest copy of each, in
 // an order that doesn't depend on how they arrived. Each gets the causes of all its copies.
 pub fn originals(reports: [Report]) -> List<Report> {
   claim result.strictly_sorted((a, b) => a.sorts_before(b))
   claim every report in result { is_original(report, reports) }
+  claim every report in result { has_copies_causes(report, reports) }
   claim every report in reports {
     any original in result { report.repeats(original) }
   }
@@ -114,32 +111,40 @@ pub fn originals(reports: [Report]) -> List<Report> {
   var kept = List<Report>()
   for index, report in sorted {
     invariant kept.strictly_sorted((a, b) => a.sorts_before(b))
-    invariant every original in kept { sorted[..index].has(original) }
+    invariant every original in kept {
+      any done in sorted[..index] { causeless(done) == causeless(original) }
+    }
+
+    invariant every original in kept { has_copies_causes(original, sorted[..index]) }
     invariant every original in kept { is_original(original, sorted) }
     invariant every done in sorted[..index] {
       any original in kept { done.repeats(original) }
     }
 
+    proof one_more_report(sorted, index)
+    prove every earlier in 0..kept.size - 1 { not report.repeats(kept[earlier]) } by {
+      prove not report.sorts_before(kept[kept.size - 1])
+      repeats_are_adjacent(kept[earlier], kept[kept.size - 1], report, sorted)
+    }
+
     if edit kept.last() is some(original) and report.repeats(original) {
       original.causes = original.causes.union(report.causes)
     } else {
+      prove every original in kept { not report.repeats(original) }
+      prove every done in sorted[..index] { not report.repeats(done) }
+      prove every done in sorted[..index] { not done.repeats(report) }
+      prove every cause: Cause { not a_copy_has(cause, causeless(report), sorted[..index]) }
+      prove is_original(report, sorted)
       kept.push(report)
     }
   }
 
-  kept
-}
-
-// `delivered` has all that was `sent`, in any order, and any number of repeats.
-pub proof fn order_and_repeats_change_nothing(sent: [Report], delivered: [Report]) {
-  require every report in sent { delivered.has(report) }
-  require every report in delivered {
-    any original in sent { report.repeats(original) }
+  prove every original in kept { has_copies_causes(original, reports) } by {
+    copies_are_kept(causeless(original), sorted, reports)
+    copies_are_kept(causeless(original), reports, sorted)
   }
 
-  claim originals(delivered) == originals(sent)
-
-  same_members_sorted(originals(delivered), originals(sent), (a, b) => a.sorts_before(b))
+  kept
 }
 
 test "the earliest copy of a report is kept" {

@@ -1,7 +1,7 @@
 // One connection, rebuilt from the reports that belong to it.
 part denied_wraps, true_counts
 
-import ./causes { Causes }
+import ./causes { Cause, Causes }
 import ./counters { ByteCount, Direction, Traffic, gigaword }
 import ./reports { Report, Time }
 
@@ -91,6 +91,12 @@ pub fn Draft.close(self, router: Str, id: Str, restarts: [Time]) -> Session {
 
   claim result.readings == readings_of(@start, @counted_reports())
 
+  // It has just its reports' causes if it's complete, and otherwise none.
+  claim every cause: Cause {
+    result.causes.has(cause)
+      == (result.is_complete() and any report in @reports { report.causes.has(cause) })
+  }
+
   counted = @counted_reports()
   last = counted[counted.size - 1]
   ending: Ending = match first_restart(restarts, @start, last.time_from(@start)) {
@@ -119,8 +125,19 @@ pub fn Draft.close(self, router: Str, id: Str, restarts: [Time]) -> Session {
 }
 
 fn causes_of(matched: [Report]) -> Causes {
+  claim every cause: Cause {
+    result.has(cause) == any report in matched { report.causes.has(cause) }
+  }
+
   var stated = Causes()
-  for report in matched { stated = stated.union(report.causes) }
+  for done, report in matched {
+    invariant every cause: Cause {
+      stated.has(cause) == any each in matched[..done] { each.causes.has(cause) }
+    }
+
+    stated = stated.union(report.causes)
+  }
+
   stated
 }
 
