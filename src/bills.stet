@@ -1,8 +1,10 @@
 // Closes a billing period: what each subscriber used, how long outages kept them offline, and what
 // they owe.
+part bills_proofs
+
 import time { Date }
 import zone { Zone }
-import ./counters { Traffic }
+import ./counters { Direction, Traffic }
 import ./ledger { Extent }
 import ./maintenance { Schedule }
 import ./outages { Downtime }
@@ -48,6 +50,35 @@ pub fn close(
   schedule: Schedule,
   fees: Map<Text, Fee>,
 ) -> List<Bill> {
+  // There's one row for each subscriber with a plan or any part in the period, in order of name.
+  claim result.strictly_sorted((a, b) => a.subscriber < b.subscriber)
+  claim every name: Text {
+    (any bill in result { bill.subscriber == name })
+      == (fees.has(name) or takes_part(name, period, days, downtimes))
+  }
+
+  claim every bill in result {
+    are_totals(bill.totals, bill.subscriber, period, days, downtimes, schedule)
+  }
+
+  claim every bill in result { bill.charge?.fee == fees.get(bill.subscriber) }
+  claim every bill in result {
+    if bill.charge is some(charge) {
+      is_pro_rata(
+        charge,
+        bill.totals.outage_seconds - bill.totals.maintenance_seconds,
+        period.end - period.start,
+      )
+    }
+  }
+
+  // Nobody is charged for an outage or paid to subscribe, and no centavo is lost.
+  claim every bill in result {
+    if bill.charge is some(charge) {
+      0 <= charge.credit <= charge.fee and charge.credit + charge.due == charge.fee
+    }
+  }
+
   by_subscriber = totals_by_subscriber(period, days, downtimes, schedule)
   names = Set.of(fees.keys() + by_subscriber.keys()).keys().sorted()
   names.map(subscriber => {
@@ -64,15 +95,46 @@ fn totals_by_subscriber(
   downtimes: [Downtime],
   schedule: Schedule,
 ) -> Map<Text, Totals> {
+  claim every name: Text {
+    result.has(name) == takes_part(name, period, days, downtimes)
+  }
+
+  claim every name: Text {
+    are_totals(result.get(name) else Totals {}, name, period, days, downtimes, schedule)
+  }
+
   var by_subscriber = Map<Text, Totals>()
-  for row in days {
+  for done, row in days {
+    invariant every name: Text {
+      by_subscriber.has(name) == takes_part(name, period, days[..done], [])
+    }
+
+    invariant every name: Text {
+      are_totals(by_subscriber.get(name) else Totals {}, name, period, days[..done], [], schedule)
+    }
+
     if period.first <= row.day <= period.last {
       edit totals = by_subscriber.get_or_insert(row.subscriber, Totals {})
       totals.used = totals.used.plus(row.used)
     }
   }
 
-  for downtime in downtimes {
+  for done, downtime in downtimes {
+    invariant every name: Text {
+      by_subscriber.has(name) == takes_part(name, period, days, downtimes[..done])
+    }
+
+    invariant every name: Text {
+      are_totals(
+        by_subscriber.get(name) else Totals {},
+        name,
+        period,
+        days,
+        downtimes[..done],
+        schedule,
+      )
+    }
+
     from = max(downtime.from, period.start)
     until = min(downtime.until, period.end)
     if from < until {
@@ -88,9 +150,7 @@ fn totals_by_subscriber(
 fn charge_for(fee: Fee, credited_seconds: Int, period_seconds: Int) -> Charge {
   require period_seconds > 0, 0 <= credited_seconds <= period_seconds
 
-  // The credit is the fewest centavos that make up for the share of the period that was lost.
-  spec lost = fee.units * credited_seconds
-  claim (result.credit.units - 1) * period_seconds < lost <= result.credit.units * period_seconds
+  claim is_pro_rata(result, credited_seconds, period_seconds)
   claim result.fee == fee, 0 <= result.credit <= fee, result.credit + result.due == fee
 
   credit = fee.mul_div(credited_seconds, period_seconds, :ceiling) else never

@@ -17,17 +17,76 @@ pub fn Schedule.new(windows: [Window]) -> Schedule {
 
 // Returns how many of the seconds in `from..until` fall in any window for the router.
 pub fn Schedule.seconds_in(self, router: Str, from: Time, until: Time) -> Int {
+  claim result == @covered(router, from, until)
+
   var seconds = 0, reached = from
-  for window in @windows {
+  for done, window in @windows {
+    invariant from <= reached <= max(from, until), seconds == @covered(router, from, reached)
+    invariant every passed in @windows[..done] {
+      every at in reached..until { not passed.covers(router, at) }
+    }
+
     start = max(window.start, reached)
     end = min(window.end, until)
     if start < end and (window.router is not some(name) or name == router) {
+      proof none_covered(self, router, reached, start)
+      prove every at in start..end { window.covers(router, at) }
+      proof all_covered(self, router, start, end)
+      proof covered_adds_up(self, router, from, reached, start)
+      proof covered_adds_up(self, router, from, start, end)
       seconds += end - start
       reached = end
     }
   }
 
+  proof none_covered(self, router, reached, until)
+  proof covered_adds_up(self, router, from, reached, until)
   seconds
+}
+
+spec fn Window.covers(self, router: Str, at: Time) -> Bool {
+  (@router is none or @router == router) and @start <= at < @end
+}
+
+// Counts the seconds one by one.
+pub spec fn Schedule.covered(self, router: Str, from: Time, until: Time) -> Int {
+  opaque
+
+  claim 0 <= result <= max(until - from, 0)
+
+  range_list(from, until).count(at => @windows.any(window => window.covers(router, at)))
+}
+
+pub proof fn covered_adds_up(
+  schedule: Schedule,
+  router: Str,
+  from: Time,
+  middle: Time,
+  until: Time,
+) {
+  claim if from <= middle <= until {
+    schedule.covered(router, from, until)
+      == schedule.covered(router, from, middle) + schedule.covered(router, middle, until)
+  }
+
+  if from <= middle <= until { range_list_join(from, middle, until) }
+}
+
+proof fn none_covered(schedule: Schedule, router: Str, from: Time, until: Time) {
+  require every window in schedule.windows {
+    every at in from..until { not window.covers(router, at) }
+  }
+
+  claim schedule.covered(router, from, until) == 0
+}
+
+proof fn all_covered(schedule: Schedule, router: Str, from: Time, until: Time) {
+  require from <= until
+  require every at in from..until {
+    any window in schedule.windows { window.covers(router, at) }
+  }
+
+  claim schedule.covered(router, from, until) == until - from
 }
 
 pub fn parse(file: [u8]) -> Schedule {
