@@ -98,33 +98,10 @@ pub proof fn adjoining_periods_add_up(
   (early, late, both) = (periods[0], periods[1], periods[2])
   sums_add_up(days, early, late, both, (period, row) => bytes_of(name, period, row, :upload))
   sums_add_up(days, early, late, both, (period, row) => bytes_of(name, period, row, :download))
-  sums_add_up(
-    downtimes,
-    early,
-    late,
-    both,
-    (period, downtime) => seconds_of(name, period, downtime),
-  )
   prove every downtime in downtimes {
     maintenance_of(name, early, downtime, schedule) + maintenance_of(name, late, downtime, schedule)
       == maintenance_of(name, both, downtime, schedule)
-  } by {
-    maintenance.covered_adds_up(
-      schedule,
-      downtime.router,
-      max(downtime.from, both.start),
-      late.start,
-      min(downtime.until, both.end),
-    )
   }
-
-  sums_add_up(
-    downtimes,
-    early,
-    late,
-    both,
-    (period, downtime) => maintenance_of(name, period, downtime, schedule),
-  )
 }
 
 proof fn sums_add_up<T: Exact>(

@@ -30,17 +30,12 @@ pub fn Schedule.seconds_in(self, router: Str, from: Time, until: Time) -> Int {
     end = min(window.end, until)
     if start < end and (window.router is not some(name) or name == router) {
       proof none_covered(self, router, reached, start)
-      prove every at in start..end { window.covers(router, at) }
       proof all_covered(self, router, start, end)
-      proof covered_adds_up(self, router, from, reached, start)
-      proof covered_adds_up(self, router, from, start, end)
       seconds += end - start
       reached = end
     }
   }
 
-  proof none_covered(self, router, reached, until)
-  proof covered_adds_up(self, router, from, reached, until)
   seconds
 }
 
@@ -68,8 +63,6 @@ pub proof fn covered_adds_up(
     schedule.covered(router, from, until)
       == schedule.covered(router, from, middle) + schedule.covered(router, middle, until)
   }
-
-  if from <= middle <= until { range_list_join(from, middle, until) }
 }
 
 proof fn none_covered(schedule: Schedule, router: Str, from: Time, until: Time) {

@@ -13,7 +13,6 @@ pub proof fn order_and_repeats_change_nothing(sent: [Report], delivered: [Report
   causes_change_no_original(sent, delivered)
   found = originals(delivered)
   expected = originals(sent)
-  prove found.size == expected.size
   prove every index in 0..found.size { found[index] == expected[index] } by {
     prove causeless(found[index]) == causeless(expected[index])
     copies_are_kept(causeless(expected[index]), sent, delivered)

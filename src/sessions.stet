@@ -130,13 +130,7 @@ fn causes_of(matched: [Report]) -> Causes {
   }
 
   var stated = Causes()
-  for done, report in matched {
-    invariant every cause: Cause {
-      stated.has(cause) == any each in matched[..done] { each.causes.has(cause) }
-    }
-
-    stated = stated.union(report.causes)
-  }
+  for report in matched { stated = stated.union(report.causes) }
 
   stated
 }
