@@ -56,7 +56,7 @@ Where the log can't settle an answer, no further guess is made. README.md gives 
 - Usage under a blank name gets a row, which can have no plan, and so a warning.
 - A period that's just a day which `--zone` skipped is refused as impossible.
 - In the plans and maintenance files, headers are exact and cells aren't trimmed. A cell of only spaces is blank, and a row of blank cells, which is how a spreadsheet saves an empty row, is a blank line. LINE counts every line of the file.
-- A window's times need the `T`, whole seconds and an offset, which may be `Z`. Its router is spelled as the tables print it.
+- A window's times need the `T`, whole seconds and an offset, which may be `Z`. Its router is spelled as in the logs.
 
 ### Tables
 - A cell that a spreadsheet would run as a formula gets a leading `'`, and control characters are replaced.

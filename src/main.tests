@@ -8,6 +8,7 @@ import ./reports { Report }
 import ./samples { caused_by, counting, in_full, interim, noon, sent_for, start, stop }
 
 const sample: [u8] = embed "../sample/detail"
+const sample_files = embed "../sample/"
 
 fn with_tool(scene: fn()) {
   scenarios.run(main, autostart: false, files: [("detail", sample)], scene)
@@ -880,5 +881,18 @@ test "bills match a model, and two adjoining periods add up to both together" (s
     })
 
     for index, both in closed[2] { expect closed[0][index] + closed[1][index] == both }
+  })
+}
+
+test "the sample's bill" with scenarios {
+  files = "detail detail-next --plans plans.csv --maintenance maintenance.csv"
+  with_tool(() => {
+    for (name, contents) in sample_files { write_file(name, contents) }
+    expect run_command("bill {files} --from 2027-01-06 --to 2027-01-06 --min-subscribers 2")
+      == billed([
+        "ana,551,2500000700,2500001251,1860,600,99.90,1.46,98.44",
+        "bia,0,0,0,0,0,79.90,0.00,79.90",
+        "joão,4020,90300,94320,1860,600,120.00,1.75,118.25",
+      ])
   })
 }
