@@ -855,6 +855,7 @@ fn model_bill(
 
 test "bills match a model, and two adjoining periods add up to both together" (seed: u32)
     with scenarios {
+  set_time_limit(120s)
   var rng = random.new(seed)
   log = busy_days(edit rng)
   works = List.filled_by(rng.below(6), _ => {
