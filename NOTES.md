@@ -14,6 +14,7 @@ None.
 8. From the same files and options, a subscriber's bytes and seconds for two adjoining periods add up exactly to those for both together.
 9. No second is credited during its router's maintenance. A credit is never negative or above the fee, and credit plus due is exactly the fee.
 10. A cause never changes a session or its usage, even when copies of a Stop disagree on it.
+11. `--until-back` never lowers a subscriber's credit, and never changes their bytes.
 
 ## Other rules
 Where the log can't settle an answer, no further guess is made. README.md gives the limits that follow.
@@ -49,7 +50,8 @@ Where the log can't settle an answer, no further guess is made. README.md gives 
 - `--ignore-cause` goes by the session whose end left the subscriber offline. If several that were open together end in that second, a listed cause on any of them is enough. Every Stop of a complete session counts, even one of all zeros or one from after its end.
 - An outage runs from when enough of those who dropped together are offline until fewer are. If that hasn't happened by the end of the logs, it's `ongoing`, and measured to their last report or restart. Separate waves of drops are separate outages, even if they overlap.
 - `orphaned_by_restart` counts a restart only if it's dated no later than the outage's end, so a late, undated Accounting-On isn't counted.
-- `outage_seconds` is only the part of a subscriber's time offline that falls inside the outage.
+- `outage_seconds` is the part of a subscriber's time offline that falls inside the outage. `--until-back` adds the part after it, up to the logs' end for someone who never comes back.
+- One disconnection is in several outages if its wave falls below the threshold and then reaches it again. With `--until-back`, the time between two of them goes to the earlier one's row, which stops where the later one starts (rule 5). One that's too short to be listed stops nothing.
 
 ### Bills
 - The logs cover a period by the dates of their reports and restarts, repeats included. A start that's only implied by an age doesn't count, and nor does a damaged block.
