@@ -10,7 +10,7 @@ import ./causes { Causes }
 import ./detail { Entry, Parser }
 import ./ledger { Ledger }
 import ./maintenance { Schedule }
-import ./outages { Headcount, Outage, Thresholds }
+import ./outages { Cutoff, Headcount, Outage, Thresholds }
 import ./plans { Fee }
 import ./reports { Notice }
 import ./sessions { Session }
@@ -36,7 +36,8 @@ type Command =
   | daily(logs: Logs)                   // add up each subscriber's usage by day
   | shares(logs: Logs)                  // show how each session is divided among days
   | outages(logs: Logs, OutageOptions)  // list when many subscribers of one router were offline
-  | credits(logs: Logs, OutageOptions)  // list who was offline in each outage, and for how long
+  // list who was offline in each outage, and for how long
+  | credits(logs: Logs, OutageOptions, CreditOptions)
   // close a billing period, with credits for its outages
   | bill(logs: Logs, BillOptions, OutageOptions)
 
@@ -52,6 +53,14 @@ type Length = Duration where it >= 0s and it.micros() % 1_000_000 == 0, "has to 
 
 OutageOptions is cli.Cli { ignore_cause as "--ignore-cause LIST" }
 
+data CreditOptions {
+  until_back: Bool,  // also count the time that a subscriber stays offline after an outage ends
+}
+
+fn CreditOptions.cutoff(self) -> Cutoff {
+  if @until_back { :until_back } else { :outage_end }
+}
+
 data BillOptions {
   from: Date,              // the period's first day, as in 2027-01-01
   to: Date,                // its last day
@@ -66,7 +75,7 @@ Options is cli.Cli { zone as "--zone NAME", command as "COMMAND" }
 fn Command.logs(self) -> [cli.FileOrDash] {
   match self {
     :sessions(logs) | :daily(logs) | :shares(logs) => logs
-    :outages(logs, _) | :credits(logs, _) | :bill(logs, _, _) => logs
+    :outages(logs, _) | :credits(logs, _, _) | :bill(logs, _, _) => logs
   }
 }
 
@@ -170,7 +179,8 @@ fn main() -> u8 {
     :daily(_) => tables.of_days(all, local)
     :shares(_) => tables.of_shares(all, local)
     :outages(_, chosen) => tables.of_outages(chosen.find(all, notices), local)
-    :credits(_, chosen) => tables.of_credits(chosen.find(all, notices), local)
+    :credits(_, chosen, credit) =>
+      tables.of_credits(chosen.find(all, notices), credit.cutoff(), local)
     :bill(_, _, chosen) => {
       some(Terms { period, fees, schedule }) = terms else panic("a bill's terms were read")
       if not period.is_covered_by(extent) {
@@ -179,7 +189,7 @@ fn main() -> u8 {
       }
 
       days = usage.by_day_and_subscriber(all, local)
-      downtimes = chosen.find(all, notices).flat_map(outage => outage.downtimes())
+      downtimes = chosen.find(all, notices).flat_map(outage => outage.downtimes(:outage_end))
       closed = bills.close(period, days, downtimes, schedule, fees)
       for bill in closed.filter(each => each.charge is none) {
         warn_of_no_plan(bill)

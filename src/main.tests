@@ -897,3 +897,64 @@ test "the sample's bill" with scenarios {
       ])
   })
 }
+
+// The subscriber is online from the start of 7 January until this Stop.
+fn dropped(name: Str, at: Int) -> Text {
+  dated_log(name, 1, [start(0), counting(stop(at, at), 10, 40)])
+}
+
+fn came_back(name: Str, at: Int, last_heard: Int, router: Str = "10.0.0.1") -> Text {
+  sent = [start(at), counting(interim(last_heard, last_heard - at), 1, 2)]
+  log_of(sent_for(name, :by_both, sent), "{name}2", router)
+}
+
+test "--until-back counts from the outage's start to the next session on any router"
+    with scenarios {
+  log = dropped("ana", hour)
+    + dropped("bia", hour + 30)
+    + dropped("caio", hour + 60)
+    + came_back("ana", 2 * hour, 2 * day)
+    + came_back("bia", 3 * hour, 2 * day)
+    + came_back("caio", 26 * hour, 2 * day, "10.0.0.2")
+  first = "2027-01-07T01:00:00-03:00"
+  second = "2027-01-07T01:00:30-03:00"
+  third = "2027-01-07T01:01:00-03:00"
+  with_tool(() => {
+    expect rows_of("credits --min-subscribers 2 --until-back", log) == [
+      "10.0.0.1,{second},ana,3570,ana1,stop,{first},{first},2027-01-07T02:00:00-03:00",
+      "10.0.0.1,{second},bia,7170,bia1,stop,{second},{second},2027-01-07T03:00:00-03:00",
+      "10.0.0.1,{second},caio,89940,caio1,stop,{third},{third},2027-01-08T02:00:00-03:00",
+    ]
+  })
+}
+
+test "--until-back counts to the end of the logs for someone who never comes back" with scenarios {
+  orphaned = [start(0), counting(interim(hour, hour), 10, 40)]
+  log = dated_log("ana", 1, orphaned)
+    + dated_log("bia", 1, orphaned)
+    + restart_at(2 * hour - 30)
+    + came_back("ana", 2 * hour, 10 * hour)
+  one = "2027-01-07T01:00:00-03:00"
+  with_tool(() => {
+    expect rows_of("credits --min-subscribers 2 --until-back", log) == [
+      "10.0.0.1,{one},ana,3600,ana1,restart,{one},{one},2027-01-07T02:00:00-03:00",
+      "10.0.0.1,{one},bia,32400,bia1,restart,{one},{one},",
+    ]
+  })
+}
+
+test "the commands that give no credit refuse --until-back, and it takes no value" with scenarios {
+  with_tool(() => {
+    for arguments in [
+      "sessions detail --until-back",
+      "daily detail --until-back",
+      "shares detail --until-back",
+      "outages detail --until-back",
+      "credits detail --until-back=yes",
+    ] {
+      result = run_command(arguments)
+      expect result.exit_code == 2 and result.stdout.is_empty()
+      expect result.stderr.contains("--until-back")
+    }
+  })
+}

@@ -14,24 +14,38 @@ pub data Outage {
   end: Time,
   is_ongoing: Bool,  // If so, `end` is only where the logs end.
   affected: List<Gap>,
+
+  // The end of the logs, or the start of the wave's next outage, which has everyone who's still
+  // offline by then. Counting past that would credit them twice.
+  horizon: Time,
 }
 
-// The part of an outage that one of its subscribers spent offline.
+// How far an outage's subscribers are credited, if they stay offline after it.
+pub type Cutoff = outage_end | until_back
+
+// The time offline that an outage credits to one of its subscribers.
 pub data Downtime { subscriber: Text, router: Text, from: Time, until: Time }
 
-fn Outage.downtime(self, gap: Gap) -> Downtime {
+fn Outage.downtime(self, gap: Gap, cutoff: Cutoff) -> Downtime {
+  latest = match cutoff {
+    :outage_end => @end
+    :until_back => @horizon
+  }
+
   Downtime {
     subscriber: gap.subscriber,
     router: @router,
     from: max(gap.from, @start),
-    until: min(gap.until else @end, @end),
+    until: min(gap.until else latest, latest),
   }
 }
 
-pub fn Outage.downtimes(self) -> List<Downtime> { @affected.map(gap => @downtime(gap)) }
+pub fn Outage.downtimes(self, cutoff: Cutoff) -> List<Downtime> {
+  @affected.map(gap => @downtime(gap, cutoff))
+}
 
-pub fn Outage.seconds_offline(self, gap: Gap) -> Int {
-  downtime = @downtime(gap)
+pub fn Outage.seconds_offline(self, gap: Gap, cutoff: Cutoff) -> Int {
+  downtime = @downtime(gap, cutoff)
   downtime.until - downtime.from
 }
 
@@ -58,11 +72,10 @@ fn from_gaps(take all: List<Gap>, logs_end: Time, thresholds: Thresholds) -> Lis
   var found = List<Outage>()
   for _, on_router in all.group_by(gap => gap.router) {
     for wave in waves(on_router, thresholds) {
-      found.append(outages_in(wave, logs_end, thresholds.subscribers))
+      found.append(outages_in(wave, logs_end, thresholds))
     }
   }
 
-  found.retain(outage => outage.is_ongoing or outage.end - outage.start >= thresholds.min_seconds)
   found.sort_by(outage => (outage.start, outage.router[..]))
   found
 }
@@ -97,7 +110,7 @@ fn forget_drop(edit drops: Map<Text, Int>, subscriber: Str) {
 }
 
 // An outage lasts for as long as enough of the wave are offline.
-fn outages_in(wave: [Gap], logs_end: Time, enough: Headcount) -> List<Outage> {
+fn outages_in(wave: [Gap], logs_end: Time, thresholds: Thresholds) -> List<Outage> {
   var changes = List<(Time, Int)>()
   for gap in wave {
     changes.push((gap.from, 1))
@@ -109,7 +122,7 @@ fn outages_in(wave: [Gap], logs_end: Time, enough: Headcount) -> List<Outage> {
   for together in changes.chunks_by(((at, _)) => at) {
     (now, _) = together[0]
     offline += together.sum(((_, change)) => change)
-    if offline >= enough {
+    if offline >= thresholds.subscribers {
       since = since else now
     } else if since.take() is some(start) {
       found.push(outage_of(wave, start, now, logs_end))
@@ -117,6 +130,8 @@ fn outages_in(wave: [Gap], logs_end: Time, enough: Headcount) -> List<Outage> {
   }
 
   if since is some(start) { found.push(outage_of(wave, start, none, logs_end)) }
+  found.retain(outage => outage.is_ongoing or outage.end - outage.start >= thresholds.min_seconds)
+  for next in 1..found.size { found[next - 1].horizon = found[next].start }
   found
 }
 
@@ -130,5 +145,6 @@ fn outage_of(wave: [Gap], start: Time, end: Time?, logs_end: Time) -> Outage {
     affected: wave.filter(
       gap => gap.from < (end else endless) and start < (gap.until else endless)
     ),
+    horizon: logs_end,
   }
 }

@@ -15,7 +15,8 @@ test "an outage lasts while enough are offline, and each has their own part of i
   all = [gap("a", 0, 900), gap("b", 10, 800), gap("c", 20, 700), gap("d", 30, none)]
   [outage] = from_gaps(all, logs_end, three) else panic("expected one outage")
   expect (outage.start, outage.end, outage.is_ongoing) == (20, 800, false)
-  expect outage.affected.map(own => outage.seconds_offline(own)) == [780, 780, 680, 770]
+  expect outage.affected.map(own => outage.seconds_offline(own, :outage_end))
+    == [780, 780, 680, 770]
 }
 
 test "each threshold is met exactly" {
@@ -37,6 +38,28 @@ test "people who left on their own are never part of an outage" {
 test "an outage that outlasts the logs is shown, however short it is so far" {
   all = ["a", "b", "c"].map(name => gap(name, logs_end, none))
   expect from_gaps(all, logs_end, three).map(outage => outage.is_ongoing) == [true]
+}
+
+fn seconds_until_back(all: [Gap]) -> List<List<Int>> {
+  from_gaps(all, logs_end, three)
+    .map(outage => outage.affected.map(own => outage.seconds_offline(own, :until_back)))
+}
+
+test "the wait after an outage lasts until each is back, or the logs end" {
+  all = [gap("a", 0, 900), gap("b", 10, 800), gap("c", 20, 700), gap("d", 30, none)]
+  expect seconds_until_back(all) == [[880, 780, 680, 8970]]
+}
+
+test "a wait stops where the next outage takes it over, unless that's too short to be listed" {
+  first: List<Gap> = [gap("a", 0, none), gap("b", 0, 260), gap("c", 0, 100)]
+  expect seconds_until_back(first + [gap("d", 200, 900)]) == [[200, 200, 100], [8800, 60, 700]]
+  expect seconds_until_back(first + [gap("d", 201, 900)]) == [[9000, 260, 100]]
+}
+
+test "another wave's outage doesn't stop a wait" {
+  first: List<Gap> = [gap("a", 0, none), gap("b", 0, 100), gap("c", 0, 100)]
+  second = ["b", "c", "d"].map(name => gap(name, 5000, 6000))
+  expect seconds_until_back(first + second) == [[9000, 100, 100], [1000, 1000, 1000]]
 }
 
 type Short = Int where 0 <= it <= 12
@@ -92,12 +115,8 @@ fn model(all: [Gap], end: Time, thresholds: Thresholds) -> List<(Time, Time, Int
   found.sorted()
 }
 
-test "the outages match a simple model" (
-  absences: List<Absence>,
-  subscribers: Few,
-  window_seconds: Short,
-  min_seconds: Short,
-) {
+// Returns the gaps, and a time after them all for the logs to end.
+fn gaps_of(absences: [Absence]) -> (List<Gap>, Time) {
   var all = List<Gap>(), end = 1
   for person in Person.all {
     var now = 0
@@ -111,11 +130,49 @@ test "the outages match a simple model" (
     end = max(end, now + 1)
   }
 
+  (all, end)
+}
+
+test "the outages match a simple model" (
+  absences: List<Absence>,
+  subscribers: Few,
+  window_seconds: Short,
+  min_seconds: Short,
+) {
+  (all, end) = gaps_of(absences)
   thresholds = Thresholds { subscribers, window_seconds, min_seconds }
   found = from_gaps(all, end, thresholds).map(
-    outage => (outage.start, outage.end, outage.affected.sum(own => outage.seconds_offline(own)))
+    outage => (
+      outage.start,
+      outage.end,
+      outage.affected.sum(own => outage.seconds_offline(own, :outage_end)),
+    )
   )
   expect found.sorted() == model(all, end, thresholds)
+}
+
+test "until they're back, each second offline counts once from a gap's first outage on" (
+  absences: List<Absence>,
+  subscribers: Few,
+  window_seconds: Short,
+  min_seconds: Short,
+) {
+  (all, end) = gaps_of(absences)
+  found = from_gaps(all, end, Thresholds { subscribers, window_seconds, min_seconds })
+  var expected = List<(Text, Time)>(), credited = List<(Text, Time)>()
+  for own in all {
+    for now in own.from..(own.until else end) {
+      if found.any(outage => outage.affected.has(own) and outage.start <= now) {
+        expected.push((own.subscriber, now))
+      }
+    }
+  }
+
+  for downtime in found.flat_map(outage => outage.downtimes(:until_back)) {
+    for now in downtime.from..downtime.until { credited.push((downtime.subscriber, now)) }
+  }
+
+  expect credited.sorted() == expected.sorted()
 }
 
 data Visit { who: Person, start: Short, seconds: Short, has_stop: Bool, is_south: Bool }
@@ -149,7 +206,7 @@ test "credits cover only time when many were offline, and no second twice" (
       }
     }
 
-    expect outage.affected.sum(own => outage.seconds_offline(own))
+    expect outage.affected.sum(own => outage.seconds_offline(own, :outage_end))
       == credited.size - credited_before
   }
 }

@@ -4,7 +4,7 @@ import printf
 import zone { Zone }
 import ./bills { Bill }
 import ./counters { Traffic }
-import ./outages { Outage }
+import ./outages { Cutoff, Outage }
 import ./reports { Time }
 import ./sessions { Ending, Session }
 import ./usage
@@ -66,14 +66,14 @@ pub fn of_outages(all: [Outage], local: Zone) -> Text {
   sheet.into_text()
 }
 
-pub fn of_credits(all: [Outage], local: Zone) -> Text {
+pub fn of_credits(all: [Outage], cutoff: Cutoff, local: Zone) -> Text {
   var sheet = Sheet(
     "router,outage_start,subscriber,outage_seconds,session_id,ended_by,last_report,offline_from,back_at"
   )
   for outage in all {
     start = time_cell(outage.start, local)
     for gap in outage.affected.sorted_by(gap => gap.subscriber[..]) {
-      sheet.add([outage.router, start, gap.subscriber, "{outage.seconds_offline(gap)}"])
+      sheet.add([outage.router, start, gap.subscriber, "{outage.seconds_offline(gap, cutoff)}"])
       sheet.add([gap.session_id, ending_cell(gap.ending)])
       sheet.add([time_cell(gap.last_report, local), time_cell(gap.from, local)])
       sheet.add([gap.until.map(at => time_cell(at, local)) else ""])
