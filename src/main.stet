@@ -39,7 +39,7 @@ type Command =
   // list who was offline in each outage, and for how long
   | credits(logs: Logs, OutageOptions, CreditOptions)
   // close a billing period, with credits for its outages
-  | bill(logs: Logs, BillOptions, OutageOptions)
+  | bill(logs: Logs, BillOptions, OutageOptions, CreditOptions)
 
 data OutageOptions {
   min_subscribers: Headcount = 5,  // how many have to be offline at once
@@ -75,7 +75,7 @@ Options is cli.Cli { zone as "--zone NAME", command as "COMMAND" }
 fn Command.logs(self) -> [cli.FileOrDash] {
   match self {
     :sessions(logs) | :daily(logs) | :shares(logs) => logs
-    :outages(logs, _) | :credits(logs, _, _) | :bill(logs, _, _) => logs
+    :outages(logs, _) | :credits(logs, _, _) | :bill(logs, _, _, _) => logs
   }
 }
 
@@ -155,7 +155,7 @@ fn main() -> u8 {
 
   // These come before the logs, which can take a long time to read.
   var terms: Terms? = none
-  if options.command is :bill(_, chosen, _) {
+  if options.command is :bill(_, chosen, _, _) {
     terms = chosen.read_terms(local) catch refusal {
       io.print_error("radsessions: {refusal.message}")
       return exit_unreadable
@@ -181,7 +181,7 @@ fn main() -> u8 {
     :outages(_, chosen) => tables.of_outages(chosen.find(all, notices), local)
     :credits(_, chosen, credit) =>
       tables.of_credits(chosen.find(all, notices), credit.cutoff(), local)
-    :bill(_, _, chosen) => {
+    :bill(_, _, chosen, credit) => {
       some(Terms { period, fees, schedule }) = terms else panic("a bill's terms were read")
       if not period.is_covered_by(extent) {
         io.print_error("radsessions: the logs don't cover all of {period.first} to {period.last}")
@@ -189,7 +189,7 @@ fn main() -> u8 {
       }
 
       days = usage.by_day_and_subscriber(all, local)
-      downtimes = chosen.find(all, notices).flat_map(outage => outage.downtimes(:outage_end))
+      downtimes = chosen.find(all, notices).flat_map(outage => outage.downtimes(credit.cutoff()))
       closed = bills.close(period, days, downtimes, schedule, fees)
       for bill in closed.filter(each => each.charge is none) {
         warn_of_no_plan(bill)

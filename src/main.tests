@@ -822,6 +822,21 @@ fn time_after(seconds: Int) -> Text {
 
 data Work { router: Text, start: Int, end: Int }
 
+fn any_works(edit rng: random.Rng) -> List<Work> {
+  List.filled_by(rng.below(6), _ => {
+    begin = hour * rng.below(96)
+    router = ["", "10.0.0.1", "10.0.0.2"][rng.below(3)]
+    Work { router, start: begin, end: begin + hour * rng.between(1, 30) }
+  })
+}
+
+fn write_inputs(log: Str, works: [Work]) {
+  windows = works.map(work => "{work.router},{time_after(work.start)},{time_after(work.end)}\n")
+  write_file("log", log)
+  write_file("plans", "subscriber,fee\n" + customers.map(name => "{name},99.90\n").join(""))
+  write_file("works", "router,start,end\n" + windows.join(""))
+}
+
 // Works out a row's numbers by hand, an hour at a time, from the tables of `daily` and `credits`.
 fn model_bill(
   name: Str,
@@ -858,19 +873,12 @@ test "bills match a model, and two adjoining periods add up to both together" (s
   set_time_limit(120s)
   var rng = random.new(seed)
   log = busy_days(edit rng)
-  works = List.filled_by(rng.below(6), _ => {
-    begin = hour * rng.below(96)
-    router = ["", "10.0.0.1", "10.0.0.2"][rng.below(3)]
-    Work { router, start: begin, end: begin + hour * rng.between(1, 30) }
-  })
-
-  windows = works.map(work => "{work.router},{time_after(work.start)},{time_after(work.end)}\n")
+  works = any_works(edit rng)
   options = "--min-subscribers {rng.between(1, 2)} --window 12h --ignore-cause 6"
+    + each("", " --until-back")
   middle = rng.below(3)
   with_tool(() => {
-    write_file("log", log)
-    write_file("plans", "subscriber,fee\n" + customers.map(name => "{name},99.90\n").join(""))
-    write_file("works", "router,start,end\n" + windows.join(""))
+    write_inputs(log, works)
     daily = cells_of(run_command("daily log"))
     credits = cells_of(run_command("credits log {options}"))
     closed = [(0, middle), (middle + 1, 3), (0, 3)].map(((first, last)) => {
@@ -955,6 +963,106 @@ test "the commands that give no credit refuse --until-back, and it takes no valu
       result = run_command(arguments)
       expect result.exit_code == 2 and result.stdout.is_empty()
       expect result.stderr.contains("--until-back")
+    }
+  })
+}
+
+test "a bill with --until-back credits the whole wait for a repair" with scenarios {
+  log = dropped("ana", day)
+    + dropped("bia", day)
+    + came_back("ana", day + 6 * hour, 31 * day)
+    + came_back("bia", 3 * day, 31 * day)
+  with_tool(() => {
+    expect run_bill(log, "2027-01-07", "2027-02-06", "ana,99.90\nbia,99.90", " --until-back")
+      == billed(["ana,11,42,53,21600,0,99.90,0.81,99.09", "bia,11,42,53,172800,0,99.90,6.45,93.45"])
+  })
+}
+
+test "a wait is cut to the period and earns a row, though its outage ended before" with scenarios {
+  log = dropped("ana", hour)
+    + dropped("bia", hour)
+    + came_back("ana", 12 * hour, 2 * day)
+    + came_back("bia", 2 * day + hour, 3 * day)
+  with_tool(() => {
+    expect run_bill(log, "2027-01-08", "2027-01-08", "ana,24.00", " --until-back")
+      == CommandResult {
+        ..billed(["ana,1,2,3,0,0,24.00,0.00,24.00", "bia,0,0,0,86400,0,,,"]),
+        exit_code: 1,
+        stderr: "radsessions: subscriber \"bia\" has no plan\n",
+      }
+  })
+}
+
+test "a wait's maintenance goes by the outage's router, and not the next session's" with scenarios {
+  log = dropped("ana", hour)
+    + dropped("bia", hour)
+    + came_back("ana", 2 * hour, day)
+    + came_back("bia", 13 * hour, day, "10.0.0.2")
+  works = """
+    router,start,end
+    10.0.0.1,2027-01-07T01:30:00-03:00,2027-01-07T03:00:00-03:00
+    10.0.0.2,2027-01-07T05:00:00-03:00,2027-01-07T08:00:00-03:00
+    ,2027-01-07T12:30:00-03:00,2027-01-07T14:00:00-03:00
+    """
+  options = " --until-back --maintenance works.csv"
+  with_tool(() => {
+    write_file("works.csv", works)
+    expect run_bill(log, "2027-01-07", "2027-01-07", "ana,24.00\nbia,24.00", options) == billed([
+      "ana,11,42,53,3600,1800,24.00,0.50,23.50",
+      "bia,11,42,53,43200,7200,24.00,10.00,14.00",
+    ])
+  })
+}
+
+test "--until-back adds nothing for a listed cause, or for a drop in no outage" with scenarios {
+  log = dropped("ana", hour)
+    + dropped("bia", hour)
+    + dated_log("caio", 1, [start(0), caused_by(one_o_clock_stop, :admin_reset)])
+    + dropped("davi", hour + 1800)
+    + came_back("ana", 2 * hour, day)
+    + came_back("bia", 4 * hour, day)
+    + came_back("caio", 9 * hour, day)
+    + came_back("davi", 9 * hour, day)
+  fees = "ana,24.00\nbia,24.00\ncaio,24.00\ndavi,24.00"
+  options = " --until-back --ignore-cause Admin-Reset"
+  with_tool(() => {
+    expect run_bill(log, "2027-01-07", "2027-01-07", fees, options) == billed([
+      "ana,11,42,53,3600,0,24.00,1.00,23.00",
+      "bia,11,42,53,10800,0,24.00,3.00,21.00",
+      "caio,11,42,53,0,0,24.00,0.00,24.00",
+      "davi,11,42,53,0,0,24.00,0.00,24.00",
+    ])
+  })
+}
+
+test "a wait through two outages of one wave earns the fee just once" with scenarios {
+  log = dropped("ana", hour)
+    + dropped("bia", hour)
+    + came_back("bia", hour + 100, 2 * day)
+    + dropped("caio", hour + 200)
+    + came_back("caio", 2 * hour, 2 * day)
+  with_tool(() => {
+    expect rows_of("outages --min-subscribers 2", log).size == 2
+    result = run_bill(log, "2027-01-08", "2027-01-08", "ana,24\nbia,24\ncaio,24", " --until-back")
+    expect result.stdout.lines()[1] == "ana,0,0,0,86400,0,24.00,24.00,0.00"
+  })
+}
+
+test "--until-back never lowers a credit, or changes any bytes" (seed: u32) with scenarios {
+  set_time_limit(120s)
+  var rng = random.new(seed)
+  log = busy_days(edit rng)
+  works = any_works(edit rng)
+  command = "bill log --plans plans --maintenance works --window 12h --ignore-cause 6"
+    + " --from {date_after(rng.between(0, 2))} --to {date_after(rng.between(2, 3))}"
+    + " --min-subscribers {rng.between(1, 3)}"
+  with_tool(() => {
+    write_inputs(log, works)
+    plain = cells_of(run_command(command))
+    extended = cells_of(run_command("{command} --until-back"))
+    for index in 0..customers.size {
+      expect extended[index][..4] == plain[index][..4]
+      expect number_in(extended[index][7]) >= number_in(plain[index][7])
     }
   })
 }

@@ -182,7 +182,18 @@ def check_outages(cuts):
     assert len(table("credits")) == len(cuts) * PER_ROUTER
 
 
-def check_bills():
+def check_waits(sessions):
+    """With --until-back, each credit has to run to the subscriber's next true session."""
+    starts = collections.defaultdict(list)
+    for name, start, *_ in sessions:
+        starts[name].append(start)
+    for row in table("credits", "--until-back"):
+        since = max(seconds(row["outage_start"]), seconds(row["offline_from"]))
+        back = min(start for start in starts[row["subscriber"]] if start > since)
+        assert int(row["outage_seconds"]) == back - since, row
+
+
+def check_bills(*options):
     """Bills every day but the first, with the first router always under maintenance."""
     start, end = BEGIN + DAY, BEGIN + DAYS * DAY
     first, last = (time.strftime("%F", time.gmtime(at)) for at in [start, end - DAY])
@@ -190,7 +201,7 @@ def check_bills():
     for row in table("daily"):
         if first <= row["day"] <= last:
             used[row["subscriber"]] += int(row["total_bytes"])
-    for row in table("credits"):
+    for row in table("credits", *options):
         since = max(seconds(row["outage_start"]), seconds(row["offline_from"]))
         inside = sum(start <= at < end for at in range(since, since + int(row["outage_seconds"])))
         offline[row["subscriber"]] += inside
@@ -203,7 +214,7 @@ def check_bills():
         works.write(f"{ROUTERS[0].address},2000-01-01T00:00:00-03:00,2100-01-01T00:00:00-03:00\n")
 
     files = ["--plans", "plans.csv", "--maintenance", "works.csv"]
-    bills = table("bill", "--from", first, "--to", last, *files)
+    bills = table("bill", "--from", first, "--to", last, *files, *options)
     assert [row["subscriber"] for row in bills] == sorted(used)
     for row in bills:
         name = row["subscriber"]
@@ -222,5 +233,7 @@ for each in ROUTERS:
     all_cuts += router_cuts
 check_usage(all_sessions)
 check_outages(all_cuts)
+check_waits(all_sessions)
 if DAYS > 1:
     check_bills()
+    check_bills("--until-back")
