@@ -6,7 +6,7 @@
 part matching_proofs
 
 import ./counters { ByteCount, Counter, Traffic, gigaword }
-import ./reports { Report, Time, originals }
+import ./reports { Report, Time, originals, without_causes }
 import ./sessions { Draft, Session, first_restart }
 
 // Times and ages are rounded separately, so punctual reports can disagree by a few seconds.
@@ -20,9 +20,9 @@ const tolerance_seconds = 300
 
 // Takes the reports that have one router and session id, and that router's `distinct_restarts`.
 pub fn rebuild(router: Str, id: Str, delivered: [Report], restarts: [Time]) -> List<Session> {
-  claim result == sessions_of(router, id, without_false_ages(originals(delivered)), restarts)
+  claim result == sessions_of(router, id, originals(delivered), restarts)
 
-  sessions_of(router, id, without_false_ages(originals(delivered)), restarts)
+  sessions_of(router, id, originals(delivered), restarts)
 }
 
 // An age jumps when a router sets its clock. That shows if it reaches back past a Start that came
@@ -71,11 +71,17 @@ fn opening_starts(named: [Report]) -> Map<Text, Time> {
 }
 
 fn sessions_of(router: Str, id: Str, take kept: List<Report>, restarts: [Time]) -> List<Session> {
-  spec drafts = match_up(old kept, restarts)
+  spec drafts = match_up(without_false_ages(without_causes(old kept)), restarts)
   claim result.size == drafts.size
-  claim every index, draft in drafts { result[index] == draft.close(router, id, restarts) }
+  claim every index, draft in drafts {
+    result[index] == draft.close(router, id, restarts)
+      .with_causes(draft.reports, (old kept).map(report => report.causes))
+  }
 
-  match_up(kept, restarts).map(draft => draft.close(router, id, restarts))
+  // The causes are set aside until the sessions are made, so that none can change a session.
+  stated = kept.map(report => report.causes)
+  matched = match_up(without_false_ages(without_causes(kept)), restarts)
+  matched.map(draft => draft.close(router, id, restarts).with_causes(draft.reports, stated))
 }
 
 // Returns the times of a router's restarts in order, and each just once.

@@ -28,6 +28,7 @@ pub data Report {
   upload: Counter = Counter {},
   download: Counter = Counter {},
   causes: Causes = Causes(),  // Only a Stop has any. It has several if its copies disagree.
+  position: Int = 0,          // Its place among the `originals`, once it's one of them.
 }
 
 // Returns the latest time at which the session can have begun. A late report makes this late too.
@@ -67,7 +68,8 @@ pub fn Report.totals_after(self, totals: Traffic) -> Traffic {
 pub fn Report.repeats(self, original: Report) -> Bool {
   // A repeat differs only in its date and cause, and a later copy that counts any bytes always is
   // one.
-  spec is_copy = self == Report { ..original, at: @at, dating: @dating, causes: @causes }
+  spec is_copy = self
+    == Report { ..original, at: @at, dating: @dating, causes: @causes, position: @position }
   claim if result { is_copy }
   claim if self == original { result }
   claim if is_copy and @at > original.at {
@@ -102,6 +104,7 @@ pub fn originals(reports: [Report]) -> List<Report> {
   claim result.strictly_sorted((a, b) => a.sorts_before(b))
   claim every report in result { is_original(report, reports) }
   claim every report in result { has_copies_causes(report, reports) }
+  claim every position, report in result { report.position == position }
   claim every report in reports {
     any original in result { report.repeats(original) }
   }
@@ -112,11 +115,12 @@ pub fn originals(reports: [Report]) -> List<Report> {
   for index, report in sorted {
     invariant kept.strictly_sorted((a, b) => a.sorts_before(b))
     invariant every original in kept {
-      any done in sorted[..index] { causeless(done) == causeless(original) }
+      any done in sorted[..index] { essence(done) == essence(original) }
     }
 
     invariant every original in kept { has_copies_causes(original, sorted[..index]) }
     invariant every original in kept { is_original(original, sorted) }
+    invariant every position, original in kept { original.position == position }
     invariant every done in sorted[..index] {
       any original in kept { done.repeats(original) }
     }
@@ -133,18 +137,25 @@ pub fn originals(reports: [Report]) -> List<Report> {
       prove every original in kept { not report.repeats(original) }
       prove every done in sorted[..index] { not report.repeats(done) }
       prove every done in sorted[..index] { not done.repeats(report) }
-      prove every cause: Cause { not a_copy_has(cause, causeless(report), sorted[..index]) }
+      prove every cause: Cause { not a_copy_has(cause, essence(report), sorted[..index]) }
       prove is_original(report, sorted)
-      kept.push(report)
+      kept.push(Report { ..report, position: kept.size })
     }
   }
 
   prove every original in kept { has_copies_causes(original, reports) } by {
-    copies_are_kept(causeless(original), sorted, reports)
-    copies_are_kept(causeless(original), reports, sorted)
+    copies_are_kept(essence(original), sorted, reports)
+    copies_are_kept(essence(original), reports, sorted)
   }
 
   kept
+}
+
+pub fn without_causes(take reports: List<Report>) -> List<Report> {
+  claim result == (old reports).map(report => Report { ..report, causes: Causes() })
+
+  for edit report in reports { report.causes = Causes() }
+  reports
 }
 
 test "the earliest copy of a report is kept" {
@@ -155,7 +166,7 @@ test "the earliest copy of a report is kept" {
 test "Starts at different times may be different sessions" {
   first = Report { subscriber: "ana", kind: :start, at: 0, age: 0 }
   second = Report { ..first, at: 5000 }
-  expect originals([second, first, second]) == [first, second]
+  expect originals([second, first, second]) == [first, Report { ..second, position: 1 }]
 }
 
 test "of two copies with one time, the one that the router dated best is kept" {

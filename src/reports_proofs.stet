@@ -14,9 +14,9 @@ pub proof fn order_and_repeats_change_nothing(sent: [Report], delivered: [Report
   found = originals(delivered)
   expected = originals(sent)
   prove every index in 0..found.size { found[index] == expected[index] } by {
-    prove causeless(found[index]) == causeless(expected[index])
-    copies_are_kept(causeless(expected[index]), sent, delivered)
-    repeats_add_no_cause(causeless(expected[index]), sent, delivered)
+    prove essence(found[index]) == essence(expected[index])
+    copies_are_kept(essence(expected[index]), sent, delivered)
+    repeats_add_no_cause(essence(expected[index]), sent, delivered)
     causes.same_members_are_equal(found[index].causes, expected[index].causes)
   }
 }
@@ -41,34 +41,35 @@ pub spec fn adds_no_cause(report: Report, original: Report) -> Bool {
 // Here the reports and their repeats may have any causes at all.
 pub proof fn causes_change_no_original(sent: [Report], delivered: [Report]) {
   require every report in sent {
-    any other in delivered { causeless(other) == causeless(report) }
+    any other in delivered { essence(other) == essence(report) }
   }
 
   require every report in delivered {
     any original in sent { report.repeats(original) }
   }
 
-  claim originals(delivered).map(report => causeless(report))
-    == originals(sent).map(report => causeless(report))
+  claim originals(delivered).map(report => essence(report))
+    == originals(sent).map(report => essence(report))
 
   same_members_sorted(
-    originals(delivered).map(report => causeless(report)),
-    originals(sent).map(report => causeless(report)),
+    originals(delivered).map(report => essence(report)),
+    originals(sent).map(report => essence(report)),
     (a, b) => a.sorts_before(b),
   )
 }
 
-spec fn causeless(report: Report) -> Report { Report { ..report, causes: Causes() } }
+// All that the router said but its cause.
+spec fn essence(report: Report) -> Report { Report { ..report, causes: Causes(), position: 0 } }
 
 spec fn is_original(report: Report, reports: [Report]) -> Bool {
-  (any other in reports { causeless(other) == causeless(report) }) and every other in reports {
-    if report.repeats(other) { causeless(other) == causeless(report) }
+  (any other in reports { essence(other) == essence(report) }) and every other in reports {
+    if report.repeats(other) { essence(other) == essence(report) }
   }
 }
 
 spec fn has_copies_causes(original: Report, reports: [Report]) -> Bool {
   every cause: Cause {
-    original.causes.has(cause) == a_copy_has(cause, causeless(original), reports)
+    original.causes.has(cause) == a_copy_has(cause, essence(original), reports)
   }
 }
 

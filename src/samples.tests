@@ -3,7 +3,7 @@ import tzdata
 import zone { Zone }
 import ./causes { Cause, Causes }
 import ./counters { Counter }
-import ./reports { Dating, Report, Time }
+import ./reports { Dating, Report, Time, originals }
 import ./sessions { Draft, Session }
 
 pub const noon: Time = 1_799_334_000  // 7 January 2027, in São Paulo.
@@ -54,5 +54,6 @@ pub fn session(
   router: Str = "north",
 ) -> Session {
   draft = Draft { subscriber, start: matched[0].implied_start(), reports: matched }
-  draft.close(router, "1", restarts)
+  kept = originals(matched)
+  draft.close(router, "1", restarts).with_causes(kept, kept.map(report => report.causes))
 }

@@ -40,7 +40,7 @@ pub fn Session.is_complete(self) -> Bool { @ending is :stop }
 // The reports that have been matched to one session.
 pub data Draft { subscriber: Text, start: Time, reports: List<Report> }
 
-// `restarts` has the times at which the router restarted, in order.
+// `restarts` has the times at which the router restarted, in order. The session has no causes yet.
 pub fn Draft.close(self, router: Str, id: Str, restarts: [Time]) -> Session {
   require @reports.all(report => report.time_from(@start) >= @start), not @reports.is_empty()
 
@@ -91,12 +91,6 @@ pub fn Draft.close(self, router: Str, id: Str, restarts: [Time]) -> Session {
 
   claim result.readings == readings_of(@start, @counted_reports())
 
-  // It has just its reports' causes if it's complete, and otherwise none.
-  claim every cause: Cause {
-    result.causes.has(cause)
-      == (result.is_complete() and any report in @reports { report.causes.has(cause) })
-  }
-
   counted = @counted_reports()
   last = counted[counted.size - 1]
   ending: Ending = match first_restart(restarts, @start, last.time_from(@start)) {
@@ -120,19 +114,35 @@ pub fn Draft.close(self, router: Str, id: Str, restarts: [Time]) -> Session {
     @start,
     :download,
   )
-  stated = if ending is :stop { causes_of(@reports) } else { Causes() }
-  Session { router, id, subscriber: @subscriber, readings, ending, causes: stated }
+  Session { router, id, subscriber: @subscriber, readings, ending, causes: Causes() }
 }
 
-fn causes_of(matched: [Report]) -> Causes {
+// `stated` has each report's causes, by its position.
+pub fn Session.with_causes(take self, matched: [Report], stated: [Causes]) -> Session {
+  claim result.causeless() == (old self).causeless()
+
+  // It has just its reports' causes if it's complete, and otherwise none.
   claim every cause: Cause {
-    result.has(cause) == any report in matched { report.causes.has(cause) }
+    result.causes.has(cause) == (result.is_complete() and one_states(cause, matched, stated))
   }
 
-  var stated = Causes()
-  for report in matched { stated = stated.union(report.causes) }
+  @causes = if @is_complete() { causes_of(matched, stated) } else { Causes() }
+  self
+}
 
-  stated
+pub spec fn Session.causeless(self) -> Session { Session { ..self, causes: Causes() } }
+
+fn causes_of(matched: [Report], stated: [Causes]) -> Causes {
+  claim every cause: Cause { result.has(cause) == one_states(cause, matched, stated) }
+
+  var pooled = Causes()
+  for report in matched { pooled = pooled.union(stated[report.position]) }
+
+  pooled
+}
+
+spec fn one_states(cause: Cause, matched: [Report], stated: [Causes]) -> Bool {
+  any report in matched { stated.get(report.position) is some(own) and own.has(cause) }
 }
 
 // Returns the reports in the order that they were made, up to the second of the first final Stop.
