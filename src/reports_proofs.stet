@@ -50,6 +50,7 @@ pub proof fn causes_change_no_original(sent: [Report], delivered: [Report]) {
 
   claim originals(delivered).map(report => essence(report))
     == originals(sent).map(report => essence(report))
+  claim without_causes(originals(delivered)) == without_causes(originals(sent))
 
   same_members_sorted(
     originals(delivered).map(report => essence(report)),
@@ -59,7 +60,7 @@ pub proof fn causes_change_no_original(sent: [Report], delivered: [Report]) {
 }
 
 // All that the router said but its cause.
-spec fn essence(report: Report) -> Report { Report { ..report, causes: Causes(), position: 0 } }
+pub spec fn essence(report: Report) -> Report { Report { ..report, causes: Causes(), position: 0 } }
 
 spec fn is_original(report: Report, reports: [Report]) -> Bool {
   (any other in reports { essence(other) == essence(report) }) and every other in reports {
