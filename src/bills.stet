@@ -7,7 +7,7 @@ import zone { Zone }
 import ./counters { Direction, Traffic }
 import ./ledger { Extent }
 import ./maintenance { Schedule }
-import ./outages { Downtime }
+import ./outages { Downtime, Outage }
 import ./plans { Fee, Reais }
 import ./reports { Time }
 import ./usage { DailyUsage }

@@ -118,3 +118,124 @@ proof fn sums_add_up<T: Exact>(
   claim items.sum(item => amount(early, item)) + items.sum(item => amount(late, item))
     == items.sum(item => amount(both, item))
 }
+
+pub proof fn until_back_lowers_no_credit(
+  period: Period,
+  days: [DailyUsage],
+  found: [Outage],
+  schedule: Schedule,
+  fees: Map<Text, Fee>,
+) {
+  claim if outages.downtimes(found, :outage_end) returns shorter
+      and outages.downtimes(found, :until_back) returns longer {
+    if close(period, days, shorter, schedule, fees) returns plain
+        and close(period, days, longer, schedule, fees) returns extended {
+      every before in plain {
+        any after in extended { is_no_worse(after, before) }
+      }
+    }
+  }
+
+  outages.until_back_only_prolongs(found)
+  if outages.downtimes(found, :outage_end) returns shorter
+      and outages.downtimes(found, :until_back) returns longer {
+    prolonging_lowers_no_credit(period, days, shorter, longer, schedule, fees)
+  }
+}
+
+// It's the same subscriber's bill, with the same bytes and fee, and at least as much credit.
+spec fn is_no_worse(after: Bill, before: Bill) -> Bool {
+  after.subscriber == before.subscriber
+    and after.totals.used == before.totals.used
+    and after.charge?.fee == before.charge?.fee
+    and if before.charge is some(was) and after.charge is some(now) { now.credit >= was.credit }
+}
+
+proof fn prolonging_lowers_no_credit(
+  period: Period,
+  days: [DailyUsage],
+  shorter: [Downtime],
+  longer: [Downtime],
+  schedule: Schedule,
+  fees: Map<Text, Fee>,
+) {
+  require outages.prolongs(longer, shorter)
+
+  claim if close(period, days, shorter, schedule, fees) returns plain
+      and close(period, days, longer, schedule, fees) returns extended {
+    every before in plain {
+      any after in extended { is_no_worse(after, before) }
+    }
+  }
+
+  if close(period, days, shorter, schedule, fees) returns plain
+      and close(period, days, longer, schedule, fees) returns extended {
+    prove every before in plain {
+      any after in extended { after.subscriber == before.subscriber }
+    } by {
+      prolonging_loses_no_second(before.subscriber, period, days, shorter, longer, schedule)
+    }
+
+    prove every before in plain {
+      every after in extended {
+        if after.subscriber == before.subscriber { is_no_worse(after, before) }
+      }
+    } by {
+      prolonging_loses_no_second(before.subscriber, period, days, shorter, longer, schedule)
+      credit_grows(
+        credited_seconds(before.subscriber, period, shorter, schedule),
+        credited_seconds(before.subscriber, period, longer, schedule),
+        period.end - period.start,
+      )
+    }
+  }
+}
+
+proof fn credit_grows(fewer: Int, more: Int, period_seconds: Int) {
+  require fewer <= more, period_seconds > 0
+
+  claim every was: Charge, now: Charge {
+    if was.fee == now.fee
+        and is_pro_rata(was, fewer, period_seconds)
+        and is_pro_rata(now, more, period_seconds) {
+      now.credit >= was.credit
+    }
+  }
+}
+
+spec fn credited_seconds(
+  name: Str,
+  period: Period,
+  downtimes: [Downtime],
+  schedule: Schedule,
+) -> Int {
+  downtimes.sum(downtime => seconds_of(name, period, downtime))
+    - downtimes.sum(downtime => maintenance_of(name, period, downtime, schedule))
+}
+
+proof fn prolonging_loses_no_second(
+  name: Str,
+  period: Period,
+  days: [DailyUsage],
+  shorter: [Downtime],
+  longer: [Downtime],
+  schedule: Schedule,
+) {
+  require outages.prolongs(longer, shorter)
+
+  claim if takes_part(name, period, days, shorter) { takes_part(name, period, days, longer) }
+  claim credited_seconds(name, period, longer, schedule)
+    >= credited_seconds(name, period, shorter, schedule)
+
+  if shorter.last() is some(downtime) {
+    last = shorter.size - 1
+    prolonging_loses_no_second(name, period, days, shorter[..last], longer[..last], schedule)
+    maintenance.covered_adds_up(
+      schedule,
+      downtime.router,
+      max(downtime.from, period.start),
+      min(downtime.until, period.end),
+      min(longer[last].until, period.end),
+    )
+  }
+}

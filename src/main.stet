@@ -189,7 +189,7 @@ fn main() -> u8 {
       }
 
       days = usage.by_day_and_subscriber(all, local)
-      downtimes = chosen.find(all, notices).flat_map(outage => outage.downtimes(credit.cutoff()))
+      downtimes = outages.downtimes(chosen.find(all, notices), credit.cutoff())
       closed = bills.close(period, days, downtimes, schedule, fees)
       for bill in closed.filter(each => each.charge is none) {
         warn_of_no_plan(bill)

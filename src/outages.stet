@@ -1,4 +1,6 @@
 // Finds the periods when many subscribers of one router were disconnected together.
+part outages_proofs
+
 import ./causes { Causes }
 import ./gaps { Gap }
 import ./reports { Notice, Time }
@@ -18,7 +20,7 @@ pub data Outage {
   // The end of the logs, or the start of the wave's next outage, which has everyone who's still
   // offline by then. Counting past that would credit them twice.
   horizon: Time,
-}
+} where end <= horizon
 
 // How far an outage's subscribers are credited, if they stay offline after it.
 pub type Cutoff = outage_end | until_back
@@ -40,8 +42,10 @@ fn Outage.downtime(self, gap: Gap, cutoff: Cutoff) -> Downtime {
   }
 }
 
-pub fn Outage.downtimes(self, cutoff: Cutoff) -> List<Downtime> {
-  @affected.map(gap => @downtime(gap, cutoff))
+pub fn downtimes(all: [Outage], cutoff: Cutoff) -> List<Downtime> {
+  claim result == downtimes_of(all, cutoff)
+
+  all.flat_map(outage => outage.affected.map(gap => outage.downtime(gap, cutoff)))
 }
 
 pub fn Outage.seconds_offline(self, gap: Gap, cutoff: Cutoff) -> Int {

@@ -168,7 +168,7 @@ test "until they're back, each second offline counts once from a gap's first out
     }
   }
 
-  for downtime in found.flat_map(outage => outage.downtimes(:until_back)) {
+  for downtime in downtimes(found, :until_back) {
     for now in downtime.from..downtime.until { credited.push((downtime.subscriber, now)) }
   }
 
