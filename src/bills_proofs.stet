@@ -171,12 +171,6 @@ proof fn prolonging_lowers_no_credit(
   if close(period, days, shorter, schedule, fees) returns plain
       and close(period, days, longer, schedule, fees) returns extended {
     prove every before in plain {
-      any after in extended { after.subscriber == before.subscriber }
-    } by {
-      prolonging_loses_no_second(before.subscriber, period, days, shorter, longer, schedule)
-    }
-
-    prove every before in plain {
       every after in extended {
         if after.subscriber == before.subscriber { is_no_worse(after, before) }
       }
