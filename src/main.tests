@@ -903,6 +903,10 @@ test "the sample's bill" with scenarios {
         "bia,0,0,0,0,0,79.90,0.00,79.90",
         "joão,4020,90300,94320,1860,600,120.00,1.75,118.25",
       ])
+
+    extended =
+      run_command("bill {files} --from 2027-01-06 --to 2027-01-06 --min-subscribers 2 --until-back")
+    expect extended.stdout.lines()[3] == "joão,4020,90300,94320,2100,600,120.00,2.09,117.91"
   })
 }
 
