@@ -61,3 +61,104 @@ Wrong bytes or days:
 10. \* **Without a Timestamp, a router's clock is believed whatever the heading says.** A session that was logged in January 2027 was dated December 2035. One such block also stretches every `ongoing` outage to its date.
 11. \* **A counter that's reset loses usage if it has Gigawords.** 5,000, then 10, then 4,000 came to 5,000.
 12. **A reused id whose Start is lost is dropped if it began within 5 minutes of the last Stop.** A session of 5,000 bytes, and an update of 4,000 from one that began 30 seconds after it, came to 5,000.
+
+## 2027-01-08, second review, at 0fad7a9
+
+The code hasn't changed, so the findings above still stand. I ran the built program where that review hadn't looked:
+- 32,000 drawn histories against their true bytes, with drifting ages, clocks that get corrected, slow Starts, Stops sent again with a new age, and Gigawords that come and go. Slow Starts and Gigawords were always right. The others gave bugs 1, 2 and 4. With unique ids, only a corrected clock gave a wrong total.
+- Routers that update only some sessions or none, lines that flicker during a cut, refused logins, and runs with just README.md's "day to spare".
+- A log split at every byte, missing its beginning, or cut and then followed by a whole copy. Each gave the right table or a warning.
+- Names that resemble formulas, headings and comments, which were all safe, and a backlog of late reports (bug 6).
+
+Nothing panicked. The conventions are those above, and again **every case exits with 0 and no warning.** All my logs were made up.
+
+### Bugs
+
+**1. A Stop that's sent again with a new age is billed twice, and erases the session before it.** ana has, all with id 1:
+
+    Jan 1  00:00:00  Start
+    Jan 11 00:00:00  Stop   Acct-Session-Time 864000, 1,000 bytes
+    Jan 11 00:00:02  Start
+    Jan 11 01:00:02  Stop   Acct-Session-Time 3600, 9,000,000,000 bytes
+    Jan 11 01:00:02  Stop   Acct-Session-Time 3610, the same bytes, logged 10 seconds later with Acct-Delay-Time 10
+
+- Right: 9,000,001,000 bytes, as the program gives without the last block. A repeat never adds usage (SPEC.md), and NOTES.md says that a Stop with an earlier one's bytes "is that Stop again, whatever its age".
+- Got: 18,000,000,000. The first session now ends on Jan 1 at 01:00:10, with 9,000,000,000 bytes.
+- With the two sessions' counts swapped, it bills 2,000 bytes for 9,000,001,000.
+
+**2. A small clock error loses a whole session, if its id is soon reused.** Unlike the first review's bug 3, no session is short. Here the second one's age gains 8 seconds in a week. ana has, all with id 1:
+
+    Jan 1  00:00:00  Start
+    Jan 11 00:00:00  Stop   Acct-Session-Time 864000, 9,000,000,000 bytes
+    Jan 11 00:00:02  Start
+    Jan 18 00:00:02  Stop   Acct-Session-Time 604808, 1,000 bytes
+
+- Right: two sessions, of 9,000,000,000 and 1,000 bytes, as the program gives for an age of 604807. Each has its own Start and Stop, on time.
+- Got: one session of 1,000 bytes, from Jan 1 to Jan 8. Updates every 5 minutes don't cure it: with 20 seconds of drift, a third of the bytes were lost.
+
+A clock that's 2 minutes fast until a quick reboot does the same. These are the true times, as in each Timestamp:
+
+    Jan 1  00:00:00  Start   Event-Timestamp 00:02:00
+    Jan 11 00:00:00  Update  Event-Timestamp 00:02:00, Acct-Session-Time 864000, 9,000,000,000 bytes
+    Jan 11 00:01:20  Accounting-On
+    Jan 11 00:01:30  Start
+    Jan 11 01:01:30  Stop    Acct-Session-Time 3600, 1,000 bytes
+
+- Right: the same two counts, as the program gives if the clock is right, or even 301 seconds fast.
+- Got: one session of 1,000 bytes, lasting an hour on Jan 1.
+
+**3. One update from someone else, days later, turns a 10-minute shutdown into a 20-day outage.** Eight subscribers whose sessions get no updates have:
+
+    Jan 1  00:00:00  Start  id a
+    Jan 21 00:00:00  Accounting-Off
+    Jan 21 00:10:00  Accounting-On, and Start  id b
+
+A ninth, zed, has a Start on Jan 26 at 00:00, and an update at 00:05.
+
+- Right: 600 seconds, and 0.03 each, as the program gives without zed. The Accounting-Off dates the drop, and all eight were online until then (rule 5). NOTES.md's "router's usual" interval is here one update, of a session that hadn't begun.
+- Got: an outage from Jan 1, of 1,728,600 seconds, and 64.48 each.
+- If the eight began on different days, the outage vanishes instead. A 10-hour shutdown went from 1.35 each to 0.00.
+
+**4. One report from a clock that's behind counts twice, even with an id that's never reused.** With no Acct-Delay-Time, ana has:
+
+    Jan 21 00:00:00  Start
+    Jan 21 01:00:00  Update  Acct-Session-Time 3600, 5,000 bytes, Event-Timestamp Jan 20 22:00:00
+    Jan 21 02:00:00  Stop    Acct-Session-Time 7200, 9,000 bytes
+
+- Right: one session of 9,000 bytes (rule 4). README.md says only that such a report "moves its whole session back".
+- Got: two sessions, and 14,000 bytes.
+- It happens with Acct-Delay-Time too, if the session is shorter than the error. With its Start and an update dated 137 seconds fast, and a true Stop at age 88, the update's bytes counted twice.
+
+**5. A Stop with no age swallows the next session, if it's the logs' first report for its id.** ana has, all with id 1:
+
+    Jan 1 00:00:00  Stop   no Acct-Session-Time, 1,000 bytes
+    Jan 1 00:00:02  Start
+    Jan 2 00:00:02  Stop   9,000,000,000 bytes, with an age or without
+
+- Right: two sessions, as the program gives if the logs also have the first one's Start, or if she reconnects after 6 seconds. NOTES.md and README.md put a report with no age with those before it, and not those after.
+- Got: one session, of 0 seconds and 1,000 bytes.
+
+**6. One day's backlog makes a month take minutes.** 600 subscribers each have a session on Dec 31, and then one with the same id for all of January, with updates every 5 minutes (5.4 million blocks). Those of Jan 11 all reach the log at midnight on Jan 12, with Acct-Delay-Time still 0.
+
+- Right: seconds. `daily` takes 8 s without the backlog, and a smaller run with unique ids was hardly slowed by it.
+- Got: the same table, in 284 s. With no dates and updates every minute, it takes 15 s for each subscriber.
+
+### For the owner to decide
+These follow from rules in NOTES.md or README.md, but I saw each one change a bill or a credit. README.md's limits leave out or understate all of them.
+
+Credit that's lost:
+1. **Ten seconds online during a cut forfeits the rest of it,** even with `--until-back`. In a 48-hour cut of eight, that subscriber got 0.14, and the others 6.45. When four flickered an hour apart, the outage `ended` after 4 hours, though all eight were offline for 44 more.
+2. **A neighbor's bad line can cost someone a whole outage.** A router sent an update 2 seconds after each Start, and then one every 30 minutes. Someone who connected 20 minutes before a 10-hour crash got 1.36, but 0.00 once a neighbor had 30 brief sessions, 20 days later.
+3. **"A day to spare" misses an outage that began before that day.** A cut from Dec 30 to Jan 4 earned 0.00 with logs from Dec 31, and 9.67 with them all. README.md warns of this only for `--until-back`.
+
+Credit that isn't owed:
+
+4. **Refused logins make an outage, if they're logged as Stops of all zeros.** Five blocked accounts that retried every 2 minutes, and were never online, each got the whole 99.90.
+5. **Without updates, a crash is dated from the router's last Start or Stop, however old.** Eight who connected on Jan 1, and again with an Accounting-On on Jan 21, got 64.46 each. README.md doesn't tell routers to send updates.
+6. **Routers that share a NAS-IP-Address restart each other,** though their NAS-Identifiers differ. With no updates, one's reboot gave the other's eight subscribers 67.68 each.
+
+Wrong bytes:
+
+7. **Without updates, bytes fall between two months' bills.** A session of 40 GB from Jan 1 to Feb 10 was billed nothing in January and 9 GB in February, each with a day to spare.
+8. **A Stop with no age and no counters is final,** though one with zeros for them isn't. One in mid-session cut 9,000,000,000 bytes to 1,000. README.md says that it takes "a Stop that counts time or bytes".
+9. **Any Acct-Delay-Time is believed, even if the Event-Timestamp and Timestamp agree against it.** An update of 5,000 bytes with a false delay of 10 days became its own session, so 9,000 came to 14,000.
