@@ -1070,3 +1070,40 @@ test "--until-back never lowers a credit, or changes any bytes" (seed: u32) with
     }
   })
 }
+
+// Someone drops every 2 minutes from one o'clock. Every third one has canceled, and the others are
+// back in 70 seconds.
+fn cancellations() -> Text {
+  var log = dropped("zed", day)
+  for index, name in ["ana", "bia", "caio", "davi", "eva", "fabio", "gil", "hugo", "ivo"] {
+    at = hour + 120 * index
+    log.add(dropped(name, at))
+    if index % 3 != 0 { log.add(dated_log(name, 2, [start(at + 70)])) }
+  }
+
+  log
+}
+
+test "cancellations among brief drops don't add up to an outage" with scenarios {
+  with_tool(() => {
+    expect rows_of("outages --min-subscribers 3", cancellations()) == []
+  })
+}
+
+test "a cut that follows cancellations credits only its own subscribers" with scenarios {
+  var log = cancellations()
+  for (name, at, back) in [("lia", 4680, 7200), ("mel", 4690, 7800), ("nina", 4700, 10_800)] {
+    log.add(dropped(name, at) + dated_log(name, 2, [start(back)]))
+  }
+
+  first = "2027-01-07T01:18:00-03:00"
+  second = "2027-01-07T01:18:10-03:00"
+  third = "2027-01-07T01:18:20-03:00"
+  with_tool(() => {
+    expect rows_of("credits --min-subscribers 3 --until-back", log) == [
+      "10.0.0.1,{third},lia,2500,lia1,stop,{first},{first},2027-01-07T02:00:00-03:00",
+      "10.0.0.1,{third},mel,3100,mel1,stop,{second},{second},2027-01-07T02:10:00-03:00",
+      "10.0.0.1,{third},nina,6100,nina1,stop,{third},{third},2027-01-07T03:00:00-03:00",
+    ]
+  })
+}
