@@ -1,3 +1,4 @@
+import random
 import ./samples { interim, session, stop }
 
 const logs_end = 9000
@@ -88,27 +89,42 @@ fn model_waves(all: [Gap], thresholds: Thresholds) -> List<Int?> {
   labels
 }
 
+// Returns the gaps that, in this second, are among enough who are offline and dropped together.
+fn grouped_at(now: Time, all: [Gap], thresholds: Thresholds) -> List<Gap> {
+  offline = all.filter(own => own.from <= now < (own.until else 99_999))
+  groups = offline.map(
+    opener => offline.filter(own => 0 <= own.from - opener.from <= thresholds.window_seconds)
+  )
+  offline.filter(
+    own => groups.any(group => group.size >= thresholds.subscribers and group.has(own))
+  )
+}
+
 // Returns each outage's start, end and subscriber-seconds, by counting heads every second.
 fn model(all: [Gap], end: Time, thresholds: Thresholds) -> List<(Time, Time, Int)> {
   lasting = all.filter(own => (own.until else 99_999) - own.from >= thresholds.min_seconds)
   labels = model_waves(lasting, thresholds)
   var found = List<(Time, Time, Int)>()
-  for wave in Set.of(labels.filter_map(label => label)) {
-    var length = 0, lost = 0
+  for label in Set.of(labels.filter_map(each => each)) {
+    var wave = List<Gap>(), affected = List<Gap>(), start = 0
+    for index, own in lasting {
+      if labels[index] == label { wave.push(own) }
+    }
+
     for now in 0..=end {
-      var heads = 0
-      for index, own in lasting {
-        if labels[index] == wave and own.from <= now < (own.until else end) { heads += 1 }
+      grouped = grouped_at(now, wave, thresholds)
+      if now < end and not grouped.is_empty() {
+        for own in grouped { affected.push_unique(own) }
+        continue
       }
 
-      if heads >= thresholds.subscribers {
-        length += 1
-        lost += heads
-      } else if length > 0 {
-        if now == end or length >= thresholds.min_seconds { found.push((now - length, now, lost)) }
-        length = 0
-        lost = 0
+      if start < now and (now == end or now - start >= thresholds.min_seconds) {
+        lost = affected.sum(own => min(own.until else now, now) - max(own.from, start))
+        found.push((start, now, lost))
       }
+
+      affected.clear()
+      start = now + 1
     }
   }
 
@@ -133,14 +149,7 @@ fn gaps_of(absences: [Absence]) -> (List<Gap>, Time) {
   (all, end)
 }
 
-test "the outages match a simple model" (
-  absences: List<Absence>,
-  subscribers: Few,
-  window_seconds: Short,
-  min_seconds: Short,
-) {
-  (all, end) = gaps_of(absences)
-  thresholds = Thresholds { subscribers, window_seconds, min_seconds }
+fn expect_as_in_model(all: [Gap], end: Time, thresholds: Thresholds) {
   found = from_gaps(all, end, thresholds).map(
     outage => (
       outage.start,
@@ -151,14 +160,18 @@ test "the outages match a simple model" (
   expect found.sorted() == model(all, end, thresholds)
 }
 
-test "until they're back, each second offline counts once from a gap's first outage on" (
+test "the outages match a simple model" (
   absences: List<Absence>,
   subscribers: Few,
   window_seconds: Short,
   min_seconds: Short,
 ) {
   (all, end) = gaps_of(absences)
-  found = from_gaps(all, end, Thresholds { subscribers, window_seconds, min_seconds })
+  expect_as_in_model(all, end, Thresholds { subscribers, window_seconds, min_seconds })
+}
+
+fn expect_each_wait_counts_once(all: [Gap], end: Time, thresholds: Thresholds) {
+  found = from_gaps(all, end, thresholds)
   var expected = List<(Text, Time)>(), credited = List<(Text, Time)>()
   for own in all {
     for now in own.from..(own.until else end) {
@@ -173,6 +186,37 @@ test "until they're back, each second offline counts once from a gap's first out
   }
 
   expect credited.sorted() == expected.sorted()
+}
+
+test "until they're back, each second offline counts once from a gap's first outage on" (
+  absences: List<Absence>,
+  subscribers: Few,
+  window_seconds: Short,
+  min_seconds: Short,
+) {
+  (all, end) = gaps_of(absences)
+  expect_each_wait_counts_once(all, end, Thresholds { subscribers, window_seconds, min_seconds })
+}
+
+// Drops come so often that a wave spans many windows. Most are brief, and some are for good.
+test "on a busy router, an outage has just the seconds and gaps of those who dropped together" (
+  seed: u32,
+) {
+  var rng = random.new(seed), all = List<Gap>(), from = 0
+  for number in 0..25 {
+    from += rng.below(4)
+    back = from + rng.between(1, if rng.chance(0.7) { 4 } else { 30 })
+    all.push(gap("{number}", from, if rng.chance(0.15) { none } else { back }))
+  }
+
+  thresholds = Thresholds {
+    subscribers: rng.between(2, 4),
+    window_seconds: rng.below(9),
+    min_seconds: rng.below(4),
+  }
+
+  expect_as_in_model(all, from + 31, thresholds)
+  expect_each_wait_counts_once(all, from + 31, thresholds)
 }
 
 data Visit { who: Person, start: Short, seconds: Short, has_stop: Bool, is_south: Bool }
