@@ -8,7 +8,7 @@ None.
 2. A session's daily shares add up exactly to its byte count, and none is negative.
 3. A session without a stop record ends at its last report, and is marked incomplete.
 4. A counter that overflows loses no usage, and nobody is billed for more than the router counted, or for a wrap that its own Gigawords deny.
-5. An outage covers only time when many subscribers of one router were offline, and nobody is credited twice for the same time.
+5. An outage covers only time when enough subscribers of one router, who dropped together, are offline. Nobody is credited twice for a second, with `--until-back` or without.
 6. A damaged block is never used or dropped silently, and doesn't spoil the others.
 7. Where a router gives true dates, delays and ages, a session is never joined to one that ended over 5 minutes before it began.
 8. From the same files and options, a subscriber's bytes and seconds for two adjoining periods add up exactly to those for both together.
@@ -48,10 +48,11 @@ Where the log can't settle an answer, no further guess is made. README.md gives 
 - Without a Stop, they're offline from when the router was last heard, before it restarted and before their next report was due. An Accounting-Off counts as being heard. A report is due after their last interval or the router's usual one, whichever is longer. With no restart and no later session, they may still be online, and aren't counted.
 - If they come back before any restart is logged, what the router sent after all its sessions had fallen silent doesn't count. That finds a crash with no Accounting-On, if the router sends updates.
 - `--ignore-cause` goes by the session whose end left the subscriber offline. If several that were open together end in that second, a listed cause on any of them is enough. Every Stop of a complete session counts, even one of all zeros or one from after its end.
-- An outage runs from when enough of those who dropped together are offline until fewer are. If that hasn't happened by the end of the logs, it's `ongoing`, and measured to their last report or restart. Separate waves of drops are separate outages, even if they overlap.
+- A *group* is at least `--min-subscribers` who all dropped within one `--window`, and are offline in the same second. A *wave* is a window with that many subscribers' drops, joined with every other such window that shares a drop with it. Separate waves have separate outages, even if they overlap.
+- An outage lasts while its wave has a group, and has just the disconnections that are ever in a group during it. If it outlasts the logs, it's `ongoing`, and measured to their last report or restart.
 - `orphaned_by_restart` counts a restart only if it's dated no later than the outage's end, so a late, undated Accounting-On isn't counted.
 - `outage_seconds` is the part of a subscriber's time offline that falls inside the outage. `--until-back` adds the part after it, up to the logs' end for someone who never comes back.
-- One disconnection is in several outages if its wave falls below the threshold and then reaches it again. With `--until-back`, the time between two of them goes to the earlier one's row, which stops where the later one starts (rule 5). One that's too short to be listed stops nothing.
+- One disconnection is in several outages if its group breaks up, and new drops within its window make another. With `--until-back`, the time between two of them goes to the earlier one's row, which stops where the later one starts (rule 5). An outage that's too short to be listed, or doesn't have that disconnection, stops nothing.
 
 ### Bills
 - The logs cover a period by the dates of their reports and restarts, repeats included. A start that's only implied by an age doesn't count, and nor does a damaged block.

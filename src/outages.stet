@@ -16,11 +16,13 @@ pub data Outage {
   end: Time,
   is_ongoing: Bool,  // If so, `end` is only where the logs end.
   affected: List<Gap>,
+  logs_end: Time,
+  sequel: Sequel? = none,
+} where end <= logs_end and end <= (sequel?.start else end)
 
-  // The end of the logs, or the start of the wave's next outage, which has everyone who's still
-  // offline by then. Counting past that would credit them twice.
-  horizon: Time,
-} where end <= horizon
+// The wave's next outage. It has all who dropped at `earliest_drop` or later, and are still
+// offline.
+pub data Sequel { start: Time, earliest_drop: Time }
 
 // How far an outage's subscribers are credited, if they stay offline after it.
 pub type Cutoff = outage_end | until_back
@@ -31,7 +33,7 @@ pub data Downtime { subscriber: Text, router: Text, from: Time, until: Time }
 fn Outage.downtime(self, gap: Gap, cutoff: Cutoff) -> Downtime {
   latest = match cutoff {
     :outage_end => @end
-    :until_back => @horizon
+    :until_back => @horizon(gap)
   }
 
   Downtime {
@@ -40,6 +42,11 @@ fn Outage.downtime(self, gap: Gap, cutoff: Cutoff) -> Downtime {
     from: max(gap.from, @start),
     until: min(gap.until else latest, latest),
   }
+}
+
+// A wait stops where another outage takes it over, or it would be credited twice.
+fn Outage.horizon(self, gap: Gap) -> Time {
+  if @sequel is some(next) and gap.from >= next.earliest_drop { next.start } else { @logs_end }
 }
 
 pub fn downtimes(all: [Outage], cutoff: Cutoff) -> List<Downtime> {
@@ -85,8 +92,7 @@ fn from_gaps(take all: List<Gap>, logs_end: Time, thresholds: Thresholds) -> Lis
 }
 
 // A wave is enough subscribers dropping within one window, joined with every other such window that
-// shares a drop with it. Without waves, people who have moved away would add up to an endless
-// outage.
+// shares a drop with it. Each wave has its own outages, even if they overlap another's.
 fn waves(in_order: [Gap], thresholds: Thresholds) -> List<[Gap]> {
   var ranges = List<(Int, Int)>(), first = 0, drops_in_window = Map<Text, Int>()
   for last, gap in in_order {
@@ -113,42 +119,68 @@ fn forget_drop(edit drops: Map<Text, Int>, subscriber: Str) {
   if count == 0 { _ = drops.swap_remove(subscriber) }
 }
 
-// An outage lasts for as long as enough of the wave are offline.
-fn outages_in(wave: [Gap], logs_end: Time, thresholds: Thresholds) -> List<Outage> {
-  var changes = List<(Time, Int)>()
-  for gap in wave {
-    changes.push((gap.from, 1))
-    if gap.until is some(until) { changes.push((until, -1)) }
-  }
+const endless = Int.max_value()
 
-  changes.sort()
-  var found = List<Outage>(), offline = 0, since: Time? = none
-  for together in changes.chunks_by(((at, _)) => at) {
-    (now, _) = together[0]
-    offline += together.sum(((_, change)) => change)
-    if offline >= thresholds.subscribers {
-      since = since else now
-    } else if since.take() is some(start) {
-      found.push(outage_of(wave, start, now, logs_end))
+fn return_time(gap: Gap) -> Time { gap.until else endless }
+
+// Enough subscribers who dropped within one window, from the last drop until too few are offline.
+// They're those of a wave's gaps, from `first` to `last`, that are still open at `start`.
+data Group { first: Int, last: Int, start: Time, end: Time }
+
+fn groups_in(wave: [Gap], thresholds: Thresholds) -> List<Group> {
+  var found = List<Group>(), first = 0
+  var returns = List<Time>()  // These are sorted, and there's one for each drop in the window.
+  for last, gap in wave {
+    returns.insert(returns.partition_point(at => at <= return_time(gap)), return_time(gap))
+    while gap.from - wave[first].from > thresholds.window_seconds {
+      returns.remove(returns.partition_point(at => at <= return_time(wave[first])) - 1)
+      first += 1
+    }
+
+    if returns.get(returns.size - thresholds.subscribers) is some(end) and end > gap.from {
+      found.push(Group { first, last, start: gap.from, end })
     }
   }
 
-  if since is some(start) { found.push(outage_of(wave, start, none, logs_end)) }
-  found.retain(outage => outage.is_ongoing or outage.end - outage.start >= thresholds.min_seconds)
-  for next in 1..found.size { found[next - 1].horizon = found[next].start }
   found
 }
 
-fn outage_of(wave: [Gap], start: Time, end: Time?, logs_end: Time) -> Outage {
-  endless = Int.max_value()
-  Outage {
-    router: wave[0].router,
-    start,
-    end: end else logs_end,
-    is_ongoing: end is none,
-    affected: wave.filter(
-      gap => gap.from < (end else endless) and start < (gap.until else endless)
-    ),
-    horizon: logs_end,
+// An outage lasts for as long as its wave has a group offline.
+fn outages_in(wave: [Gap], logs_end: Time, thresholds: Thresholds) -> List<Outage> {
+  groups = groups_in(wave, thresholds)
+  var found = List<Outage>(), first = 0, end = Int.min_value()
+  for last, group in groups {
+    end = max(end, group.end)
+    if groups.get(last + 1) is some(next) and next.start <= end { continue }
+    found.push(Outage {
+      router: wave[0].router,
+      start: groups[first].start,
+      end: if end == endless { logs_end } else { end },
+      is_ongoing: end == endless,
+      affected: members(groups[first..last + 1], wave),
+      logs_end,
+    })
+
+    first = last + 1
   }
+
+  found.retain(outage => outage.is_ongoing or outage.end - outage.start >= thresholds.min_seconds)
+  for next in 1..found.size {
+    start = found[next].start
+    found[next - 1].sequel = Sequel { start, earliest_drop: start - thresholds.window_seconds }
+  }
+
+  found
+}
+
+// Returns the gaps that are in any of the groups, each just once.
+fn members(groups: [Group], wave: [Gap]) -> List<Gap> {
+  var found = List<Gap>(), unseen = 0
+  for group in groups {
+    added = wave[max(group.first, unseen)..group.last + 1]
+    found.append(added.filter(gap => return_time(gap) > group.start))
+    unseen = group.last + 1
+  }
+
+  found
 }
