@@ -1107,3 +1107,21 @@ test "a cut that follows cancellations credits only its own subscribers" with sc
     ]
   })
 }
+
+fn shutdown_at(at: Int) -> Text { block_of("Accounting-Off", at - 12 * hour) + "\n" }
+
+// The subscriber starts a new session on 8 January, a second before the old one's Stop.
+fn reconnected(name: Str) -> Text { dropped(name, day + 1) + dated_log(name, 2, [start(day)]) }
+
+test "a Stop doesn't drop someone who has just started a new session" with scenarios {
+  var log = shutdown_at(20 * day) + restart_at(20 * day + 590)
+  for name in ["ana", "bia"] {
+    log.add(reconnected(name) + dated_log(name, 3, [start(20 * day + 600)]))
+  }
+
+  for name in ["caio", "davi"] { log.add(reconnected(name).replace("10.0.0.1", "10.0.0.2")) }
+  with_tool(() => {
+    expect rows_of("outages --min-subscribers 2", log)
+      == ["10.0.0.1,2027-01-27T00:00:00-03:00,2027-01-27T00:10:00-03:00,600,ended,2,2"]
+  })
+}
