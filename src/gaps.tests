@@ -1,3 +1,4 @@
+import random
 import ./samples { caused_by, interim, session, start, stop }
 
 fn outline(all: [Session]) -> List<(Text, Time, Time?)> {
@@ -89,4 +90,47 @@ test "a subscriber's gaps overlap neither each other nor a session" (
     covering = own_gaps.count(gap => gap.from <= at < (gap.until else 520))
     expect covering <= if is_online { 0 } else { 1 }
   }
+}
+
+// Each session is on its own router, which sends no updates. Its end is logged, unless it has none.
+type Fate = stopped | shut_down | still_going
+data Stay { router: Text, start: Time, end: Time, fate: Fate }
+
+fn any_stays(edit rng: random.Rng) -> List<Stay> {
+  var stays = List<Stay>(), now = 0
+  for number in 0..rng.between(1, 4) {
+    now += rng.between(1, 8)
+    end = now + rng.between(1, 16)
+    stays.push(Stay { router: "{number}", start: now, end, fate: :stopped })
+  }
+
+  // Only the latest may lack a Stop. An earlier one that did would look like a lost Stop.
+  stays[stays.size - 1].fate = Fate.all[rng.below(3)]
+  stays
+}
+
+fn Stay.as_session(self) -> Session {
+  match @fate {
+    :stopped => session([start(@start), stop(@end, @end - @start)], router: @router)
+    :shut_down => session([start(@start)], [@end], router: @router)
+    :still_going => session([start(@start)], router: @router)
+  }
+}
+
+fn expect_true_gaps(stays: [Stay]) {
+  notices = stays
+    .filter(stay => stay.fate is :shut_down)
+    .map(stay => Notice { router: stay.router, at: stay.end, is_shutdown: true })
+  found = find(stays.map(stay => stay.as_session()), notices)
+  for at in stays[0].start..60 {
+    is_online = stays.any(stay => stay.start <= at and (at < stay.end or stay.fate is :still_going))
+    expect found.count(gap => gap.from <= at < (gap.until else 60)) == if is_online { 0 } else { 1 }
+  }
+}
+
+test "however their sessions overlap, a subscriber is offline just while they have none" (
+  seed: u32,
+) {
+  var rng = random.new(seed)
+  for _ in 0..20 { expect_true_gaps(any_stays(edit rng)) }
 }
