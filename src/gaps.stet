@@ -16,8 +16,12 @@ pub data Gap {
   ending: Ending,
 }
 
-// `position` is a session's place in a list. `causes` also has those of any that ended with it.
-data Departure { position: Int, causes: Causes }
+// The last to end of a subscriber's sessions so far. Sessions are given by their places in a list.
+data Departure {
+  position: Int,
+  causes: Causes,         // This also has those of any that ended with it.
+  newer: List<Int> = [],  // Those that began after it, and were last heard before its end.
+}
 
 // `all` is in the order that the sessions began.
 pub fn find(all: [Session], notices: [Notice]) -> List<Gap> {
@@ -27,14 +31,18 @@ pub fn find(all: [Session], notices: [Notice]) -> List<Gap> {
   for index, session in all {
     if session.subscriber.is_empty() { continue }
     var stated = session.causes
-    if last_to_end.get(session.subscriber) is some(last) {
+    if edit last_to_end.get(session.subscriber) is some(last) {
       previous = all[last.position]
-      if session.end() < previous.end() { continue }
+      if session.end() < previous.end() {
+        if session.start() > previous.start() { last.newer.push(index) }
+        continue
+      }
+
       if session.start() < previous.end() and session.end() == previous.end() {
         stated = stated.union(last.causes)
       }
 
-      gap = gap_after(previous, last.causes, session.start(), activity)
+      gap = last.gap(session.start(), all, activity)
       if gap.from < session.start() { found.push(gap) }
     }
 
@@ -43,28 +51,40 @@ pub fn find(all: [Session], notices: [Notice]) -> List<Gap> {
 
   // A last session that only fell silent may still be going.
   for _, last in last_to_end {
-    session = all[last.position]
-    if session.ending is not :silence {
-      found.push(gap_after(session, last.causes, none, activity))
-    }
+    gap = last.gap(none, all, activity)
+    if gap.ending is not :silence { found.push(gap) }
   }
 
   found
 }
 
-fn gap_after(session: Session, stated: Causes, until: Time?, activity: Map<Text, Activity>) -> Gap {
-  router_activity = activity.get(session.router) else panic("every session's router is listed")
-  from = router_activity.drop_time(session, until)
+fn Departure.gap(self, until: Time?, all: [Session], activity: Map<Text, Activity>) -> Gap {
+  last = all[@position]
+  session = all[@survivor(all, activity) else @position]
+  from = max(activity_of(session, activity).drop_time(session, until), last.end())
   Gap {
     subscriber: session.subscriber,
     from,
     until,
-    causes: if from == session.end() { stated } else { Causes() },
+    causes: if from == session.end() { @causes } else { Causes() },
     router: session.router,
     session_id: session.id,
     last_report: session.end(),
     ending: session.ending,
   }
+}
+
+// A Stop drops nobody while a newer session may still be going. Returns the last such to be heard.
+fn Departure.survivor(self, all: [Session], activity: Map<Text, Activity>) -> Int? {
+  last = all[@position]
+  if not last.is_complete() { return none }
+  going =
+    @newer.filter(index => activity_of(all[index], activity).may_outlast(all[index], last.end()))
+  going.max_by(index => (all[index].end(), index))
+}
+
+fn activity_of(session: Session, by_router: Map<Text, Activity>) -> read Activity {
+  by_router.get(session.router) else panic("every session's router is listed")
 }
 
 // The lists are sorted.
@@ -116,16 +136,30 @@ fn report_interval(session: Session) -> Int? {
   if last.at > previous.at { last.at - previous.at } else { none }
 }
 
+fn Activity.next_report_due(self, session: Session) -> Time {
+  usual = @report_intervals.get(@report_intervals.size / 2) else return Int.max_value()
+
+  // An update out of turn doesn't bring the next one forward.
+  session.end() + max(usual, report_interval(session) else usual)
+}
+
+// Returns true if a session that has been silent until `time` has no Stop, restart or overdue
+// update.
+fn Activity.may_outlast(self, session: Session, time: Time) -> Bool {
+  match session.ending {
+    :stop => false
+    :restart(at) if at <= time => false
+    :restart(_) | :silence => time <= @next_report_due(session)
+  }
+}
+
 // A session without a Stop ends at its last report, but the subscriber was online for some time
 // after that. Counting from the router's last sign of life before the next report was due keeps an
 // outage from being overstated, and gives all the victims of one crash the same time.
 fn Activity.drop_time(self, session: Session, back_at: Time?) -> Time {
   claim result >= session.end()
 
-  // An update out of turn doesn't bring the next one forward.
-  usual_interval = @report_intervals.get(@report_intervals.size / 2)
-  interval = usual_interval.map(usual => max(usual, report_interval(session) else usual))
-  due = interval.map(seconds => session.end() + seconds) else Int.max_value()
+  due = @next_report_due(session)
   var deadline = match session.ending {
     :stop => return session.end()
     :restart(at) if @shutdowns.has(at) and session.end() <= at <= due => return at
@@ -136,7 +170,7 @@ fn Activity.drop_time(self, session: Session, back_at: Time?) -> Time {
   // Coming back before any restart may follow a crash that wasn't announced. No session outlasts a
   // crash, so what's heard after a lull doesn't count. Without updates, a lull shows nothing.
   is_announced = session.ending is :restart(at) and at <= (back_at else at)
-  if not is_announced and interval is not none {
+  if not is_announced and not @report_intervals.is_empty() {
     deadline = min(deadline, @lulls[@lulls.partition_point(lull => lull < session.end())])
   }
 

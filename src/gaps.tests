@@ -72,6 +72,20 @@ test "a cause doesn't pass to the gap after a session that outlasted or followed
   expect causes_by_gap([reset, session([start(600)], [5000])]) == [Causes()]
 }
 
+test "a newer session outlasts a Stop unless its update is overdue or its router has restarted" {
+  stopped = session([stop(600, 600)], router: "south")
+  expect outline([stopped, neighbor(1000), session([start(500)])]) == []
+  expect outline([stopped, neighbor(1000), session([start(499)])]) == [("ana", 600, none)]
+  expect find([stopped, session([start(500)], [600])], []).map(gap => gap.router) == ["south"]
+  expect outline([stopped, session([start(0)])]) == [("ana", 600, none)]
+}
+
+test "a session that outlasts a Stop drops no earlier, on its own router and with no cause" {
+  reset = session([caused_by(stop(600, 600), :admin_reset)], router: "south")
+  [gap] = find([reset, session([start(500)], [601])], []) else panic("expected one gap")
+  expect (gap.router, gap.last_report, gap.from, gap.causes) == ("north", 500, 600, Causes())
+}
+
 data Visit { start: u8, seconds: u8, has_stop: Bool, is_bia: Bool }
 
 test "a subscriber's gaps overlap neither each other nor a session" (
