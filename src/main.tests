@@ -1125,3 +1125,20 @@ test "a Stop doesn't drop someone who has just started a new session" with scena
       == ["10.0.0.1,2027-01-27T00:00:00-03:00,2027-01-27T00:10:00-03:00,600,ended,2,2"]
   })
 }
+
+test "someone else's update doesn't move the start of a shutdown" with scenarios {
+  log = dated_log("ana", 1, [start(0)])
+    + dated_log("bia", 1, [start(3 * day)])
+    + shutdown_at(15 * day)
+    + restart_at(15 * day + 590)
+    + dated_log("ana", 2, [start(15 * day + 600)])
+    + dated_log("bia", 2, [start(15 * day + 600)])
+    + came_back("zed", 20 * day, 20 * day + 300)
+  (off, back) = ("2027-01-22T00:00:00-03:00", "2027-01-22T00:10:00-03:00")
+  with_tool(() => {
+    expect rows_of("credits --min-subscribers 2", log) == [
+      "10.0.0.1,{off},ana,600,ana1,restart,2027-01-07T00:00:00-03:00,{off},{back}",
+      "10.0.0.1,{off},bia,600,bia1,restart,2027-01-10T00:00:00-03:00,{off},{back}",
+    ]
+  })
+}
