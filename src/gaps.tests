@@ -1,4 +1,5 @@
 import random
+import ./reports { Report }
 import ./samples { caused_by, interim, session, start, stop }
 
 fn outline(all: [Session]) -> List<(Text, Time, Time?)> {
@@ -147,4 +148,43 @@ test "however their sessions overlap, a subscriber is offline just while they ha
 ) {
   var rng = random.new(seed)
   for _ in 0..20 { expect_true_gaps(any_stays(edit rng)) }
+}
+
+// Returns a session that has an update, and perhaps a Stop, by `latest`.
+fn any_updated(edit rng: random.Rng, name: Str, begin: Time, latest: Time, off: Time) -> Session {
+  updated = rng.between(begin + 1, latest)
+  var sent: List<Report> = [start(begin), interim(updated, updated - begin)]
+  end = rng.between(updated, latest)
+  if rng.chance(0.5) { sent.push(stop(end, end - begin)) }
+  session(sent, [off], name)
+}
+
+test "whatever updates others get, a latest session with only a Start lasts until a shutdown" (
+  seed: u32,
+) {
+  var rng = random.new(seed)
+  (begin, off) = (rng.between(1, 50), 200)
+  back: Time? = if rng.chance(0.5) { off + rng.between(1, 50) } else { none }
+  var all: List<Session> = [session([start(begin)], [off])]
+  if back is some(at) { all.push(session([start(at), interim(at + 9, 9)])) }
+  for _ in 0..rng.below(3) {
+    all.push(any_updated(edit rng, "ana", rng.below(begin), 99, off))
+  }
+
+  for _ in 0..rng.below(3) {
+    at = rng.below(400)
+    all.push(any_updated(edit rng, "bia", at, at + 9, off))
+  }
+
+  all.sort_by(each => each.start())
+  found = find(all, [Notice { router: "north", at: off, is_shutdown: true }])
+  since_start = found.filter(gap => gap.subscriber == "ana" and gap.from >= begin)
+  expect since_start.map(gap => (gap.from, gap.until)) == [(off, back)]
+}
+
+test "a shutdown doesn't hide the time offline before a subscriber's later session" {
+  all = [session([start(0)], [9000]), neighbor(8000, [9000]), session([start(5000)], [9000])]
+  found = find(all, [Notice { router: "north", at: 9000, is_shutdown: true }])
+  expect found.filter(gap => gap.subscriber == "ana").map(gap => (gap.from, gap.until))
+    == [(100, 5000), (9000, none)]
 }
