@@ -47,6 +47,7 @@ Where the log can't settle an answer, no further guess is made. README.md gives 
 - A subscriber is offline from a Stop until their next session on any router.
 - A Stop doesn't drop someone who has a newer session with no Stop, restart or overdue update by then. That session decides whether, when and on which router they dropped, though never before that Stop, whose cause then doesn't count. Newer means begun in a later second, and of several, the one that was heard last decides.
 - Without a Stop, they're offline from when the router was last heard, before it restarted and before their next report was due. An Accounting-Off counts as being heard. A report is due after their last interval or the router's usual one, whichever is longer. With no restart and no later session, they may still be online, and aren't counted.
+- If their latest session, the last to begin, has only a Start when an Accounting-Off ends it, they're offline from that Accounting-Off, whatever updates other sessions get. An older session of theirs that outlasts it still keeps them online.
 - If they come back before any restart is logged, what the router sent after all its sessions had fallen silent doesn't count. That finds a crash with no Accounting-On, if the router sends updates.
 - `--ignore-cause` goes by the session whose end left the subscriber offline. If several that were open together end in that second, a listed cause on any of them is enough. Every Stop of a complete session counts, even one of all zeros or one from after its end.
 - A *group* is at least `--min-subscribers` who all dropped within one `--window`, and are offline in the same second. A *wave* is a window with that many subscribers' drops, joined with every other such window that shares a drop with it. Separate waves have separate outages, even if they overlap.

@@ -60,8 +60,20 @@ pub fn find(all: [Session], notices: [Notice]) -> List<Gap> {
 
 fn Departure.gap(self, until: Time?, all: [Session], activity: Map<Text, Activity>) -> Gap {
   last = all[@position]
-  session = all[@survivor(all, activity) else @position]
-  from = max(activity_of(session, activity).drop_time(session, until), last.end())
+  var deciding = @survivor(all, activity) else @position
+  var from = max(activity_of(all[deciding], activity).drop_time(all[deciding], until), last.end())
+
+  // Nothing says that a session with only a Start gets updates, so none is overdue at a shutdown.
+  latest = @newer.last() else @position
+  if all[latest].has_only_a_start
+      and all[latest].ending is :restart(at)
+      and activity_of(all[latest], activity).shutdowns.has(at)
+      and from < at <= (until else at) {
+    deciding = latest
+    from = at
+  }
+
+  session = all[deciding]
   Gap {
     subscriber: session.subscriber,
     from,

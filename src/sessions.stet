@@ -19,6 +19,7 @@ pub type Session {
   pub readonly subscriber: Text,
   pub readonly readings: List<Reading>,
   pub readonly ending: Ending,
+  pub readonly has_only_a_start: Bool,
   pub readonly causes: Causes,  // Those of all its Stops, if it's complete.
 }
   claim is_history(@readings)
@@ -114,7 +115,16 @@ pub fn Draft.close(self, router: Str, id: Str, restarts: [Time]) -> Session {
     @start,
     :download,
   )
-  Session { router, id, subscriber: @subscriber, readings, ending, causes: Causes() }
+  has_only_a_start = @reports.all(report => report.kind is :start)
+  Session {
+    router,
+    id,
+    subscriber: @subscriber,
+    readings,
+    ending,
+    has_only_a_start,
+    causes: Causes(),
+  }
 }
 
 // `stated` has each report's causes, by its position.
