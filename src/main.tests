@@ -1142,3 +1142,42 @@ test "someone else's update doesn't move the start of a shutdown" with scenarios
     ]
   })
 }
+
+fn refusal(at: Int) -> Report { counting(stop(at, 0), 0, 0) }
+
+test "a Stop of all zeros makes no session, unless it has a Start" with scenarios {
+  log = dated_log("ana", 1, [start(0), counting(interim(hour, hour), 0, 5000), refusal(hour + 60)])
+    + dated_log("bia", 1, [start(2 * hour), refusal(2 * hour)])
+    + dated_log("caio", 1, [counting(stop(3 * hour + 1, 1), 0, 0)])
+    + dated_log("davi", 1, [refusal(4 * hour)])
+    + dated_log("davi", 2, [refusal(4 * hour + 120)])
+  with_tool(() => {
+    expect rows_of("sessions", log) == [
+      "10.0.0.1,ana1,ana,2027-01-07T00:00:00-03:00,2027-01-07T01:00:00-03:00,3600,incomplete,silence,0,5000,5000",
+      "10.0.0.1,bia1,bia,2027-01-07T02:00:00-03:00,2027-01-07T02:00:00-03:00,0,complete,stop,0,0,0",
+      "10.0.0.1,caio1,caio,2027-01-07T03:00:00-03:00,2027-01-07T03:00:01-03:00,1,complete,stop,0,0,0",
+    ]
+  })
+}
+
+test "a refused login is neither a drop nor a return, but can end the logs" with scenarios {
+  var log = dropped("ana", hour) + dropped("bia", hour) + dated_log("ana", 2, [refusal(8 * hour)])
+  for name in ["caio", "davi"] {
+    for number in 0..3 {
+      log.add(dated_log(name, number, [refusal(10 * hour + 120 * number)]))
+    }
+  }
+
+  with_tool(() => {
+    expect rows_of("outages --min-subscribers 2", log)
+      == ["10.0.0.1,2027-01-07T01:00:00-03:00,2027-01-07T10:04:00-03:00,32640,ongoing,2,0"]
+  })
+}
+
+test "refused logins cover a period, and get no row in its bill" with scenarios {
+  log = dated_log("caio", 1, [refusal(0), refusal(day)])
+  with_tool(() => {
+    expect run_bill(log, "2027-01-07", "2027-01-07", "ana,1")
+      == billed(["ana,0,0,0,0,0,1.00,0.00,1.00"])
+  })
+}
