@@ -516,6 +516,34 @@ test "lost, late and repeated reports and restarts give the true sessions" (
   }
 }
 
+test "Stops of all zeros change no session, unless one comes right after a Start" (
+  seed: u32,
+  gigawords: Gigawords,
+  dating: Dating,
+) {
+  var rng = random.new(seed)
+  for _ in 0..histories_per_seed {
+    var history = History(edit rng, gigawords, dating)
+    history.lose_reports(edit rng)
+    history.delay_reports(edit rng)
+    var log = history.log()
+    for edit report in log {
+      if rng.chance(0.1) { report.subscriber = "" }
+      if rng.chance(0.1) and report.kind is not :start { report.age = none }
+    }
+
+    var refusals = List<Report>()
+    for near in log.map(report => report.at) + [0] {
+      at = near + rng.between(-1, 1) * histories.below_any(edit rng, [10, 600])
+      if log.any(report => report.kind is :start and 0 <= at - report.at <= 5) { continue }
+      refusals.append(sent_for(["ana", "bia", ""][rng.below(3)], dating, [stop(at, 0)]))
+    }
+
+    expect rebuild("north", "1", log + refusals, history.restarts)
+      == rebuild("north", "1", log, history.restarts)
+  }
+}
+
 fn causes_by_session(delivered: [Report]) -> List<Causes> {
   rebuild("north", "1", delivered, []).map(session => session.causes)
 }
