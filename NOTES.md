@@ -1,7 +1,7 @@
 # Notes
 
 ## Open questions
-None.
+- Should a Stop of all zeros end a session that has only a Start, from an earlier second? The ticket settles just the same second. For now it does within 5 seconds, which is how far a session's reports may disagree, and otherwise the session stays incomplete.
 
 ## Rules that must always hold
 1. A repeated or late report never adds usage twice.
@@ -37,6 +37,7 @@ Where the log can't settle an answer, no further guess is made. README.md gives 
 - Reports that began after a session's last one aren't taken as its late ones, if that would bill more than keeping them apart and there's a sign that they're new: they have an Acct-Delay-Time or a believed Event-Timestamp, either side has Gigawords, or both have an update of one age with different counts. After a restart, that last sign is enough by itself.
 - A report with no User-Name goes to whoever had its id. If nobody did, its usage is listed under a blank name, and it's left out of outages.
 - A Stop is final, and reports from after it are ignored, unless it has zeros for its age and bytes. One that has the same bytes as an earlier Stop is that Stop again, whatever its age, unless a confirmed Start shows a new session.
+- A Stop of all zeros has an age of zero and no bytes. Such Stops never make a session by themselves. Unless one comes within 5 seconds after its subscriber's Start, it changes no session's times, bytes or status, and is neither a drop nor a return.
 - A late report may seem up to 5 seconds after a restart and still join the session before it. A counter that fell or a Stop that was passed within a session doesn't keep its late reports out.
 - A counter of zero is a lost count, and not a wrap. One with Gigawords that falls adds nothing until it passes its earlier high.
 - Without Gigawords, a counter that falls has wrapped once, unless that would put the count, then or at a report in between, above what the session's next report with Gigawords for that direction states. It then adds nothing until the count passes its earlier high. Gigawords for one direction say nothing of the other. A count of zero is passed over for the next one. Within one second, a Stop comes last, and otherwise the lower counts come first.
@@ -49,15 +50,15 @@ Where the log can't settle an answer, no further guess is made. README.md gives 
 - Without a Stop, they're offline from when the router was last heard, before it restarted and before their next report was due. An Accounting-Off counts as being heard. A report is due after their last interval or the router's usual one, whichever is longer. With no restart and no later session, they may still be online, and aren't counted.
 - If their latest session, the last to begin, has only a Start when an Accounting-Off ends it, they're offline from that Accounting-Off, whatever updates other sessions get. An older session of theirs that outlasts it still keeps them online.
 - If they come back before any restart is logged, what the router sent after all its sessions had fallen silent doesn't count. That finds a crash with no Accounting-On, if the router sends updates.
-- `--ignore-cause` goes by the session whose end left the subscriber offline. If several that were open together end in that second, a listed cause on any of them is enough. Every Stop of a complete session counts, even one of all zeros or one from after its end.
+- `--ignore-cause` goes by the session whose end left the subscriber offline. If several that were open together end in that second, a listed cause on any of them is enough. Every Stop of a complete session counts, even one from after its end. So does one of all zeros that came during it, short of its last 5 seconds, or within 5 minutes after a session that lasted no time.
 - A *group* is at least `--min-subscribers` who all dropped within one `--window`, and are offline in the same second. A *wave* is a window with that many subscribers' drops, joined with every other such window that shares a drop with it. Separate waves have separate outages, even if they overlap.
-- An outage lasts while its wave has a group, and has just the disconnections that are ever in a group during it. If it outlasts the logs, it's `ongoing`, and measured to their last report or restart.
+- An outage lasts while its wave has a group, and has just the disconnections that are ever in a group during it. If it outlasts the logs, it's `ongoing`, and measured to their last report or restart, even a Stop of all zeros.
 - `orphaned_by_restart` counts a restart only if it's dated no later than the outage's end, so a late, undated Accounting-On isn't counted.
 - `outage_seconds` is the part of a subscriber's time offline that falls inside the outage. `--until-back` adds the part after it, up to the logs' end for someone who never comes back.
 - One disconnection is in several outages if its group breaks up, and new drops within its window make another. With `--until-back`, the time between two of them goes to the earlier one's row, which stops where the later one starts (rule 5). An outage that's too short to be listed, or doesn't have that disconnection, stops nothing.
 
 ### Bills
-- The logs cover a period by the dates of their reports and restarts, repeats included. A start that's only implied by an age doesn't count, and nor does a damaged block.
+- The logs cover a period by the dates of their reports and restarts, repeats and Stops of all zeros included. A start that's only implied by an age doesn't count, and nor does a damaged block.
 - Usage under a blank name gets a row, which can have no plan, and so a warning.
 - A period that's just a day which `--zone` skipped is refused as impossible.
 - In the plans and maintenance files, headers are exact and cells aren't trimmed. A cell of only spaces is blank, and a row of blank cells, which is how a spreadsheet saves an empty row, is a blank line. LINE counts every line of the file.

@@ -9,6 +9,7 @@ pub type Ledger {
   routers: Map<Text, ReportsById>,
   pub readonly notices: List<Notice>,
   pub readonly extent: Extent? = none,
+  pub readonly last_empty_stop: Time? = none,
 }
 
 // The dates of the logs' earliest and latest report or restart.
@@ -22,6 +23,10 @@ pub fn Ledger.add(edit self, take event: Event) {
   match take event {
     :report(router, id, report) => {
       @extend_to(report.at)
+      if report.is_empty_stop() {
+        @last_empty_stop = max(@last_empty_stop else report.at, report.at)
+      }
+
       edit reports_by_id = @routers.get_or_insert(router, Map())
       reports_by_id.get_or_insert(id, []).push(report)
     }

@@ -12,7 +12,7 @@ import ./ledger { Ledger }
 import ./maintenance { Schedule }
 import ./outages { Cutoff, Headcount, Outage, Thresholds }
 import ./plans { Fee }
-import ./reports { Notice }
+import ./reports { Notice, Time }
 import ./sessions { Session }
 import ./spreadsheets { Mistake }
 import ./suspects
@@ -79,7 +79,12 @@ fn Command.logs(self) -> [cli.FileOrDash] {
   }
 }
 
-fn OutageOptions.find(self, all: [Session], notices: [Notice]) -> List<Outage> {
+fn OutageOptions.find(
+  self,
+  all: [Session],
+  notices: [Notice],
+  last_empty_stop: Time?,
+) -> List<Outage> {
   thresholds = Thresholds {
     subscribers: @min_subscribers,
     window_seconds: @window.seconds(),
@@ -88,7 +93,7 @@ fn OutageOptions.find(self, all: [Session], notices: [Notice]) -> List<Outage> {
 
   var ignored = Causes()
   for listed in @ignore_cause { ignored = ignored.union(listed) }
-  outages.find(all, notices, thresholds, ignored)
+  outages.find(all, notices, thresholds, ignored, last_empty_stop)
 }
 
 type Intake { events: Ledger = Ledger(), damaged_blocks: Int = 0 }
@@ -169,6 +174,7 @@ fn main() -> u8 {
 
   notices = intake.events.notices
   extent = intake.events.extent
+  last_empty_stop = intake.events.last_empty_stop
   all = (take intake.events).into_sessions()
   suspected = suspects.find(all)
   for index in suspected { warn_of_suspect(all[index]) }
@@ -178,9 +184,9 @@ fn main() -> u8 {
     :sessions(_) => tables.of_sessions(all, local)
     :daily(_) => tables.of_days(all, local)
     :shares(_) => tables.of_shares(all, local)
-    :outages(_, chosen) => tables.of_outages(chosen.find(all, notices), local)
+    :outages(_, chosen) => tables.of_outages(chosen.find(all, notices, last_empty_stop), local)
     :credits(_, chosen, credit) =>
-      tables.of_credits(chosen.find(all, notices), credit.cutoff(), local)
+      tables.of_credits(chosen.find(all, notices, last_empty_stop), credit.cutoff(), local)
     :bill(_, _, chosen, credit) => {
       some(Terms { period, fees, schedule }) = terms else panic("a bill's terms were read")
       if not period.is_covered_by(extent) {
@@ -189,7 +195,7 @@ fn main() -> u8 {
       }
 
       days = usage.by_day_and_subscriber(all, local)
-      downtimes = outages.downtimes(chosen.find(all, notices), credit.cutoff())
+      downtimes = outages.downtimes(chosen.find(all, notices, last_empty_stop), credit.cutoff())
       closed = bills.close(period, days, downtimes, schedule, fees)
       for bill in closed.filter(each => each.charge is none) {
         warn_of_no_plan(bill)

@@ -71,17 +71,77 @@ fn opening_starts(named: [Report]) -> Map<Text, Time> {
 }
 
 fn sessions_of(router: Str, id: Str, take kept: List<Report>, restarts: [Time]) -> List<Session> {
-  spec drafts = match_up(without_false_ages(without_causes(old kept)), restarts)
+  spec left_out = stray_stops(without_causes(old kept))
+  spec drafts = drafts_of(without_causes(old kept), left_out, restarts)
   claim result.size == drafts.size
   claim every index, draft in drafts {
     result[index] == draft.close(router, id, restarts)
-      .with_causes(draft.reports, (old kept).map(report => report.causes))
+      .with_causes(stops_for(draft, left_out), (old kept).map(report => report.causes))
   }
 
   // The causes are set aside until the sessions are made, so that none can change a session.
   stated = kept.map(report => report.causes)
-  matched = match_up(without_false_ages(without_causes(kept)), restarts)
-  matched.map(draft => draft.close(router, id, restarts).with_causes(draft.reports, stated))
+  causeless = without_causes(kept)
+  strays = stray_stops(causeless)
+  drafts_of(causeless, strays, restarts)
+    .map(draft => draft.close(router, id, restarts).with_causes(stops_for(draft, strays), stated))
+}
+
+fn drafts_of(take kept: List<Report>, strays: [Report], restarts: [Time]) -> List<Draft> {
+  // Stops with zeros for their age and bytes never make a session by themselves.
+  claim every draft in result {
+    any report in draft.reports {
+      report.kind is not :stop
+        or report.age != 0
+        or report.upload.stated() + report.download.stated() > 0
+    }
+  }
+
+  // But for those and the strays, nothing is left out.
+  spec positions = Set.of(strays.map(stray => stray.position))
+  spec others = (old kept).filter(report => not positions.has(report.position))
+  claim result == match_up(without_false_ages(others), restarts)
+    .filter(draft => draft.reports.any(report => not report.is_empty_stop()))
+
+  left_out = Set.of(strays.map(stray => stray.position))
+  kept.retain(report => not left_out.has(report.position))
+  var matched = match_up(without_false_ages(kept), restarts)
+  matched.retain(draft => draft.reports.any(report => not report.is_empty_stop()))
+  matched
+}
+
+// Returns the Stops of all zeros that don't come right after their subscriber's Start, in order of
+// time. They're kept out of matching, where they would attract other reports.
+fn stray_stops(kept: [Report]) -> List<Report> {
+  claim every stray in result { stray.is_empty_stop() and kept.has(stray) }
+
+  starts = kept.filter(report => report.kind is :start).sorted_by(start => start.at)
+  strays = kept.filter(report => report.is_empty_stop() and not follows_a_start(report, starts))
+  strays.sorted_by(stray => stray.at)
+}
+
+fn follows_a_start(stop: Report, starts: [Report]) -> Bool {
+  dated_within(starts, stop.at - slack_seconds, stop.at)
+    .any(start => may_be_one_subscriber(start.subscriber, stop.subscriber))
+}
+
+// Returns the Stops that give a session its causes. A stray does if it came while the session was
+// going, or if it may be a copy of the Stop of one that lasted no time.
+fn stops_for(draft: Draft, strays: [Report]) -> List<Report> {
+  end = last_report_time(draft)
+  latest = if end == draft.start { end + tolerance_seconds } else { end - slack_seconds - 1 }
+  draft.reports.filter(report => report.kind is :stop)
+    + dated_within(strays, draft.start, latest)
+      .filter(stray => may_be_one_subscriber(stray.subscriber, draft.subscriber))
+}
+
+fn dated_within(by_time: [Report], earliest: Time, latest: Time) -> [Report] {
+  rest = by_time[by_time.partition_point(report => report.at < earliest)..]
+  rest[..rest.partition_point(report => report.at <= latest)]
+}
+
+fn may_be_one_subscriber(first: Str, second: Str) -> Bool {
+  first == second or first.is_empty() or second.is_empty()
 }
 
 // Returns the times of a router's restarts in order, and each just once.

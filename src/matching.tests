@@ -154,6 +154,16 @@ test "a Stop with a zero for its age and bytes doesn't erase the session" {
   expect outline(delivered) == [(0, 460, 80)]
 }
 
+test "a Stop of all zeros ends only a session that began within 5 seconds before it" {
+  for (at, is_complete) in [(99, false), (100, true), (105, true), (106, false)] {
+    expect rebuild("north", "1", [start(100), stop(at, 0)], [])
+        .map(session => (session.start(), session.is_complete()))
+      == [(100, is_complete)]
+  }
+
+  expect outline([start(0), stop(0, 0), stop(2, 0), stop(4, 4, 80)]) == [(0, 4, 80)]
+}
+
 test "subscribers who share an id are kept apart, and a report with no name joins one of them" {
   delivered = [
     stop(600, 600, 80),
@@ -568,6 +578,14 @@ test "the cause of a Stop that was passed counts only if the session is complete
   passed: List<Report> = [start(0), caused_by(stop(0, 0), :admin_reset), interim(300, 300, 50)]
   expect causes_by_session(passed) == [Causes()]
   expect causes_by_session(passed + [stop(600, 600, 80)]) == [Causes.of([:admin_reset])]
+}
+
+test "a Stop of all zeros gives its cause to the session that it came in, or may be a copy from" {
+  reset = caused_by(stop(200, 0), :admin_reset)
+  expect causes_by_session([start(0), reset, stop(600, 600, 80)]) == [reset.causes]
+  expect causes_by_session([start(0), stop(0, 0), reset]) == [reset.causes]
+  expect causes_by_session([start(0), stop(100, 100, 80), reset]) == [Causes()]
+  expect causes_by_session(sent_for("bia", :undated, [reset]) + [stop(600, 600, 80)]) == [Causes()]
 }
 
 test "causes change no session or usage, even if copies of a Stop disagree" (

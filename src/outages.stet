@@ -61,15 +61,18 @@ pub fn Outage.seconds_offline(self, gap: Gap, cutoff: Cutoff) -> Int {
 }
 
 // `all` is in the order that the sessions began, and so are the outages. The time offline after a
-// Stop with an `ignored` cause is left out.
+// Stop with an `ignored` cause is left out. A Stop of all zeros makes no session, but the
+// logs reach at least to the last one.
 pub fn find(
   all: [Session],
   notices: [Notice],
   thresholds: Thresholds,
   ignored: Causes = Causes(),
+  last_empty_stop: Time? = none,
 ) -> List<Outage> {
   times = all.map(session => session.end()) + notices.map(notice => notice.at)
-  logs_end = times.max() else return []
+  latest = times.max() else return []
+  logs_end = max(latest, last_empty_stop else latest)
   var offline = gaps.find(all, notices)
   offline.retain(gap => not gap.causes.has_any(ignored))
   from_gaps(offline, logs_end, thresholds)

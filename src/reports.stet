@@ -45,8 +45,10 @@ pub fn Report.has_delay(self) -> Bool { @dating is :by_delay | :by_both }
 
 pub fn Report.has_bytes(self) -> Bool { @upload.stated() > 0 or @download.stated() > 0 }
 
-// A Stop of all zeros may be from a server that only took the session for stale.
-pub fn Report.is_final(self) -> Bool { @kind is :stop and (@age != 0 or @has_bytes()) }
+// A Stop of all zeros may be a refused login, or from a server that only took a session for stale.
+pub fn Report.is_empty_stop(self) -> Bool { @kind is :stop and @age == 0 and not @has_bytes() }
+
+pub fn Report.is_final(self) -> Bool { @kind is :stop and not @is_empty_stop() }
 
 pub fn Report.counter(self, direction: Direction) -> Counter {
   match direction {
