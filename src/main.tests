@@ -1181,3 +1181,49 @@ test "refused logins cover a period, and get no row in its bill" with scenarios 
       == billed(["ana,0,0,0,0,0,1.00,0.00,1.00"])
   })
 }
+
+const nine_gb = 9_000_000_000
+
+test "a Stop that's sent again with a new age counts once in a reused id" with scenarios {
+  log = dated_log("ana", 1, [
+    start(0),
+    counting(stop(36_000, 36_000), 0, 1000),
+    start(36_002),
+    counting(stop(39_602, 3600), 0, nine_gb),
+    counting(stop(39_602, 3610), 0, nine_gb),
+  ])
+  with_tool(() => {
+    expect rows_of("daily", log) == ["2027-01-07,ana,2,0,0,9000001000,9000001000"]
+  })
+}
+
+test "an age that reaches before a reused id's Start loses no session" with scenarios {
+  ana = [
+    start(0),
+    counting(stop(36_000, 36_000), 0, nine_gb),
+    start(36_002),
+    counting(stop(61_200, 25_498), 0, 1000),
+  ]
+  bia = [
+    start(3600),
+    counting(stop(3603, 3), 0, 10),
+    start(3603),
+    counting(stop(7203, 3601), 0, nine_gb),
+  ]
+  caio = [
+    start(0),
+    counting(interim(36_000, 36_000), 0, nine_gb),
+    start(36_060),
+    counting(stop(39_600, 3660), 0, 500),
+  ]
+  log = dated_log("ana", 1, ana)
+    + dated_log("bia", 1, bia)
+    + (dated_log("caio", 1, caio) + restart_at(36_050)).replace("10.0.0.1", "10.0.0.2")
+  with_tool(() => {
+    expect rows_of("daily", log) == [
+      "2027-01-07,ana,2,0,0,9000001000,9000001000",
+      "2027-01-07,bia,2,0,0,9000000010,9000000010",
+      "2027-01-07,caio,2,1,0,9000000500,9000000500",
+    ]
+  })
+}
