@@ -456,6 +456,55 @@ test "with both dates, sessions over 5 minutes apart are found, whatever is lost
   }
 }
 
+// Lets any age reach up to 5 minutes before its Start, and sends some Stops again with a new age.
+fn with_ages_ahead(take history: History, edit rng: random.Rng) -> History {
+  for edit session in history.sessions {
+    var gain = 0
+    for edit sent in session.sent[1..] {
+      gain = min(gain + histories.below_any(edit rng, [1, 2, 12, 400]), 300)
+      sent.report.age = u32(sent.report.at - session.start + gain)
+    }
+
+    var again = session.sent[session.sent.size - 1]
+    if again.report.kind is not :stop or rng.chance(0.5) { continue }
+    again.report.at += histories.below_any(edit rng, [1, 20, 300])
+    again.report.age = u32(again.report.at - session.start + rng.between(gain, 300))
+    session.sent.push(again)
+  }
+
+  history
+}
+
+fn with_own_ids(history: History) -> List<Session> {
+  history.sessions.flat_map(session => {
+    rebuild("north", "1", History { ..history, sessions: [session] }.log(), history.restarts)
+  })
+}
+
+test "with both dates, a session after a Stop or restart is billed once, as if it had its own id" (
+  seed: u32,
+  gigawords: Gigawords,
+) {
+  var rng = random.new(seed)
+  for _ in 0..histories_per_seed {
+    var history = with_ages_ahead(History(edit rng, gigawords, :by_both), edit rng)
+
+    // A Start with no later report is still taken for a repeat.
+    history.sessions.retain(session => session.sent.size > 1)
+    for edit session in history.sessions {
+      follows_restart = history.restarts.any(at => at == session.start)
+      for edit sent in session.sent[1..] {
+        if follows_restart and rng.chance(0.5) { sent.report.subscriber = "" }
+      }
+    }
+
+    rebuilt = rebuild("north", "1", history.log(), history.restarts)
+    expect rebuilt.size == history.sessions.size
+    expect history.outlines().all(own => rebuilt.any(session => session.totals() == own.totals))
+    expect with_own_ids(history).all(session => rebuilt.has(session))
+  }
+}
+
 // Returns true if an undated report that comes this late could as well be from another session.
 fn is_ambiguous(sent: Sent, delay: Int, session: TrueSession, history: History) -> Bool {
   own = session.outline(history.gigawords)
