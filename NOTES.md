@@ -2,6 +2,7 @@
 
 ## Open questions
 - Should a Stop of all zeros end a session that has only a Start, from an earlier second? The ticket settles just the same second. For now it does within 5 seconds, which is how far a session's reports may disagree, and otherwise the session stays incomplete.
+- Is a report that implies a start over 5 seconds *after* a reused id's Start always the new session's? The ticket speaks of ages that reach before it. For now it may still be a late report of the earlier session, which would otherwise count twice (rule 1).
 
 ## Rules that must always hold
 1. A repeated or late report never adds usage twice.
@@ -32,6 +33,10 @@ Where the log can't settle an answer, no further guess is made. README.md gives 
 - A session starts at the earliest time that any of its reports implies, even if that's before the logs begin. Each report's time is that start plus its age, the Acct-Session-Time. One with no age keeps its own time, and goes with the reports before it, even across a restart.
 - If a subscriber's earliest report for a router and id is a Start with an Acct-Delay-Time, an age that reaches back over 5 minutes before it isn't believed. That report is placed as one with no age is, and keeps its bytes. Its age still tells it from a repeat. A Start that shares the earliest second counts as the earliest.
 - A report with both an Acct-Delay-Time and a believed Event-Timestamp is taken at its word. If it's a Start or has an age, and implies a start over 5 minutes after a session's last report, it isn't that session's. Reports that agree with its start to within 5 seconds go with it.
+- Take a Start that follows a restart, or the Stop of the subscriber's previous session with its id, even within the same second. If it and a later report both have a delay and a believed Event-Timestamp, and that report implies a start from 5 minutes before the Start to 5 seconds after, the report never joins the earlier session, unless it repeats one of that session's. The new session comes out as if it had its own id, so it may seem to begin before the earlier one ends.
+  - Reports that agree with its start go with it, and so do copies of its Stop, however they're dated. One with both dates that implies a later start does if it fits.
+  - A Stop is the earlier one's again if it has the same bytes, or, with none, the same age or start. A Stop in the Start's own second is the earlier session's, if that has no other and the Stop has an age or that session began within 5 seconds.
+  - After a restart, such a report with no User-Name goes to the Start's subscriber.
 - Otherwise a reused id is a new session if it began after the last one's last report, and either its Start is confirmed by another report or a restart, or its reports can't fit an earlier session. So a lone Start is taken for a repeat, and reports that fit an earlier session are taken as late.
 - A late report goes to the latest session that it fits, unless one that began within the hour before already spans it with no new wrap. An Accounting-On that came after the report's session seems to have begun may be a repeat, so it keeps the report out of a session only if a wrap would be added.
 - Reports that began after a session's last one aren't taken as its late ones, if that would bill more than keeping them apart and there's a sign that they're new: they have an Acct-Delay-Time or a believed Event-Timestamp, either side has Gigawords, or both have an update of one age with different counts. After a restart, that last sign is enough by itself.

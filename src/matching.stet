@@ -6,17 +6,12 @@
 part matching_proofs
 
 import ./counters { ByteCount, Counter, Traffic, gigaword }
-import ./reports { Report, Time, originals, without_causes }
+import ./reports { Report, Time, originals, slack_seconds, tolerance_seconds, without_causes }
+import ./reuses { Reuses }
 import ./sessions { Draft, Session, first_restart }
-
-// Times and ages are rounded separately, so punctual reports can disagree by a few seconds.
-const slack_seconds = 5
 
 // If two sessions with one id began this close together, a late report could well be from either.
 const rival_seconds = 3600
-
-// How far a report's implied start may be from a time that its router vouches for.
-const tolerance_seconds = 300
 
 // Takes the reports that have one router and session id, and that router's `distinct_restarts`.
 pub fn rebuild(router: Str, id: Str, delivered: [Report], restarts: [Time]) -> List<Session> {
@@ -39,7 +34,7 @@ fn without_false_ages(take kept: List<Report>) -> List<Report> {
 
   // These names are provisional, since a false age can suggest the wrong one.
   var named = copy kept
-  fill_in_subscribers(edit named)
+  fill_in_subscribers(edit named, [])
   openings = opening_starts(named)
   for index, report in named {
     if openings.get(report.subscriber) is some(at)
@@ -172,7 +167,7 @@ fn match_up(take kept: List<Report>, restarts: [Time]) -> List<Draft> {
   kept.sort_by(report => (report.implied_start(), report.age is not none))
   spec sorted = kept
   prove is_by_start(kept)
-  fill_in_subscribers(edit kept)
+  fill_in_subscribers(edit kept, restarts)
 
   var drafts = List<Draft>()
   by_subscriber = kept.group_by(report => report.subscriber)
@@ -185,7 +180,7 @@ fn match_up(take kept: List<Report>, restarts: [Time]) -> List<Draft> {
 
     prove own == kept.filter(report => report.subscriber == name)
     proof filter_keeps_order(kept, name)
-    drafts.append(join_runs(runs_by_start(own), restarts))
+    drafts.append(match_uses(own, restarts))
   }
 
   prove is_permutation(reports_in(drafts), kept)
@@ -195,7 +190,7 @@ fn match_up(take kept: List<Report>, restarts: [Time]) -> List<Draft> {
 }
 
 // A report that names nobody goes to the subscriber who had its id at the time.
-fn fill_in_subscribers(edit in_order: List<Report>) {
+fn fill_in_subscribers(edit in_order: List<Report>, restarts: [Time]) {
   claim in_order.size == old in_order.size
   claim every index, report in old in_order {
     if report.subscriber.is_empty() {
@@ -211,12 +206,88 @@ fn fill_in_subscribers(edit in_order: List<Report>) {
   if not in_order.any(report => report.subscriber.is_empty()) { return }
   named = in_order.filter(report => not report.subscriber.is_empty())
   if named.is_empty() { return }
+  reopenings = first_starts_after(restarts, named)
+  stops = in_order
+    .filter(report => report.kind is :stop and report.has_bytes())
+    .sorted_by(stop => stop.at)
+    .group_by(stop => (stop.upload, stop.download))
   for edit report in in_order {
     if not report.subscriber.is_empty() { continue }
-    latest_start = report.implied_start() + slack_seconds
-    begun = named.partition_point(other => other.implied_start() <= latest_start)
-    report.subscriber = named[max(begun - 1, 0)].subscriber
+    original = first_copy(report, stops) else report
+    report.subscriber = holder_of_id(original, named, reopenings)
   }
+}
+
+// A Stop that's sent again with a new date and age mustn't go to the id's next holder.
+fn first_copy(report: Report, stops: Map<(Counter, Counter), List<Report>>) -> Report? {
+  if report.kind is not :stop or not report.is_firm() { return none }
+  (try stops.get((report.upload, report.download))).first_where(
+    stop => (stop.implied_start() - report.implied_start()).abs() <= tolerance_seconds
+  )
+}
+
+fn holder_of_id(report: Report, named: [Report], reopenings: [Report]) -> Text {
+  if not report.subscriber.is_empty() { return report.subscriber }
+
+  // An age may reach back past a restart, to when someone else had the id.
+  passed =
+    reopenings.partition_point(start => start.at < report.at and report.may_have_begun_at(start.at))
+  if reopenings.get(passed - 1) is some(start) and report.implied_start() <= start.at {
+    return start.subscriber
+  }
+
+  latest_start = report.implied_start() + slack_seconds
+  begun = named.partition_point(other => other.implied_start() <= latest_start)
+  named[max(begun - 1, 0)].subscriber
+}
+
+fn first_starts_after(restarts: [Time], in_order: [Report]) -> List<Report> {
+  var found = List<Report>(), seen = 0
+  for start in in_order.filter(report => report.is_firm_start()) {
+    passed = restarts.partition_point(at => at <= start.at)
+    if passed > seen { found.push(start) }
+    seen = passed
+  }
+
+  found
+}
+
+// Takes one subscriber's reports, and matches those of each use of the id in turn.
+fn match_uses(own: [Report], restarts: [Time]) -> List<Draft> {
+  proved require is_by_start(own)
+  proved require every report in own { report.subscriber == own[0].subscriber }
+
+  claim every report: Report { reports_in(result).count_of(report) == own.count_of(report) }
+  claim every draft in result { is_sound(draft) and bridges_no_gap(draft) }
+
+  reused = reuses.find(own, restarts)
+  var drafts = List<Draft>()
+  if reused.count() == 0 {
+    join_runs(edit drafts, runs_by_start(own), 0, reused, restarts)
+    return drafts
+  }
+
+  by_use = own.group_by(report => reused.use_of(report))
+  for number in 0..reused.count() + 1 {
+    invariant every draft in drafts {
+      own.size > 0
+        and is_sound(draft)
+        and bridges_no_gap(draft)
+        and draft.subscriber == own[0].subscriber
+    }
+
+    invariant every report: Report {
+      reports_in(drafts).count_of(report)
+        == if own.has(report) and reused.use_of(report) < number { own.count_of(report) } else { 0 }
+    }
+
+    in_use = by_use.get(number) else continue
+    runs = runs_by_start(in_use)
+    prove runs.size > 0 and runs[0].subscriber == own[0].subscriber
+    join_runs(edit drafts, runs, number, reused, restarts)
+  }
+
+  drafts
 }
 
 // Cuts the reports into runs that agree on their start. One without an age stays in the current
@@ -254,41 +325,68 @@ fn runs_by_start(in_order: [Report]) -> List<Draft> {
   runs
 }
 
-// Each run either opens a session or joins an earlier one.
-fn join_runs(take runs: List<Draft>, restarts: [Time]) -> List<Draft> {
+// Takes the runs of one use of the id. Each either opens a session or joins an earlier one.
+fn join_runs(
+  edit drafts: List<Draft>,
+  take runs: List<Draft>,
+  number: Int,
+  reused: Reuses,
+  restarts: [Time],
+) {
   proved require are_runs(runs)
-
-  claim every report: Report {
-    reports_in(result).count_of(report) == reports_in(old runs).count_of(report)
+  proved require every draft in drafts { is_sound(draft) and bridges_no_gap(draft) }
+  proved require every draft in drafts {
+    every run in runs { draft.subscriber == run.subscriber }
   }
 
-  claim every draft in result { is_sound(draft) and bridges_no_gap(draft) }
+  claim every report: Report {
+    reports_in(drafts).count_of(report)
+      == reports_in(old drafts).count_of(report) + reports_in(old runs).count_of(report)
+  }
 
-  var drafts = List<Draft>()
+  claim every draft in drafts { is_sound(draft) and bridges_no_gap(draft) }
+  claim every draft in drafts {
+    every run in old runs { draft.subscriber == run.subscriber }
+  }
+
+  first_of_use = reused.opened_at(number).map(at => count_heard_by(at, drafts)) else 0
   for done, run in take runs {
     invariant every report: Report {
-      reports_in(drafts).count_of(report) == reports_in((old runs)[..done]).count_of(report)
+      reports_in(drafts).count_of(report)
+        == reports_in(old drafts).count_of(report) + reports_in((old runs)[..done]).count_of(report)
     }
 
     invariant every draft in drafts {
-      done > 0
-        and is_sound(draft)
+      is_sound(draft)
         and bridges_no_gap(draft)
-        and draft.subscriber == (old runs)[0].subscriber
-        and draft.start <= (old runs)[done - 1].start
+        and every other in old runs { draft.subscriber == other.subscriber }
     }
 
-    match find_session(run, drafts, restarts) {
-      some(index) => {
+    stays = first_of_use > 0 and stays_in_its_use(run, drafts[first_of_use..], reused, restarts)
+    first = if stays { first_of_use } else { 0 }
+    match find_session(run, drafts[first..], restarts).map(offset => first + offset) {
+      some(index) if drafts[index].start <= run.start => {
         spec before = drafts
         drafts[index].reports.extend(run.reports)
         proof joining_adds_just_the_run(before, drafts, index, run.reports)
       }
-      none => drafts.push(run)
+      else => drafts.push(run)
     }
   }
+}
 
-  drafts
+// A draft that only has later reports, whose ages reach far back, isn't an earlier session.
+fn count_heard_by(time: Time, drafts: [Draft]) -> Int {
+  last = drafts.find_last_where(draft => draft.reports.any(report => report.at <= time))
+  last.map(index => index + 1) else 0
+}
+
+// `in_use` has the sessions so far in the run's use of the id.
+fn stays_in_its_use(run: Draft, in_use: [Draft], reused: Reuses, restarts: [Time]) -> Bool {
+  if run.reports.any(report => reused.tie(report) is :certain) { return true }
+  run.reports.any(report => reused.tie(report) is :likely)
+    and in_use.last() is some(latest)
+    and can_hold(latest, run, restarts)
 }
 
 // Returns which of the earlier sessions a run belongs to, or none if it's a new one.
@@ -309,7 +407,10 @@ fn find_session(run: Draft, earlier: [Draft], restarts: [Time]) -> Int? {
   latest = try earlier.last()
   is_late = overlaps(run, latest)
   if is_late and earlier.size == 1 { return 0 }
-  if not is_late and has_confirmed_start(run, latest, restarts) { return none }
+  if not is_late and has_confirmed_start(run, latest, restarts) {
+    is_own_start = has_the_start_of(run, latest) and can_hold(latest, run, restarts)
+    return if is_own_start { earlier.size - 1 } else { none }
+  }
 
   // The latest session that fits is the likeliest, as it makes the run least late. But a rival that
   // already spans the run with no new wrap comes first, since there nothing can be counted twice.
@@ -323,6 +424,15 @@ fn find_session(run: Draft, earlier: [Draft], restarts: [Time]) -> Int? {
 
   fitting = spanning else earlier.find_last_where(draft => can_hold(draft, run, restarts))
   if fitting is none and is_late { earlier.size - 1 } else { fitting }
+}
+
+// A session of a few seconds, whose ages run ahead, doesn't overlap its own Start by the slack.
+fn has_the_start_of(run: Draft, draft: Draft) -> Bool {
+  start = run.reports.first_where(report => report.is_firm_start()) else return false
+  draft.reports.all(report => {
+    (report.at > start.at and report.may_have_begun_at(start.at))
+      or run.reports.any(stop => is_same_stop(stop, report) and stop.at <= report.at)
+  })
 }
 
 // A Start alone may be a repeat. A report that agrees with it, or a restart, shows that it's new.
@@ -362,13 +472,10 @@ fn can_hold(draft: Draft, run: Draft, restarts: [Time]) -> Bool {
   falls == 0 or falls <= tally(draft).falls + tally(run).falls
 }
 
-// A report with an age and both dates is taken at its word, so its start isn't put down to
-// lateness.
+// A firm report's start isn't put down to lateness.
 fn is_parted_by_a_gap(draft: Draft, run: Draft) -> Bool {
   latest_start = last_report_time(draft) + tolerance_seconds
-  run.reports.any(report => {
-    report.dating is :by_both and report.age is not none and report.implied_start() > latest_start
-  })
+  run.reports.any(report => report.is_firm() and report.implied_start() > latest_start)
 }
 
 fn is_parted_by_a_stop(draft: Draft, run: Draft) -> Bool {

@@ -216,6 +216,74 @@ test "with false ages, a copy is still a repeat, and an idle session's update is
   expect outline(sent_for("ana", :by_delay, sent)) == [(0, 600, 50)]
 }
 
+fn firm(sent: [Report]) -> List<Report> { sent_for("ana", :by_both, sent) }
+
+// A session of 8,000 bytes, and the next one's Start two seconds after it.
+fn reopened() -> List<Report> { firm([start(0), stop(600, 600, 8000), start(602)]) }
+
+test "an age may reach 5 minutes before a reused id's Start, if its report has both dates" {
+  expect outline(reopened() + firm([interim(700, 398, 50)])) == [(0, 600, 8000), (302, 700, 50)]
+  expect outline(reopened() + firm([interim(700, 399, 50)])) == [(0, 600, 8000)]
+  expect outline(reopened() + [dated(interim(700, 398, 50))]) == [(0, 600, 8000)]
+}
+
+test "after the id's next Start, a copy of a Stop stays with the earlier session" {
+  bytes = each(0, 8000)
+  again = stop(70, each(60, 70), bytes)
+  sent = [start(0), stop(60, 60, bytes), start(62), again, stop(662, 650, 50)]
+  expect outline(firm(sent)) == [(0, 60, bytes), (12, 662, 50)]
+}
+
+test "a copy of the new session's Stop follows it, even without both dates" {
+  sent = reopened() + firm([stop(902, 308, 50)]) + [dated(stop(902, 330, 50))]
+  expect outline(sent) == [(0, 600, 8000), (572, 880, 50)]
+}
+
+test "a report whose age falls short of the id's next Start may still be a late one" {
+  expect outline(reopened() + firm([interim(990, 300, 4000)])) == [(0, 600, 8000)]
+
+  going = reopened() + firm([interim(702, 100, 5)])
+  expect outline(going + [interim(990, 300, 4000)]) == [(0, 600, 8000), (602, 702, 5)]
+  expect outline(going + firm([interim(990, 300, 4000)])) == [(0, 600, 8000), (602, 902, 4000)]
+}
+
+test "an age that jumps by over 5 minutes doesn't split the second session of an id" {
+  sent = [start(0), stop(600, 600, 8000), start(9000), interim(9300, 300, 50), stop(9600, 2600, 80)]
+  expect outline(firm(sent)) == [(0, 600, 8000), (7000, 9600, 80)]
+}
+
+test "a Start that's sent again after its session's update opens no other" {
+  sent = [start(0), stop(600, 600, 8000), interim(760, 60, 5), start(770), stop(1300, 600, 50)]
+  expect outline(firm(sent)) == [(0, 600, 8000), (700, 1300, 50)]
+}
+
+test "a clock that's fast until a restart doesn't join the sessions around it" {
+  sent = [start(120), interim(9120, 9000, 8000), start(9090), stop(9690, 600, 50)]
+  expect outline(firm(sent), [9080]) == [(120, 9120, 8000), (9090, 9690, 50)]
+}
+
+test "a Stop with no age doesn't swallow the id's next session" {
+  sent = [Report { ..stop(0, 0, 8000), age: none }, start(2), stop(602, 600, 50)]
+  expect outline(firm(sent)) == [(0, 0, 8000), (2, 602, 50)]
+}
+
+test "the Stop of a very short session counts once, though it's sent again with a new age" {
+  (end, age) = each((3, 3), (1, 0))
+  sent = firm([start(0), stop(end, age, 80), stop(end, age + 20, 80)])
+  expect outline(sent).map(own => own.2) == [80]
+  expect outline(sent + firm([start(end), stop(end + 60, 61, 5)])).map(own => own.2) == [80, 5]
+}
+
+test "a nameless Stop and its copy go to whoever got the id after the restart" {
+  delivered = sent_for("bia", :by_both, [start(0), interim(600, 600, 8000)])
+    + firm([start(1000)])
+    + sent_for("", :by_both, [stop(1060, 70, 50), stop(1300, 400, 50)])
+    + sent_for("bia", :by_both, [start(1100), stop(1700, 600, 7)])
+  rebuilt = rebuild("north", "1", delivered, [1000, 1080])
+  expect rebuilt.map(session => "{session.subscriber} {session.totals().download}")
+    == ["bia 8000", "bia 7", "ana 50"]
+}
+
 // A report's real increase in age and bytes, and how late each of its copies comes.
 data Step { seconds: u16, bytes: u32, delay: u16, repeat_delays: List<u16> }
 

@@ -7,6 +7,12 @@ import ./counters { Counter, Direction, Traffic }
 // Seconds since 1970, which is as fine as RADIUS measures.
 pub type Time = Int
 
+// Times and ages are rounded separately, so punctual reports can disagree by a few seconds.
+pub const slack_seconds = 5
+
+// How far a report's implied start may be from a time that its router vouches for.
+pub const tolerance_seconds = 300
+
 // An Accounting-On or an Accounting-Off. Either shows that the router's sessions are over.
 pub data Notice { router: Text, at: Time, is_shutdown: Bool }
 
@@ -42,6 +48,16 @@ pub fn Report.time_from(self, start: Time) -> Time {
 }
 
 pub fn Report.has_delay(self) -> Bool { @dating is :by_delay | :by_both }
+
+// A report with an age and both dates is taken at its word. A Start's age is zero.
+pub fn Report.is_firm(self) -> Bool { @dating is :by_both and @age is not none }
+
+pub fn Report.is_firm_start(self) -> Bool { @kind is :start and @is_firm() }
+
+// Returns true if a firm report could be from a session that began no earlier than `start`.
+pub fn Report.may_have_begun_at(self, start: Time) -> Bool {
+  @is_firm() and @at >= start and @implied_start() >= start - tolerance_seconds
+}
 
 pub fn Report.has_bytes(self) -> Bool { @upload.stated() > 0 or @download.stated() > 0 }
 
