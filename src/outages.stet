@@ -1,6 +1,7 @@
 // Finds the periods when many subscribers of one router were disconnected together.
 part outages_proofs
 
+import sorted { SortedSet }
 import ./causes { Causes }
 import ./gaps { Gap }
 import ./reports { Notice, Time }
@@ -131,21 +132,46 @@ fn return_time(gap: Gap) -> Time { gap.until else endless }
 data Group { first: Int, last: Int, start: Time, end: Time }
 
 fn groups_in(wave: [Gap], thresholds: Thresholds) -> List<Group> {
-  var found = List<Group>(), first = 0
-  var returns = List<Time>()  // These are sorted, and there's one for each drop in the window.
+  var found = List<Group>(), first = 0, returns = Returns { needed: thresholds.subscribers }
   for last, gap in wave {
-    returns.insert(returns.partition_point(at => at <= return_time(gap)), return_time(gap))
+    returns.add((return_time(gap), last))
     while gap.from - wave[first].from > thresholds.window_seconds {
-      returns.remove(returns.partition_point(at => at <= return_time(wave[first])) - 1)
+      returns.remove((return_time(wave[first]), first))
       first += 1
     }
 
-    if returns.get(returns.size - thresholds.subscribers) is some(end) and end > gap.from {
+    if returns.too_few_at() is some(end) and end > gap.from {
       found.push(Group { first, last, start: gap.from, end })
     }
   }
 
   found
+}
+
+// When each of those who dropped in a window came back, and their gap's place in its wave.
+type Returns {
+  needed: Headcount,
+  // This has as many as are needed, if there are any others.
+  latest: SortedSet<(Time, Int)> = SortedSet(),
+  others: SortedSet<(Time, Int)> = SortedSet(),
+}
+
+fn Returns.add(edit self, entry: (Time, Int)) {
+  _ = @latest.add(entry)
+  if @latest.size() > @needed and @latest.pop_first() is some(earliest) {
+    _ = @others.add(earliest)
+  }
+}
+
+fn Returns.remove(edit self, entry: (Time, Int)) {
+  _ = @latest.remove(entry)
+  _ = @others.remove(entry)
+  if @latest.size() < @needed and @others.pop_last() is some(next) { _ = @latest.add(next) }
+}
+
+// Returns when too few are left offline, or none if too few dropped.
+fn Returns.too_few_at(self) -> Time? {
+  if @latest.size() < @needed { none } else { (try @latest.first()).0 }
 }
 
 // An outage lasts for as long as its wave has a group offline.
