@@ -3,6 +3,7 @@
 ## Open questions
 - Should a Stop of all zeros end a session that has only a Start, from an earlier second? The ticket settles just the same second. For now it does within 5 seconds, which is how far a session's reports may disagree, and otherwise the session stays incomplete.
 - Is a report that implies a start over 5 seconds *after* a reused id's Start always the new session's? The ticket speaks of ages that reach before it. For now it may still be a late report of the earlier session, which would otherwise count twice (rule 1).
+- Should a Stop's age be believed if it's the id's first report, and the next session's Start shares its second? By the rule on false ages it isn't, if it's over 5 minutes, so that session keeps its bytes but lasts no time.
 
 ## Rules that must always hold
 1. A repeated or late report never adds usage twice.

@@ -262,6 +262,11 @@ test "a clock that's fast until a restart doesn't join the sessions around it" {
   expect outline(firm(sent), [9080]) == [(120, 9120, 8000), (9090, 9690, 50)]
 }
 
+test "a first Stop in the second of the id's next Start loses its age, but keeps its bytes" {
+  sent = [stop(345, 345, 8000), start(345), interim(945, 600, 50)]
+  expect outline(firm(sent)) == [(345, 345, 8000), (345, 945, 50)]
+}
+
 test "a Stop with no age doesn't swallow the id's next session" {
   sent = [Report { ..stop(0, 0, 8000), age: none }, start(2), stop(602, 600, 50)]
   expect outline(firm(sent)) == [(0, 0, 8000), (2, 602, 50)]
