@@ -422,6 +422,20 @@ fn is_plainly_new(session: TrueSession, history: History) -> Bool {
     and (punctual.size > 1 or history.restarts.any(at => previous_end < at <= session.start))
 }
 
+// A Start with a delay that shares a subscriber's earliest second counts as their first report, so
+// the age of a Stop in that second isn't believed if it's over 5 minutes.
+fn believed_outlines(history: History) -> List<Outline> {
+  var outlines = history.outlines()
+  for edit own in outlines {
+    log = history.log().filter(report => report.subscriber == own.subscriber)
+    ends_at_opening = log.all(report => report.at >= own.end)
+      and log.any(report => report.kind is :start and report.has_delay() and report.at == own.end)
+    if ends_at_opening and own.end - own.start > 300 { own.start = own.end }
+  }
+
+  outlines.sorted_by(own => (own.start, own.subscriber[..]))
+}
+
 test "lost reports and restarts change nothing else, if each reuse of the id shows" (
   seed: u32,
   dating: Dating,
@@ -433,7 +447,7 @@ test "lost reports and restarts change nothing else, if each reuse of the id sho
     history.lose_reports(edit rng)
     if has_blurred_starts(history) { continue }
     if not history.sessions.all(session => is_plainly_new(session, history)) { continue }
-    expect rebuilt_from(history) == history.outlines()
+    expect rebuilt_from(history) == believed_outlines(history)
   }
 }
 
