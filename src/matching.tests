@@ -264,12 +264,13 @@ test "a clock that's fast until a restart doesn't join the sessions around it" {
 
 test "a first Stop in the second of the id's next Start loses its age, but keeps its bytes" {
   sent = [stop(345, 345, 8000), start(345), interim(945, 600, 50)]
-  expect outline(firm(sent)) == [(345, 345, 8000), (345, 945, 50)]
+  dating = each(Dating.by_delay, Dating.by_both)
+  expect outline(sent_for("ana", dating, sent)) == [(345, 345, 8000), (345, 945, 50)]
 }
 
 test "a Stop with no age doesn't swallow the id's next session" {
   sent = [Report { ..stop(0, 0, 8000), age: none }, start(2), stop(602, 600, 50)]
-  expect outline(firm(sent)) == [(0, 0, 8000), (2, 602, 50)]
+  expect outline(sent_for("ana", each(Dating.all), sent)) == [(0, 0, 8000), (2, 602, 50)]
 }
 
 test "the Stop of a very short session counts once, though it's sent again with a new age" {
