@@ -1,6 +1,6 @@
 # Reviews
 
-Each review describes the program as it was then. Of their bugs, the second review's 4 and 6 are still open, and so are its 1, 2 and 5 and the first review's 3 for reports that lack a delay or a believed Event-Timestamp. The two gaps about Stops of all zeros are closed.
+Each review describes the program as it was then. Of their bugs, the second review's 4 and 6 are still open, and so are its 1 and 2 and the first review's 3 for reports that lack a delay or a believed Event-Timestamp. The two gaps about Stops of all zeros are closed.
 
 ## 2027-01-08, at 6b988c2
 

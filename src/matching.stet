@@ -313,7 +313,10 @@ fn runs_by_start(in_order: [Report]) -> List<Draft> {
       run.reports.push(report)
     } else {
       runs.push(Draft { subscriber: report.subscriber, start, reports: [report] })
-      latest_start = start + slack_seconds
+
+      // A Stop with no age says when its session ended, so a later start doesn't agree with it.
+      is_over = report.kind is :stop and report.age is none
+      latest_start = if is_over { start - 1 } else { start + slack_seconds }
     }
 
     // A session may be shorter than the slack, and its Stop mustn't end the next one too.
