@@ -1227,3 +1227,124 @@ test "an age that reaches before a reused id's Start loses no session" with scen
     ]
   })
 }
+
+test "a Stop that's in two logs is shared out once, by the days of --zone" with scenarios {
+  ending = counting(stop(3 * hour, 3 * hour), 100, 1000)
+  session = "10.0.0.1,ana1,ana,2027-01-06T23:00:00-04:00"
+  rows = """
+    {sample_shares.lines()[0]}
+    {session},2027-01-06,33,333,366
+    {session},2027-01-07,67,667,734
+    """
+  with_tool(() => {
+    write_file("log", dated_log("ana", 1, [start(0), ending]))
+    expect run_command("shares log - --zone America/Manaus", input: dated_log("ana", 1, [ending]))
+      == printed(rows)
+  })
+}
+
+test "a session whose Stop is damaged ends at its last update" with scenarios {
+  ana = [start(0), counting(interim(hour, hour), 0, 5000), counting(stop(7200, 7200), 0, 9900)]
+  log = dated_log("ana", 1, ana).replace("= 9900", "= 9x00")
+    + dated_log("bia", 1, [start(2 * hour), counting(stop(3 * hour, hour), 0, 70)])
+  rows = "{sample_days.lines()[0]}\n2027-01-07,ana,1,1,0,5000,5000\n2027-01-07,bia,1,0,0,70,70"
+  with_tool(() => {
+    expect run_command("daily -", input: log) == CommandResult {
+      ..printed(rows),
+      exit_code: 1,
+      stderr: "radsessions: -:25: block skipped: its Acct-Output-Octets is invalid\n",
+    }
+  })
+}
+
+test "a Stop of all zeros ends a session 5 seconds after its Start, but not 6" with scenarios {
+  log = dated_log("ana", 1, [start(0), refusal(5)])
+    + dated_log("bia", 1, [start(hour), refusal(hour + 6)])
+  with_tool(() => {
+    expect rows_of("sessions", log) == [
+      "10.0.0.1,ana1,ana,2027-01-07T00:00:00-03:00,2027-01-07T00:00:00-03:00,0,complete,stop,0,0,0",
+      "10.0.0.1,bia1,bia,2027-01-07T01:00:00-03:00,2027-01-07T01:00:00-03:00,0,incomplete,silence,0,0,0",
+    ]
+  })
+}
+
+test "around a reused id's Start, a report may be late and a first Stop may lose its age"
+    with scenarios {
+  ana = [
+    start(0),
+    counting(stop(600, 600), 0, 8000),
+    start(602),
+    counting(interim(990, 300), 0, 4000),
+  ]
+  bia = [counting(stop(7200, hour), 0, 700), start(7200), counting(interim(7800, 600), 0, 50)]
+  with_tool(() => {
+    expect rows_of("sessions", dated_log("ana", 1, ana) + dated_log("bia", 1, bia)) == [
+      "10.0.0.1,ana1,ana,2027-01-07T00:00:00-03:00,2027-01-07T00:10:00-03:00,600,complete,stop,0,8000,8000",
+      "10.0.0.1,bia1,bia,2027-01-07T02:00:00-03:00,2027-01-07T02:00:00-03:00,0,complete,stop,0,700,700",
+      "10.0.0.1,bia1,bia,2027-01-07T02:00:00-03:00,2027-01-07T02:10:00-03:00,600,incomplete,silence,0,50,50",
+    ]
+  })
+}
+
+test "a repeat covers a period, but doesn't lengthen an ongoing outage" with scenarios {
+  log = dropped("ana", hour)
+    + dropped("bia", hour)
+    + dated_log("caio", 1, [refusal(3 * hour)])
+    + dated_log("ana", 1, [counting(stop(day, hour), 10, 40)])
+  with_tool(() => {
+    expect run_bill(log, "2027-01-07", "2027-01-07", "ana,24\nbia,48")
+      == billed(["ana,10,40,50,7200,0,24.00,2.00,22.00", "bia,10,40,50,7200,0,48.00,4.00,44.00"])
+  })
+}
+
+test "--window and --min-duration are met to the second" with scenarios {
+  var log = ""
+  for (name, at, back) in [
+    ("ana", hour, 2 * hour),
+    ("caio", hour + 300, hour + 419),
+    ("bia", hour + 600, 3 * hour),
+    ("davi", hour + 1201, 3 * hour),
+  ] {
+    log.add(dropped(name, at) + dated_log(name, 2, [start(back)]))
+  }
+
+  (first, second) = ("2027-01-07T01:00:00-03:00", "2027-01-07T01:10:00-03:00")
+  with_tool(() => {
+    expect rows_of("credits --min-subscribers 2 --window 10m --min-duration 2m", log) == [
+      "10.0.0.1,{second},ana,3000,ana1,stop,{first},{first},2027-01-07T02:00:00-03:00",
+      "10.0.0.1,{second},bia,3000,bia1,stop,{second},{second},2027-01-07T03:00:00-03:00",
+    ]
+  })
+}
+
+test "a router may go by its name, a report may name nobody, and a tunnel is ignored"
+    with scenarios {
+  tunnel = dated_log("bia", 1, [counting(stop(4 * hour, hour), 5, 5)])
+  log = log_of(sent_for("ana", :by_both, [start(0)]), "1")
+    + log_of(sent_for("", :by_both, [counting(stop(hour, hour), 0, 900)]), "1")
+    + log_of(sent_for("", :by_both, [counting(stop(3 * hour, hour), 0, 70)]), "2")
+    + tunnel.replace("= stop", "= Tunnel-Stop")
+  by_name =
+    log.replace("10.0.0.1", "0.0.0.0\nNAS-Identifier = centro").replace("User-Name = \"\"\n", "")
+  with_tool(() => {
+    expect rows_of("sessions", by_name) == [
+      "centro,1,ana,2027-01-07T00:00:00-03:00,2027-01-07T01:00:00-03:00,3600,complete,stop,0,900,900",
+      "centro,2,,2027-01-07T02:00:00-03:00,2027-01-07T03:00:00-03:00,3600,complete,stop,0,70,70",
+    ]
+  })
+}
+
+test "the listed cause of a Stop of all zeros counts during a session, but not after it"
+    with scenarios {
+  var log = dated_log("ana", 1, [caused_by(refusal(1800), :admin_reset)])
+    + dated_log("bia", 1, [caused_by(refusal(hour + 60), :admin_reset)])
+  for name in ["ana", "bia", "caio"] {
+    log.add(dropped(name, hour) + dated_log(name, 2, [start(2 * hour)]))
+  }
+
+  (one, two) = ("2027-01-07T01:00:00-03:00", "2027-01-07T02:00:00-03:00")
+  with_tool(() => {
+    expect rows_of("credits --min-subscribers 2 --ignore-cause Admin-Reset", log)
+      == ["bia", "caio"].map(name => "10.0.0.1,{one},{name},3600,{name}1,stop,{one},{one},{two}")
+  })
+}
