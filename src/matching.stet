@@ -5,10 +5,17 @@
 // session would count its bytes twice. So a later start opens a session only on further evidence.
 part matching_proofs
 
-import ./counters { ByteCount, Counter, Traffic, gigaword }
+import ./counters { Counter }
+import ./matching/fits {
+  adds_a_wrap, can_hold, follows_restart, is_same_stop, joined, overlaps, spans,
+}
+import ./matching/terms {
+  ageless, agrees_on_start, are_runs, began, bridges_no_gap, can_follow, filter_keeps_order,
+  is_by_start, is_sound, joining_adds_just_the_run, reports_in, unnamed,
+}
 import ./reports { Report, Time, originals, slack_seconds, tolerance_seconds, without_causes }
 import ./reuses { Reuses }
-import ./sessions { Draft, Session, first_restart }
+import ./sessions { Draft, Session }
 
 // If two sessions with one id began this close together, a late report could well be from either.
 const rival_seconds = 3600
@@ -123,7 +130,7 @@ fn follows_a_start(stop: Report, starts: [Report]) -> Bool {
 // Returns the Stops that give a session its causes. A stray does if it came while the session was
 // going, or if it may be a copy of the Stop of one that lasted no time.
 fn stops_for(draft: Draft, strays: [Report]) -> List<Report> {
-  end = last_report_time(draft)
+  end = draft.last_report_time()
   latest = if end == draft.start { end + tolerance_seconds } else { end - slack_seconds - 1 }
   draft.reports.filter(report => report.kind is :stop)
     + dated_within(strays, draft.start, latest)
@@ -443,170 +450,4 @@ fn has_confirmed_start(run: Draft, previous: Draft, restarts: [Time]) -> Bool {
   has_witness = run.reports.any(report => report.kind is not :start and report.age is not none)
   run.reports.any(report => report.kind is :start)
     and (has_witness or follows_restart(run, previous, restarts))
-}
-
-fn follows_restart(run: Draft, previous: Draft, restarts: [Time]) -> Bool {
-  next_restart(previous, restarts) is some(at) and at <= run.start + slack_seconds
-}
-
-fn spans(draft: Draft, run: Draft) -> Bool {
-  end = last_report_time(draft)
-  run.reports.all(report => report.time_from(draft.start) <= end)
-}
-
-// Returns true if the run could be late reports of this session: together they go on past no Stop
-// or restart, and their counters tell one story. What's odd in just one of them is no evidence.
-fn can_hold(draft: Draft, run: Draft, restarts: [Time]) -> Bool {
-  claim if result { can_follow(run, draft) }
-
-  if is_parted_by_a_stop(draft, run) or is_parted_by_a_gap(draft, run) { return false }
-  merged = joined(draft, run)
-  end = last_report_time(merged)
-
-  // A restart that came after the run began may only be a repeated Accounting-On.
-  outlasts_restart = next_restart(draft, restarts) is some(at) and at + slack_seconds < end
-  is_after_restart = follows_restart(run, draft, restarts)
-  if is_after_restart and (outlasts_restart or have_different_updates(draft, run)) { return false }
-
-  // A late report can reveal a wrap. Across a restart, though, a reused id is the likelier cause.
-  if (outlasts_restart or is_after_restart) and adds_a_wrap(draft, merged) { return false }
-  if seems_new(run, draft) and costs_more_joined(draft, run) { return false }
-  falls = tally(merged).falls
-  falls == 0 or falls <= tally(draft).falls + tally(run).falls
-}
-
-// A firm report's start isn't put down to lateness.
-fn is_parted_by_a_gap(draft: Draft, run: Draft) -> Bool {
-  latest_start = last_report_time(draft) + tolerance_seconds
-  run.reports.any(report => report.is_firm() and report.implied_start() > latest_start)
-}
-
-fn is_parted_by_a_stop(draft: Draft, run: Draft) -> Bool {
-  draft_stop = stop_of(draft)
-  run_stop = stop_of(run)
-  if draft_stop is some(first) and run_stop is some(second) {
-    if draft.reports.any(report => is_same_stop(report, second)) { return false }
-
-    // Sessions that a router's time limit ends all have the same age, so only their counts differ.
-    if have_different_counts(first, second) { return true }
-  }
-
-  overrun = last_report_time(Draft { ..run, start: draft.start }) - last_report_time(draft)
-  (draft_stop is not none and overrun > 0) or (run_stop is not none and overrun < 0)
-}
-
-// A Stop of all zeros counts only if no report came after it.
-fn stop_of(draft: Draft) -> read Report? {
-  draft.reports.first_where(report => {
-    report.is_final() or (report.kind is :stop and last_report_time(draft) == draft.start)
-  })
-}
-
-// A router may work out the age afresh each time that it sends a Stop.
-fn is_same_stop(report: Report, stop: Report) -> Bool {
-  report.kind is :stop
-    and report.has_bytes()
-    and report.upload == stop.upload
-    and report.download == stop.download
-}
-
-// Two sessions' 32-bit counters can always be read as one, by supposing enough wraps. That isn't
-// done if the router says that the run isn't late, counts its own wraps or reports one age twice.
-fn seems_new(run: Draft, draft: Draft) -> Bool {
-  if overlaps(run, draft) { return false }
-  run.reports.any(report => report.dating is not :undated)
-    or has_gigawords(run)
-    or has_gigawords(draft)
-    or have_different_updates(draft, run)
-}
-
-fn has_gigawords(draft: Draft) -> Bool {
-  draft.reports.any(report => report.upload.has_gigawords or report.download.has_gigawords)
-}
-
-fn overlaps(run: Draft, draft: Draft) -> Bool {
-  run.start < last_report_time(draft) - slack_seconds
-}
-
-fn costs_more_joined(draft: Draft, run: Draft) -> Bool {
-  apart = tally(draft).totals.plus(tally(run).totals)
-  not tally(joined(draft, run)).totals.is_within(apart)
-}
-
-fn joined(draft: Draft, run: Draft) -> Draft {
-  Draft { ..draft, reports: draft.reports + run.reports }
-}
-
-// A router updates each of its sessions at the same ages.
-fn have_different_updates(draft: Draft, run: Draft) -> Bool {
-  updates = run.reports.filter(report => report.kind is :interim and report.age is not none)
-  by_age = Map.of(updates, update => (update.age, update))
-  draft.reports.any(report => {
-    report.kind is :interim
-      and by_age.get(report.age) is some(other)
-      and have_different_counts(report, other)
-  })
-}
-
-fn have_different_counts(first: Report, second: Report) -> Bool {
-  disagree(first.upload, second.upload) or disagree(first.download, second.download)
-}
-
-fn disagree(first: Counter, second: Counter) -> Bool {
-  first.octets > 0 and second.octets > 0 and first.octets != second.octets
-}
-
-// Only the wraps up to the session's last report are compared.
-fn adds_a_wrap(draft: Draft, merged: Draft) -> Bool {
-  end = last_report_time(draft)
-  not tally(merged, end).inferred.is_within(tally(draft, end).inferred)
-}
-
-// What a session's counters come to, if they're read as one story. Unlike a bill, this takes a fall
-// within one second for a wrap too, since that's a sign of two sessions.
-data Tally {
-  totals: Traffic,
-  inferred: Traffic,  // The bytes of the wraps that had to be supposed.
-  falls: Int,         // At how many reports a counter with Gigawords went down.
-}
-
-fn tally(draft: Draft, until: Time = Int.max_value()) -> Tally {
-  var totals = Traffic {}, shown = Traffic {}, inferred = Traffic {}, falls = 0
-  for report in draft.counted_reports() {
-    if report.time_from(draft.start) > until { break }
-    if is_below(report.upload, shown.upload) or is_below(report.download, shown.download) {
-      falls += 1
-    }
-
-    shown.upload = shown_bytes(report.upload, shown.upload)
-    shown.download = shown_bytes(report.download, shown.download)
-    totals = report.totals_after(totals)
-    inferred.upload = max(inferred.upload, inferred_bytes(report.upload, totals.upload))
-    inferred.download = max(inferred.download, inferred_bytes(report.download, totals.download))
-  }
-
-  Tally { totals, inferred, falls }
-}
-
-// Unlike a total, this follows a counter down, so that one fall is counted once.
-fn shown_bytes(counter: Counter, before: ByteCount) -> ByteCount {
-  if is_below(counter, before) { counter.stated() } else { counter.total_after(before) }
-}
-
-fn inferred_bytes(counter: Counter, total: ByteCount) -> ByteCount {
-  if counter.has_gigawords or counter.octets == 0 { 0 } else { total - total % gigaword }
-}
-
-// A zero is a lost count, and says nothing.
-fn is_below(counter: Counter, total: ByteCount) -> Bool {
-  counter.has_gigawords and 0 < counter.stated() < total
-}
-
-fn last_report_time(draft: Draft) -> Time {
-  times = draft.reports.map(report => report.time_from(draft.start))
-  times.max() else panic("a draft has at least one report")
-}
-
-fn next_restart(draft: Draft, restarts: [Time]) -> Time? {
-  first_restart(restarts, draft.start, last_report_time(draft))
 }

@@ -1,5 +1,6 @@
 import random
 import ./causes { Cause, Causes }
+import ./counters { ByteCount, Counter, Traffic, gigaword }
 import ./histories { Gigawords, History, Outline, Sent, TrueSession }
 import ./reports { Dating }
 import ./samples { caused_by, interim, sent_for, start, stop }

@@ -2,7 +2,7 @@
 part reports_proofs
 
 import ./causes { Cause, Causes }
-import ./counters { Counter, Direction, Traffic }
+import ./counters { Counter, Direction }
 
 // Seconds since 1970, which is as fine as RADIUS measures.
 pub type Time = Int
@@ -70,14 +70,6 @@ pub fn Report.counter(self, direction: Direction) -> Counter {
   match direction {
     :upload => @upload
     :download => @download
-  }
-}
-
-// Returns a session's totals once this report is read, given its totals at an earlier report.
-pub fn Report.totals_after(self, totals: Traffic) -> Traffic {
-  Traffic {
-    upload: @upload.total_after(totals.upload),
-    download: @download.total_after(totals.download),
   }
 }
 

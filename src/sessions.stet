@@ -41,6 +41,15 @@ pub fn Session.is_complete(self) -> Bool { @ending is :stop }
 // The reports that have been matched to one session.
 pub data Draft { subscriber: Text, start: Time, reports: List<Report> }
 
+pub fn Draft.last_report_time(self) -> Time {
+  times = @reports.map(report => report.time_from(@start))
+  times.max() else panic("a draft has at least one report")
+}
+
+pub fn Draft.next_restart(self, restarts: [Time]) -> Time? {
+  first_restart(restarts, @start, @last_report_time())
+}
+
 // `restarts` has the times at which the router restarted, in order. The session has no causes yet.
 pub fn Draft.close(self, router: Str, id: Str, restarts: [Time]) -> Session {
   require @reports.all(report => report.time_from(@start) >= @start), not @reports.is_empty()
@@ -313,6 +322,6 @@ spec fn covers(totals: Traffic, report: Report) -> Bool {
 
 // Returns the restart that a session can't have outlasted. A session that began in the same second
 // as a restart came after it.
-pub fn first_restart(restarts: [Time], start: Time, last_report: Time) -> Time? {
+fn first_restart(restarts: [Time], start: Time, last_report: Time) -> Time? {
   restarts.get(restarts.partition_point(at => at <= start or at < last_report))
 }
