@@ -5,15 +5,17 @@
 // session would count its bytes twice. So a later start opens a session only on further evidence.
 part matching_proofs
 
-import ./counters { Counter }
+import ./matching/ages { without_false_ages }
 import ./matching/fits {
   adds_a_wrap, can_hold, follows_restart, is_same_stop, joined, overlaps, spans,
 }
+import ./matching/names { fill_in_subscribers }
+import ./matching/strays { Sifted, sift, stops_for }
 import ./matching/terms {
-  ageless, agrees_on_start, are_runs, began, bridges_no_gap, can_follow, filter_keeps_order,
-  is_by_start, is_sound, joining_adds_just_the_run, reports_in, unnamed,
+  agrees_on_start, are_runs, began, bridges_no_gap, can_follow, filter_keeps_order, is_by_start,
+  is_sound, joining_adds_just_the_run, reports_in, unnamed,
 }
-import ./reports { Report, Time, originals, slack_seconds, tolerance_seconds, without_causes }
+import ./reports { Report, Time, originals, slack_seconds, without_causes }
 import ./reuses { Reuses }
 import ./sessions { Draft, Session }
 
@@ -27,69 +29,23 @@ pub fn rebuild(router: Str, id: Str, delivered: [Report], restarts: [Time]) -> L
   sessions_of(router, id, originals(delivered), restarts)
 }
 
-// An age jumps when a router sets its clock. That shows if it reaches back past a Start that came
-// before all its subscriber's other reports, and whose delay says that it wasn't late.
-fn without_false_ages(take kept: List<Report>) -> List<Report> {
-  // A report can lose its age, but nothing else.
-  claim is_permutation(
-    result.map(report => ageless(report)),
-    (old kept).map(report => ageless(report)),
-  )
-
-  kept.sort_by(report => report.implied_start())
-  proof permutation_map(kept, old kept, report => ageless(report))
-
-  // These names are provisional, since a false age can suggest the wrong one.
-  var named = copy kept
-  fill_in_subscribers(edit named, [])
-  openings = opening_starts(named)
-  for index, report in named {
-    if openings.get(report.subscriber) is some(at)
-        and report.implied_start() < at - tolerance_seconds {
-      kept[index].age = none
-    }
-  }
-
-  kept
-}
-
-// Returns the time of each subscriber's earliest report, where that's a Start with a delay.
-fn opening_starts(named: [Report]) -> Map<Text, Time> {
-  var openings = Map<Text, Time>()
-  for report in named {
-    if report.kind is :start and report.has_delay() {
-      edit at = openings.get_or_insert(report.subscriber, report.at)
-      at = min(at, report.at)
-    }
-  }
-
-  for report in named {
-    if openings.get(report.subscriber) is some(at) and report.at < at {
-      _ = openings.swap_remove(report.subscriber)
-    }
-  }
-
-  openings
-}
-
 fn sessions_of(router: Str, id: Str, take kept: List<Report>, restarts: [Time]) -> List<Session> {
-  spec left_out = stray_stops(without_causes(old kept))
-  spec drafts = drafts_of(without_causes(old kept), left_out, restarts)
+  spec parts = sift(without_causes(old kept))
+  spec drafts = drafts_of(parts.others, restarts)
   claim result.size == drafts.size
   claim every index, draft in drafts {
     result[index] == draft.close(router, id, restarts)
-      .with_causes(stops_for(draft, left_out), (old kept).map(report => report.causes))
+      .with_causes(stops_for(draft, parts.strays), (old kept).map(report => report.causes))
   }
 
   // The causes are set aside until the sessions are made, so that none can change a session.
   stated = kept.map(report => report.causes)
-  causeless = without_causes(kept)
-  strays = stray_stops(causeless)
-  drafts_of(causeless, strays, restarts)
+  Sifted { strays, others } = take sift(without_causes(kept))
+  drafts_of(others, restarts)
     .map(draft => draft.close(router, id, restarts).with_causes(stops_for(draft, strays), stated))
 }
 
-fn drafts_of(take kept: List<Report>, strays: [Report], restarts: [Time]) -> List<Draft> {
+fn drafts_of(take kept: List<Report>, restarts: [Time]) -> List<Draft> {
   // Stops with zeros for their age and bytes never make a session by themselves.
   claim every draft in result {
     any report in draft.reports {
@@ -99,51 +55,13 @@ fn drafts_of(take kept: List<Report>, strays: [Report], restarts: [Time]) -> Lis
     }
   }
 
-  // But for those and the strays, nothing is left out.
-  spec positions = Set.of(strays.map(stray => stray.position))
-  spec others = (old kept).filter(report => not positions.has(report.position))
-  claim result == match_up(without_false_ages(others), restarts)
+  // But for those, nothing is left out.
+  claim result == match_up(without_false_ages(old kept), restarts)
     .filter(draft => draft.reports.any(report => not report.is_empty_stop()))
 
-  left_out = Set.of(strays.map(stray => stray.position))
-  kept.retain(report => not left_out.has(report.position))
   var matched = match_up(without_false_ages(kept), restarts)
   matched.retain(draft => draft.reports.any(report => not report.is_empty_stop()))
   matched
-}
-
-// Returns the Stops of all zeros that don't come right after their subscriber's Start, in order of
-// time. They're kept out of matching, where they would attract other reports.
-fn stray_stops(kept: [Report]) -> List<Report> {
-  claim every stray in result { stray.is_empty_stop() and kept.has(stray) }
-
-  starts = kept.filter(report => report.kind is :start).sorted_by(start => start.at)
-  strays = kept.filter(report => report.is_empty_stop() and not follows_a_start(report, starts))
-  strays.sorted_by(stray => stray.at)
-}
-
-fn follows_a_start(stop: Report, starts: [Report]) -> Bool {
-  dated_within(starts, stop.at - slack_seconds, stop.at)
-    .any(start => may_be_one_subscriber(start.subscriber, stop.subscriber))
-}
-
-// Returns the Stops that give a session its causes. A stray does if it came while the session was
-// going, or if it may be a copy of the Stop of one that lasted no time.
-fn stops_for(draft: Draft, strays: [Report]) -> List<Report> {
-  end = draft.last_report_time()
-  latest = if end == draft.start { end + tolerance_seconds } else { end - slack_seconds - 1 }
-  draft.reports.filter(report => report.kind is :stop)
-    + dated_within(strays, draft.start, latest)
-      .filter(stray => may_be_one_subscriber(stray.subscriber, draft.subscriber))
-}
-
-fn dated_within(by_time: [Report], earliest: Time, latest: Time) -> [Report] {
-  rest = by_time[by_time.partition_point(report => report.at < earliest)..]
-  rest[..rest.partition_point(report => report.at <= latest)]
-}
-
-fn may_be_one_subscriber(first: Str, second: Str) -> Bool {
-  first == second or first.is_empty() or second.is_empty()
 }
 
 // Returns the times of a router's restarts in order, and each just once.
@@ -194,69 +112,6 @@ fn match_up(take kept: List<Report>, restarts: [Time]) -> List<Draft> {
   proof permutation_map(reports_in(drafts), kept, report => unnamed(report))
   proof permutation_map(sorted, old kept, report => unnamed(report))
   drafts
-}
-
-// A report that names nobody goes to the subscriber who had its id at the time.
-fn fill_in_subscribers(edit in_order: List<Report>, restarts: [Time]) {
-  claim in_order.size == old in_order.size
-  claim every index, report in old in_order {
-    if report.subscriber.is_empty() {
-      unnamed(in_order[index]) == report
-    } else {
-      in_order[index] == report
-    }
-  }
-
-  claim in_order.map(report => unnamed(report)) == (old in_order).map(report => unnamed(report))
-  claim if is_by_start(old in_order) { is_by_start(in_order) }
-
-  if not in_order.any(report => report.subscriber.is_empty()) { return }
-  named = in_order.filter(report => not report.subscriber.is_empty())
-  if named.is_empty() { return }
-  reopenings = first_starts_after(restarts, named)
-  stops = in_order
-    .filter(report => report.kind is :stop and report.has_bytes())
-    .sorted_by(stop => stop.at)
-    .group_by(stop => (stop.upload, stop.download))
-  for edit report in in_order {
-    if not report.subscriber.is_empty() { continue }
-    original = first_copy(report, stops) else report
-    report.subscriber = holder_of_id(original, named, reopenings)
-  }
-}
-
-// A Stop that's sent again with a new date and age mustn't go to the id's next holder.
-fn first_copy(report: Report, stops: Map<(Counter, Counter), List<Report>>) -> Report? {
-  if report.kind is not :stop or not report.is_firm() { return none }
-  (try stops.get((report.upload, report.download))).first_where(
-    stop => (stop.implied_start() - report.implied_start()).abs() <= tolerance_seconds
-  )
-}
-
-fn holder_of_id(report: Report, named: [Report], reopenings: [Report]) -> Text {
-  if not report.subscriber.is_empty() { return report.subscriber }
-
-  // An age may reach back past a restart, to when someone else had the id.
-  passed =
-    reopenings.partition_point(start => start.at < report.at and report.may_have_begun_at(start.at))
-  if reopenings.get(passed - 1) is some(start) and report.implied_start() <= start.at {
-    return start.subscriber
-  }
-
-  latest_start = report.implied_start() + slack_seconds
-  begun = named.partition_point(other => other.implied_start() <= latest_start)
-  named[max(begun - 1, 0)].subscriber
-}
-
-fn first_starts_after(restarts: [Time], in_order: [Report]) -> List<Report> {
-  var found = List<Report>(), seen = 0
-  for start in in_order.filter(report => report.is_firm_start()) {
-    passed = restarts.partition_point(at => at <= start.at)
-    if passed > seen { found.push(start) }
-    seen = passed
-  }
-
-  found
 }
 
 // Takes one subscriber's reports, and matches those of each use of the id in turn.
