@@ -1,7 +1,7 @@
 // What a draft's counters come to, if they're read as one story.
 //
 // A tally is only evidence of whether reports belong together, and is never billed. Unlike a bill,
-// it takes every fall without Gigawords for a wrap, since that's a sign of two sessions.
+// it takes a fall within one second for a wrap too, since that's a sign of two sessions.
 import ../counters { ByteCount, Counter, Traffic, gigaword }
 import ../reports { Time }
 import ../sessions { Draft }

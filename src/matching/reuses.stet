@@ -2,8 +2,8 @@
 // or their previous session's Stop. Ages alone can't show that, since they may reach back past it.
 //
 // The id's uses are numbered from 0. Each may still hold several sessions, for matching to find.
-import ./counters { Counter }
-import ./reports { Report, Time, slack_seconds, tolerance_seconds }
+import ../counters { Counter }
+import ../reports { Report, Time, slack_seconds, tolerance_seconds }
 
 data Reuse {
   at: Time,                    // The date of its Start.
