@@ -2,6 +2,7 @@
 import ../counters { Counter }
 import ../reports { Report, Time, slack_seconds, tolerance_seconds }
 import ../sessions { Draft }
+import ./copies { is_copy }
 import ./tallies { tally }
 import ./terms { can_follow }
 
@@ -49,7 +50,7 @@ fn is_parted_by_a_stop(draft: Draft, run: Draft) -> Bool {
   draft_stop = stop_of(draft)
   run_stop = stop_of(run)
   if draft_stop is some(first) and run_stop is some(second) {
-    if draft.reports.any(report => is_same_stop(report, second)) { return false }
+    if draft.reports.any(report => is_copy(report, second)) { return false }
 
     // Sessions that a router's time limit ends all have the same age, so only their counts differ.
     if have_different_counts(first, second) { return true }
@@ -64,14 +65,6 @@ fn stop_of(draft: Draft) -> read Report? {
   draft.reports.first_where(report => {
     report.is_final() or (report.kind is :stop and draft.last_report_time() == draft.start)
   })
-}
-
-// A router may work out the age afresh each time that it sends a Stop.
-pub fn is_same_stop(report: Report, stop: Report) -> Bool {
-  report.kind is :stop
-    and report.has_bytes()
-    and report.upload == stop.upload
-    and report.download == stop.download
 }
 
 // Two sessions' 32-bit counters can always be read as one, by supposing enough wraps. That isn't

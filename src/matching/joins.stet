@@ -1,7 +1,8 @@
 // Chooses each run's session: it either opens a new one, or joins an earlier one as late reports.
 import ../reports { Report, Time }
 import ../sessions { Draft }
-import ./fits { adds_a_wrap, can_hold, follows_restart, is_same_stop, joined, overlaps, spans }
+import ./copies { is_copy }
+import ./fits { adds_a_wrap, can_hold, follows_restart, joined, overlaps, spans }
 import ./reuses { Reuses }
 import ./terms {
   agrees_on_start, are_runs, bridges_no_gap, can_follow, is_sound, joining_adds_just_the_run,
@@ -133,7 +134,7 @@ fn has_the_start_of(run: Draft, draft: Draft) -> Bool {
   start = run.reports.first_where(report => report.is_firm_start()) else return false
   draft.reports.all(report => {
     (report.at > start.at and report.may_have_begun_at(start.at))
-      or run.reports.any(stop => is_same_stop(stop, report) and stop.at <= report.at)
+      or run.reports.any(stop => is_copy(stop, report) and stop.at <= report.at)
   })
 }
 

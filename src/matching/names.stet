@@ -1,6 +1,6 @@
 // Gives each report that names nobody to the subscriber who had its id at the time.
-import ../counters { Counter }
-import ../reports { Report, Time, slack_seconds, tolerance_seconds }
+import ../reports { Report, Time, slack_seconds }
+import ./copies { Counts, counts_in, is_sure_copy }
 import ./terms { is_by_start, unnamed }
 
 // `in_order` is sorted by implied start. If no report has a name, they all stay blank.
@@ -24,20 +24,18 @@ pub fn fill_in_subscribers(edit in_order: List<Report>, restarts: [Time]) {
   stops = in_order
     .filter(report => report.kind is :stop and report.has_bytes())
     .sorted_by(stop => stop.at)
-    .group_by(stop => (stop.upload, stop.download))
+    .group_by(stop => counts_in(stop))
   for edit report in in_order {
     if not report.subscriber.is_empty() { continue }
-    original = first_copy(report, stops) else report
+    original = original_stop(report, stops) else report
     report.subscriber = holder_of_id(original, named, reopenings)
   }
 }
 
 // A Stop that's sent again with a new date and age mustn't go to the id's next holder.
-fn first_copy(report: Report, stops: Map<(Counter, Counter), List<Report>>) -> Report? {
+fn original_stop(report: Report, stops: Map<Counts, List<Report>>) -> Report? {
   if report.kind is not :stop or not report.is_firm() { return none }
-  (try stops.get((report.upload, report.download))).first_where(
-    stop => (stop.implied_start() - report.implied_start()).abs() <= tolerance_seconds
-  )
+  (try stops.get(counts_in(report))).first_where(stop => is_sure_copy(report, stop))
 }
 
 fn holder_of_id(report: Report, named: [Report], reopenings: [Report]) -> Text {

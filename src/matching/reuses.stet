@@ -2,8 +2,8 @@
 // or their previous session's Stop. Ages alone can't show that, since they may reach back past it.
 //
 // The id's uses are numbered from 0. Each may still hold several sessions, for matching to find.
-import ../counters { Counter }
-import ../reports { Report, Time, slack_seconds, tolerance_seconds }
+import ../reports { Report, Time, slack_seconds }
+import ./copies { Counts, counts_in, may_be_copy }
 
 data Reuse {
   at: Time,                    // The date of its Start.
@@ -86,7 +86,7 @@ type Scan {
   reuses: Reuses = Reuses {},
   began: Time? = none,   // The latest start that's implied in the current use.
   stop: Report? = none,  // This is none if a session has begun since.
-  stops_by_bytes: Map<(Counter, Counter), SeenStop> = Map(),
+  stops_by_bytes: Map<Counts, SeenStop> = Map(),
 }
   claim every _, seen in @stops_by_bytes { seen.number <= @reuses.count() }
 
@@ -134,17 +134,10 @@ fn Scan.add(edit self, report: Report) {
 }
 
 fn Scan.note_stop(edit self, stop: Report) {
-  bytes = (stop.upload, stop.download)
-  if @stops_by_bytes.get(bytes) is some(seen) and may_be_a_copy(stop, seen.stop) {
+  bytes = counts_in(stop)
+  if @stops_by_bytes.get(bytes) is some(seen) and may_be_copy(stop, seen.stop) {
     _ = @reuses.inherited.get_or_insert(stop.position, seen.number)
   }
 
   @stops_by_bytes[bytes] = SeenStop { stop, number: @reuses.use_of(stop) }
-}
-
-// Takes two Stops with the same counts. Without bytes, that alone says little.
-fn may_be_a_copy(stop: Report, earlier: Report) -> Bool {
-  stop.has_bytes()
-    or stop.age == earlier.age
-    or (stop.implied_start() - earlier.implied_start()).abs() <= slack_seconds
 }
