@@ -235,6 +235,11 @@ test "after the id's next Start, a copy of a Stop stays with the earlier session
   expect outline(firm(sent)) == [(0, 60, bytes), (12, 662, 50)]
 }
 
+test "an idle session's copied Stop stays with it, though the next ended in the same second" {
+  sent = [start(500), stop(600, 100), start(600), stop(600, 0), stop(610, 110)]
+  expect outline(firm(sent)) == [(500, 600, 0), (600, 600, 0)]
+}
+
 test "a copy of the new session's Stop follows it, even without both dates" {
   sent = reopened() + firm([stop(902, 308, 50)]) + [dated(stop(902, 330, 50))]
   expect outline(sent) == [(0, 600, 8000), (572, 880, 50)]

@@ -25,6 +25,11 @@ pub type Dating =
   | by_delay  // It has an Acct-Delay-Time.
   | by_both
 
+// Tells a report from the others of its router and id: it's the report's place among their
+// `originals`. Matching reorders reports, and may change their names and ages, so what's kept aside
+// about one, such as its causes, is found again by its key.
+pub type ReportKey = Int
+
 pub data Report {
   subscriber: Text,  // This is empty if the report names nobody.
   kind: Kind,
@@ -34,7 +39,7 @@ pub data Report {
   upload: Counter = Counter {},
   download: Counter = Counter {},
   causes: Causes = Causes(),  // Only a Stop has any. It has several if its copies disagree.
-  position: Int = 0,          // Its place among the `originals`, once it's one of them.
+  key: ReportKey = 0,         // `originals` sets this.
 }
 
 // Returns the latest time at which the session can have begun. A late report makes this late too.
@@ -78,8 +83,7 @@ pub fn Report.counter(self, direction: Direction) -> Counter {
 pub fn Report.repeats(self, original: Report) -> Bool {
   // A repeat differs only in its date and cause, and a later copy that counts any bytes always is
   // one.
-  spec is_copy = self
-    == Report { ..original, at: @at, dating: @dating, causes: @causes, position: @position }
+  spec is_copy = self == Report { ..original, at: @at, dating: @dating, causes: @causes, key: @key }
   claim if result { is_copy }
   claim if self == original { result }
   claim if is_copy and @at > original.at {
@@ -114,7 +118,7 @@ pub fn originals(reports: [Report]) -> List<Report> {
   claim result.strictly_sorted((a, b) => a.sorts_before(b))
   claim every report in result { is_original(report, reports) }
   claim every report in result { has_copies_causes(report, reports) }
-  claim every position, report in result { report.position == position }
+  claim every position, report in result { report.key == position }
   claim every report in reports {
     any original in result { report.repeats(original) }
   }
@@ -130,7 +134,7 @@ pub fn originals(reports: [Report]) -> List<Report> {
 
     invariant every original in kept { has_copies_causes(original, sorted[..index]) }
     invariant every original in kept { is_original(original, sorted) }
-    invariant every position, original in kept { original.position == position }
+    invariant every position, original in kept { original.key == position }
     invariant every done in sorted[..index] {
       any original in kept { done.repeats(original) }
     }
@@ -149,7 +153,7 @@ pub fn originals(reports: [Report]) -> List<Report> {
       prove every done in sorted[..index] { not done.repeats(report) }
       prove every cause: Cause { not a_copy_has(cause, essence(report), sorted[..index]) }
       prove is_original(report, sorted)
-      kept.push(Report { ..report, position: kept.size })
+      kept.push(Report { ..report, key: kept.size })
     }
   }
 
@@ -176,7 +180,7 @@ test "the earliest copy of a report is kept" {
 test "Starts at different times may be different sessions" {
   first = Report { subscriber: "ana", kind: :start, at: 0, age: 0 }
   second = Report { ..first, at: 5000 }
-  expect originals([second, first, second]) == [first, Report { ..second, position: 1 }]
+  expect originals([second, first, second]) == [first, Report { ..second, key: 1 }]
 }
 
 test "of two copies with one time, the one that the router dated best is kept" {

@@ -60,7 +60,7 @@ pub proof fn causes_change_no_original(sent: [Report], delivered: [Report]) {
 }
 
 // All that the router said but its cause.
-pub spec fn essence(report: Report) -> Report { Report { ..report, causes: Causes(), position: 0 } }
+pub spec fn essence(report: Report) -> Report { Report { ..report, causes: Causes(), key: 0 } }
 
 spec fn is_original(report: Report, reports: [Report]) -> Bool {
   (any other in reports { essence(other) == essence(report) }) and every other in reports {

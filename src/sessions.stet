@@ -136,7 +136,7 @@ pub fn Draft.close(self, router: Str, id: Str, restarts: [Time]) -> Session {
   }
 }
 
-// `stated` has each report's causes, by its position.
+// `stated` has each report's causes, by its key.
 pub fn Session.with_causes(take self, matched: [Report], stated: [Causes]) -> Session {
   claim result.causeless() == (old self).causeless()
 
@@ -155,13 +155,13 @@ fn causes_of(matched: [Report], stated: [Causes]) -> Causes {
   claim every cause: Cause { result.has(cause) == one_states(cause, matched, stated) }
 
   var pooled = Causes()
-  for report in matched { pooled = pooled.union(stated[report.position]) }
+  for report in matched { pooled = pooled.union(stated[report.key]) }
 
   pooled
 }
 
 spec fn one_states(cause: Cause, matched: [Report], stated: [Causes]) -> Bool {
-  any report in matched { stated.get(report.position) is some(own) and own.has(cause) }
+  any report in matched { stated.get(report.key) is some(own) and own.has(cause) }
 }
 
 // Returns the reports in the order that they were made, up to the second of the first final Stop.

@@ -86,8 +86,8 @@ fn first_candidate(
 
 // `in_use` has the sessions so far in the run's use of the id.
 fn stays_in_its_use(run: Draft, in_use: [Draft], reused: Reuses, restarts: [Time]) -> Bool {
-  if run.reports.any(report => reused.tie(report) is :certain) { return true }
-  run.reports.any(report => reused.tie(report) is :likely)
+  if run.reports.any(report => reused.certainty(report) is :certain) { return true }
+  run.reports.any(report => reused.certainty(report) is :likely)
     and in_use.last() is some(latest)
     and can_hold(latest, run, restarts)
 }
