@@ -27,7 +27,7 @@ pub fn Period.between(first: Date, last: Date, local: Zone) -> Period? {
 }
 
 pub fn Period.is_covered_by(self, logs: Extent?) -> Bool {
-  logs is some(extent) and extent.first <= @start and @end <= extent.last
+  logs is some(extent) and extent.first_logged <= @start and @end <= extent.last_logged
 }
 
 // The maintenance seconds are among the outage seconds.

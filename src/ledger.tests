@@ -1,5 +1,6 @@
 import random
 import ./histories { Gigawords, History }
+import ./samples { stop }
 
 test "mixing routers and ids, in any order and with repeats, changes no session" (
   seed: u32,
@@ -22,5 +23,23 @@ test "mixing routers and ids, in any order and with repeats, changes no session"
   rng.shuffle(edit events)
   var all = Ledger()
   for event in events { all.add(event) }
-  expect all.into_sessions() == expected.sorted_by(session => session.start())
+  expect all.close().sessions == expected.sorted_by(session => session.start())
+}
+
+fn extent_of(events: [Event]) -> Extent? {
+  var all = Ledger()
+  for event in events { all.add(event) }
+  all.close().extent
+}
+
+test "a repeat extends the logs, but only a session, a restart or a Stop of all zeros is news" {
+  repeated = [600, 9000].map(at => Event.report("north", "1", stop(at, 600, 80)))
+  expect extent_of(repeated) == Extent { first_logged: 600, last_logged: 9000, last_news: 600 }
+
+  news =
+    each(Event.restart("south", 700), :shutdown("south", 700), :report("south", "2", stop(700, 0)))
+  expect extent_of(repeated + [news])
+    == Extent { first_logged: 600, last_logged: 9000, last_news: 700 }
+  expect extent_of([news]) == Extent { first_logged: 700, last_logged: 700, last_news: 700 }
+  expect extent_of([:other]) is none
 }

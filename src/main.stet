@@ -8,11 +8,10 @@ import zone { Zone }
 import ./bills { Bill, Period }
 import ./causes { Causes }
 import ./detail { Entry, Parser }
-import ./ledger { Ledger }
+import ./ledger { Ledger, Records }
 import ./maintenance { Schedule }
 import ./outages { Cutoff, Headcount, Outage, Thresholds }
 import ./plans { Fee }
-import ./reports { Notice, Time }
 import ./sessions { Session }
 import ./spreadsheets { Mistake }
 import ./suspects
@@ -79,12 +78,7 @@ fn Command.logs(self) -> [cli.FileOrDash] {
   }
 }
 
-fn OutageOptions.find(
-  self,
-  all: [Session],
-  notices: [Notice],
-  last_empty_stop: Time?,
-) -> List<Outage> {
+fn OutageOptions.find(self, logs: Records) -> List<Outage> {
   thresholds = Thresholds {
     subscribers: @min_subscribers,
     window_seconds: @window.seconds(),
@@ -93,7 +87,7 @@ fn OutageOptions.find(
 
   var ignored = Causes()
   for listed in @ignore_cause { ignored = ignored.union(listed) }
-  outages.find(all, notices, thresholds, ignored, last_empty_stop)
+  outages.find(logs, thresholds, ignored)
 }
 
 type Intake { events: Ledger = Ledger(), damaged_blocks: Int = 0 }
@@ -172,10 +166,8 @@ fn main() -> u8 {
     intake.read_log(log, local) catch e { return io.report(exit_unreadable, "radsessions: {e}") }
   }
 
-  notices = intake.events.notices
-  extent = intake.events.extent
-  last_empty_stop = intake.events.last_empty_stop
-  all = (take intake.events).into_sessions()
+  records = (take intake.events).close()
+  all = records.sessions
   suspected = suspects.find(all)
   for index in suspected { warn_of_suspect(all[index]) }
   var has_warned = intake.damaged_blocks > 0 or not suspected.is_empty()
@@ -184,18 +176,17 @@ fn main() -> u8 {
     :sessions(_) => tables.of_sessions(all, local)
     :daily(_) => tables.of_days(all, local)
     :shares(_) => tables.of_shares(all, local)
-    :outages(_, chosen) => tables.of_outages(chosen.find(all, notices, last_empty_stop), local)
-    :credits(_, chosen, credit) =>
-      tables.of_credits(chosen.find(all, notices, last_empty_stop), credit.cutoff(), local)
+    :outages(_, chosen) => tables.of_outages(chosen.find(records), local)
+    :credits(_, chosen, credit) => tables.of_credits(chosen.find(records), credit.cutoff(), local)
     :bill(_, _, chosen, credit) => {
       some(Terms { period, fees, schedule }) = terms else panic("a bill's terms were read")
-      if not period.is_covered_by(extent) {
+      if not period.is_covered_by(records.extent) {
         io.print_error("radsessions: the logs don't cover all of {period.first} to {period.last}")
         has_warned = true
       }
 
       days = usage.by_day_and_subscriber(all, local)
-      downtimes = outages.downtimes(chosen.find(all, notices, last_empty_stop), credit.cutoff())
+      downtimes = outages.downtimes(chosen.find(records), credit.cutoff())
       closed = bills.close(period, days, downtimes, schedule, fees)
       for bill in closed.filter(each => each.charge is none) {
         warn_of_no_plan(bill)

@@ -4,8 +4,8 @@ part outages_proofs
 import sorted { SortedSet }
 import ./causes { Causes }
 import ./gaps { Gap }
-import ./reports { Notice, Time }
-import ./sessions { Session }
+import ./ledger { Records }
+import ./reports { Time }
 
 pub type Headcount = Int where it >= 1
 
@@ -17,7 +17,7 @@ pub data Outage {
   end: Time,
   is_ongoing: Bool,  // If so, `end` is only where the logs end.
   affected: List<Gap>,
-  logs_end: Time,
+  logs_end: Time,  // This is their `last_news`.
   sequel: Sequel? = none,
 } where end <= logs_end and end <= (sequel?.start else end)
 
@@ -61,22 +61,13 @@ pub fn Outage.seconds_offline(self, gap: Gap, cutoff: Cutoff) -> Int {
   downtime.until - downtime.from
 }
 
-// `all` is in the order that the sessions began, and so are the outages. The time offline after a
-// Stop with an `ignored` cause is left out. A Stop of all zeros makes no session, but the
-// logs reach at least to the last one.
-pub fn find(
-  all: [Session],
-  notices: [Notice],
-  thresholds: Thresholds,
-  ignored: Causes = Causes(),
-  last_empty_stop: Time? = none,
-) -> List<Outage> {
-  times = all.map(session => session.end()) + notices.map(notice => notice.at)
-  latest = times.max() else return []
-  logs_end = max(latest, last_empty_stop else latest)
-  var offline = gaps.find(all, notices)
+// Returns the outages in the order that they began. The time offline after a Stop with an `ignored`
+// cause is left out.
+pub fn find(logs: Records, thresholds: Thresholds, ignored: Causes = Causes()) -> List<Outage> {
+  extent = logs.extent else return []
+  var offline = gaps.find(logs.sessions, logs.notices)
   offline.retain(gap => not gap.causes.has_any(ignored))
-  from_gaps(offline, logs_end, thresholds)
+  from_gaps(offline, extent.last_news, thresholds)
 }
 
 fn from_gaps(take all: List<Gap>, logs_end: Time, thresholds: Thresholds) -> List<Outage> {

@@ -1,4 +1,6 @@
 import random
+import ./ledger { Extent }
+import ./reports { Notice }
 import ./samples { interim, session, stop }
 
 const logs_end = 9000
@@ -229,14 +231,17 @@ test "credits cover only time when many were offline, and no second twice" (
   window_seconds: Short,
 ) {
   all = visits.sorted_by(visit => visit.start).map(visit => {
-    end = 3 * visit.start + visit.seconds
-    last = if visit.has_stop { stop(end, visit.seconds, 0) } else { interim(end, visit.seconds, 0) }
+    at = 3 * visit.start + visit.seconds
+    last = if visit.has_stop { stop(at, visit.seconds, 0) } else { interim(at, visit.seconds, 0) }
     session([last], [3 * restart], visit.who.name, if visit.is_south { "south" } else { "north" })
   })
 
   notices = ["north", "south"].map(router => Notice { router, at: 3 * restart, is_shutdown })
+  end = max(3 * restart, all.map(own => own.end()).max() else 0)
+  extent = Extent { first_logged: 0, last_logged: end, last_news: end }
+  logs = Records { sessions: all, notices, extent }
   var credited = Set<(Text, Time)>()
-  for outage in find(all, notices, Thresholds { subscribers, window_seconds, min_seconds: 0 }) {
+  for outage in find(logs, Thresholds { subscribers, window_seconds, min_seconds: 0 }) {
     credited_before = credited.size
     for now in outage.start..outage.end {
       offline = outage.affected.filter(own => own.from <= now < (own.until else outage.end))
