@@ -23,6 +23,15 @@ data Departure {
   newer: List<Int> = [],  // Those that began after it, and were last heard before its end.
 }
 
+// A session that may have kept its subscriber online after its last report.
+data Lifeline {
+  position: Int,
+  due: Time?,  // When its next update was due, if one was to be expected.
+}
+
+// When a subscriber went offline, and the session that they had until then.
+data Drop { position: Int, at: Time }
+
 // `all` is in the order that the sessions began.
 pub fn find(all: [Session], notices: [Notice]) -> List<Gap> {
   activity = activity_by_router(all, notices)
@@ -42,8 +51,8 @@ pub fn find(all: [Session], notices: [Notice]) -> List<Gap> {
         stated = stated.union(last.causes)
       }
 
-      gap = last.gap(session.start(), all, activity)
-      if gap.from < session.start() { found.push(gap) }
+      drop = last.drop(session.start(), all, activity)
+      if drop.at < session.start() { found.push(last.gap(drop, session.start(), all)) }
     }
 
     last_to_end[session.subscriber] = Departure { position: index, causes: stated }
@@ -51,39 +60,44 @@ pub fn find(all: [Session], notices: [Notice]) -> List<Gap> {
 
   // A last session that only fell silent may still be going.
   for _, last in last_to_end {
-    gap = last.gap(none, all, activity)
+    gap = last.gap(last.drop(none, all, activity), none, all)
     if gap.ending is not :silence { found.push(gap) }
   }
 
   found
 }
 
-fn Departure.gap(self, until: Time?, all: [Session], activity: Map<Text, Activity>) -> Gap {
-  last = all[@position]
-  var deciding = @survivor(all, activity) else @position
-  var from = max(activity_of(all[deciding], activity).drop_time(all[deciding], until), last.end())
-
-  // Nothing says that a session with only a Start gets updates, so none is overdue at a shutdown.
-  latest = @newer.last() else @position
-  if all[latest].has_only_a_start
-      and all[latest].ending is :restart(at)
-      and activity_of(all[latest], activity).shutdowns.has(at)
-      and from < at <= (until else at) {
-    deciding = latest
-    from = at
-  }
-
-  session = all[deciding]
+fn Departure.gap(self, drop: Drop, until: Time?, all: [Session]) -> Gap {
+  session = all[drop.position]
   Gap {
     subscriber: session.subscriber,
-    from,
+    from: drop.at,
     until,
-    causes: if from == session.end() { @causes } else { Causes() },
+    causes: if drop.at == session.end() { @causes } else { Causes() },
     router: session.router,
     session_id: session.id,
     last_report: session.end(),
     ending: session.ending,
   }
+}
+
+// A subscriber drops with the lifeline that lasts longer, and never before they were last heard.
+fn Departure.drop(self, back_at: Time?, all: [Session], activity: Map<Text, Activity>) -> Drop {
+  heard = @heard_lifeline(all, activity)
+  var drop = Drop { position: heard.position, at: all[@position].end() }
+  for candidate in [some(heard), @idle_lifeline(back_at, all, activity)] {
+    Lifeline { position, due } = candidate else continue
+    at = activity_of(all[position], activity).drop_time(all[position], due, back_at)
+    if at > drop.at { drop = Drop { position, at } }
+  }
+
+  drop
+}
+
+// Returns the last session to end, unless it has a survivor.
+fn Departure.heard_lifeline(self, all: [Session], activity: Map<Text, Activity>) -> Lifeline {
+  position = @survivor(all, activity) else @position
+  Lifeline { position, due: activity_of(all[position], activity).next_report_due(all[position]) }
 }
 
 // A Stop drops nobody while a newer session may still be going. Returns the last such to be heard.
@@ -94,6 +108,24 @@ fn Departure.survivor(self, all: [Session], activity: Map<Text, Activity>) -> In
     @newer.filter(index => activity_of(all[index], activity).may_outlast(all[index], last.end()))
   going.max_by(index => (all[index].end(), index))
 }
+
+// Returns the last session to begin, if it had only a Start when a shutdown came, and the
+// subscriber wasn't back before then. Nothing says that such a session gets updates, so none is
+// due.
+fn Departure.idle_lifeline(
+  self,
+  back_at: Time?,
+  all: [Session],
+  activity: Map<Text, Activity>,
+) -> Lifeline? {
+  position = @newer.last() else @position
+  if not all[position].has_only_a_start { return none }
+  at = try activity_of(all[position], activity).shutdown_of(all[position])
+  if is_by(at, back_at) { Lifeline { position, due: none } } else { none }
+}
+
+// A deadline of none never comes.
+fn is_by(time: Time, deadline: Time?) -> Bool { time <= (deadline else time) }
 
 fn activity_of(session: Session, by_router: Map<Text, Activity>) -> read Activity {
   by_router.get(session.router) else panic("every session's router is listed")
@@ -148,8 +180,9 @@ fn report_interval(session: Session) -> Int? {
   if last.at > previous.at { last.at - previous.at } else { none }
 }
 
-fn Activity.next_report_due(self, session: Session) -> Time {
-  usual = @report_intervals.get(@report_intervals.size / 2) else return Int.max_value()
+// Returns none if the router sends no updates.
+fn Activity.next_report_due(self, session: Session) -> Time? {
+  usual = try @report_intervals.get(@report_intervals.size / 2)
 
   // An update out of turn doesn't bring the next one forward.
   session.end() + max(usual, report_interval(session) else usual)
@@ -161,31 +194,40 @@ fn Activity.may_outlast(self, session: Session, time: Time) -> Bool {
   match session.ending {
     :stop => false
     :restart(at) if at <= time => false
-    :restart(_) | :silence => time <= @next_report_due(session)
+    :restart(_) | :silence => is_by(time, @next_report_due(session))
   }
 }
 
+// Returns the time of the Accounting-Off that ended a session, if one did.
+fn Activity.shutdown_of(self, session: Session) -> Time? {
+  if session.ending is :restart(at) and @shutdowns.has(at) { at } else { none }
+}
+
 // A session without a Stop ends at its last report, but the subscriber was online for some time
-// after that. Counting from the router's last sign of life before the next report was due keeps an
-// outage from being overstated, and gives all the victims of one crash the same time.
-fn Activity.drop_time(self, session: Session, back_at: Time?) -> Time {
+// after that: until a shutdown, unless an update was overdue by then, and otherwise until the
+// router's last sign of life.
+fn Activity.drop_time(self, session: Session, due: Time?, back_at: Time?) -> Time {
   claim result >= session.end()
 
-  due = @next_report_due(session)
-  var deadline = match session.ending {
-    :stop => return session.end()
-    :restart(at) if @shutdowns.has(at) and session.end() <= at <= due => return at
-    :restart(at) => min(at - 1, due)
-    :silence => due
-  }
+  if session.is_complete() { return session.end() }
+  if @shutdown_of(session) is some(at) and session.end() <= at and is_by(at, due) { return at }
+  max(@last_sign_of_life(session, due, back_at) else session.end(), session.end())
+}
+
+// Returns when the router was last heard, before it restarted and before the session's next report
+// was due. That keeps an outage from being overstated, and gives all the victims of one crash the
+// same time.
+fn Activity.last_sign_of_life(self, session: Session, due: Time?, back_at: Time?) -> Time? {
+  var deadline = due
+  if session.ending is :restart(at) { deadline = min(at - 1, due else at) }
 
   // Coming back before any restart may follow a crash that wasn't announced. No session outlasts a
   // crash, so what's heard after a lull doesn't count. Without updates, a lull shows nothing.
-  is_announced = session.ending is :restart(at) and at <= (back_at else at)
+  is_announced = session.ending is :restart(at) and is_by(at, back_at)
   if not is_announced and not @report_intervals.is_empty() {
-    deadline = min(deadline, @lulls[@lulls.partition_point(lull => lull < session.end())])
+    lull = @lulls[@lulls.partition_point(time => time < session.end())]
+    deadline = min(deadline else lull, lull)
   }
 
-  heard = @signs_of_life[..@signs_of_life.partition_point(at => at <= deadline)]
-  if heard.last() is some(at) and at > session.end() { at } else { session.end() }
+  @signs_of_life.get(@signs_of_life.partition_point(at => is_by(at, deadline)) - 1)
 }
