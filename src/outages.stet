@@ -86,24 +86,40 @@ fn from_gaps(take all: List<Gap>, logs_end: Time, thresholds: Thresholds) -> Lis
   found
 }
 
+// The drops that are within one window of the `last`, by their places in a list of gaps.
+data Window {
+  first: Int,
+  last: Int,
+  expired: Int,  // Those from here up to `first` were in the window before, and have just left it.
+}
+
+// Slides a window over gaps that are in order of their drops, to end at each one in turn.
+fn each_window(in_order: [Gap], seconds: Size, visit: fn(Window)) {
+  var first = 0
+  for last, gap in in_order {
+    expired = first
+    while gap.from - in_order[first].from > seconds { first += 1 }
+    visit(Window { first, last, expired })
+  }
+}
+
 // A wave is enough subscribers dropping within one window, joined with every other such window that
 // shares a drop with it. Each wave has its own outages, even if they overlap another's.
 fn waves(in_order: [Gap], thresholds: Thresholds) -> List<[Gap]> {
-  var ranges = List<(Int, Int)>(), first = 0, drops_in_window = Map<Text, Int>()
-  for last, gap in in_order {
-    drops_in_window.increment(gap.subscriber)
-    while gap.from - in_order[first].from > thresholds.window_seconds {
-      forget_drop(edit drops_in_window, in_order[first].subscriber)
-      first += 1
+  var ranges = List<(Int, Int)>(), drops_in_window = Map<Text, Int>()
+  each_window(in_order, thresholds.window_seconds, window => {
+    drops_in_window.increment(in_order[window.last].subscriber)
+    for gap in in_order[window.expired..window.first] {
+      forget_drop(edit drops_in_window, gap.subscriber)
     }
 
-    if drops_in_window.size < thresholds.subscribers { continue }
-    if edit ranges.last() is some(range) and first <= range.1 {
-      range.1 = last
+    if drops_in_window.size < thresholds.subscribers { return }
+    if edit ranges.last() is some(range) and window.first <= range.1 {
+      range.1 = window.last
     } else {
-      ranges.push((first, last))
+      ranges.push((window.first, window.last))
     }
-  }
+  })
 
   ranges.map(((from, to)) => in_order[from..to + 1])
 }
@@ -114,69 +130,84 @@ fn forget_drop(edit drops: Map<Text, Int>, subscriber: Str) {
   if count == 0 { _ = drops.swap_remove(subscriber) }
 }
 
-const endless = Int.max_value()
-
-fn return_time(gap: Gap) -> Time { gap.until else endless }
-
 // Enough subscribers who dropped within one window, from the last drop until too few are offline.
 // They're those of a wave's gaps, from `first` to `last`, that are still open at `start`.
-data Group { first: Int, last: Int, start: Time, end: Time }
+data Group {
+  first: Int,
+  last: Int,
+  start: Time,
+  end: Time?,  // This is none if enough of them never came back.
+}
+
+// As in a gap, an end of none never comes.
+fn lasts_past(end: Time?, time: Time) -> Bool { end is not some(at) or at > time }
+
+fn later_end(first: Time?, second: Time?) -> Time? { max(try first, try second) }
 
 fn groups_in(wave: [Gap], thresholds: Thresholds) -> List<Group> {
-  var found = List<Group>(), first = 0, returns = Returns { needed: thresholds.subscribers }
-  for last, gap in wave {
-    returns.add((return_time(gap), last))
-    while gap.from - wave[first].from > thresholds.window_seconds {
-      returns.remove((return_time(wave[first]), first))
-      first += 1
-    }
+  var found = List<Group>(), returns = Returns { needed: thresholds.subscribers }
+  each_window(wave, thresholds.window_seconds, window => {
+    returns.add(wave[window.last].until, window.last)
+    for place in window.expired..window.first { returns.remove(wave[place].until, place) }
+    if not returns.has_enough() { return }
 
-    if returns.too_few_at() is some(end) and end > gap.from {
-      found.push(Group { first, last, start: gap.from, end })
+    (start, end) = (wave[window.last].from, returns.too_few_at())
+    if lasts_past(end, start) {
+      found.push(Group { first: window.first, last: window.last, start, end })
     }
-  }
+  })
 
   found
 }
 
-// When each of those who dropped in a window came back, and their gap's place in its wave.
+// When those who dropped in a window came back. Each return has its gap's place in the wave.
 type Returns {
   needed: Headcount,
-  // This has as many as are needed, if there are any others.
+  never_back: Int = 0,
+
+  // The last returns, just enough to make up the `needed` with those who never came back. So the
+  // earliest of these leaves too few offline. It's short of that only while `earlier` is empty.
   latest: SortedSet<(Time, Int)> = SortedSet(),
-  others: SortedSet<(Time, Int)> = SortedSet(),
+  earlier: SortedSet<(Time, Int)> = SortedSet(),
 }
 
-fn Returns.add(edit self, entry: (Time, Int)) {
-  _ = @latest.add(entry)
-  if @latest.size() > @needed and @latest.pop_first() is some(earliest) {
-    _ = @others.add(earliest)
+fn Returns.add(edit self, back_at: Time?, place: Int) {
+  match back_at {
+    some(at) => _ = @latest.add((at, place))
+    none => @never_back += 1
+  }
+
+  if @never_back + @latest.size() > @needed and @latest.pop_first() is some(spare) {
+    _ = @earlier.add(spare)
   }
 }
 
-fn Returns.remove(edit self, entry: (Time, Int)) {
-  _ = @latest.remove(entry)
-  _ = @others.remove(entry)
-  if @latest.size() < @needed and @others.pop_last() is some(next) { _ = @latest.add(next) }
+fn Returns.remove(edit self, back_at: Time?, place: Int) {
+  match back_at {
+    some(at) => _ = @latest.remove((at, place)) or @earlier.remove((at, place))
+    none => @never_back -= 1
+  }
+
+  if not @has_enough() and @earlier.pop_last() is some(next) { _ = @latest.add(next) }
 }
 
-// Returns when too few are left offline, or none if too few dropped.
-fn Returns.too_few_at(self) -> Time? {
-  if @latest.size() < @needed { none } else { (try @latest.first()).0 }
-}
+fn Returns.has_enough(self) -> Bool { @never_back + @latest.size() >= @needed }
+
+// Given that enough dropped, returns when too few are left offline, or none if that never comes.
+fn Returns.too_few_at(self) -> Time? { (try @latest.first()).0 }
 
 // An outage lasts for as long as its wave has a group offline.
 fn outages_in(wave: [Gap], logs_end: Time, thresholds: Thresholds) -> List<Outage> {
   groups = groups_in(wave, thresholds)
-  var found = List<Outage>(), first = 0, end = Int.min_value()
+  var found = List<Outage>(), first = 0, end: Time? = none
   for last, group in groups {
-    end = max(end, group.end)
-    if groups.get(last + 1) is some(next) and next.start <= end { continue }
+    end = if last == first { group.end } else { later_end(end, group.end) }
+    if groups.get(last + 1) is some(next) and next.start <= (end else next.start) { continue }
     found.push(Outage {
       router: wave[0].router,
       start: groups[first].start,
-      end: if end == endless { logs_end } else { end },
-      is_ongoing: end == endless,
+      end: end else logs_end,
+      is_ongoing: end is none,
       affected: members(groups[first..last + 1], wave),
       logs_end,
     })
@@ -198,7 +229,7 @@ fn members(groups: [Group], wave: [Gap]) -> List<Gap> {
   var found = List<Gap>(), unseen = 0
   for group in groups {
     added = wave[max(group.first, unseen)..group.last + 1]
-    found.append(added.filter(gap => return_time(gap) > group.start))
+    found.append(added.filter(gap => lasts_past(gap.until, group.start)))
     unseen = group.last + 1
   }
 
