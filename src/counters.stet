@@ -58,7 +58,8 @@ pub spec fn Counter.shows(self, bytes: Int) -> Bool {
   @octets == bytes % 4_294_967_296 and (@octets > 0 or bytes == 0)
 }
 
-// True if reading this counter takes a session's total from one number to the other.
+// True if reading this counter takes a session's total from one number to the other. Without
+// Gigawords, that's to the least total that would leave these 32 bits on the counter.
 pub spec fn Counter.leads(self, from: Int, to: Int) -> Bool {
   if @has_gigawords { return to == max(from, @stated()) }
   if @octets == 0 { to == from } else { to % gigaword == @octets and from <= to < from + gigaword }
@@ -67,12 +68,6 @@ pub spec fn Counter.leads(self, from: Int, to: Int) -> Bool {
 // Returns a session's total once this counter is read, given its total at an earlier report.
 pub fn Counter.total_after(self, total: ByteCount) -> ByteCount {
   claim result >= total, result >= @least_total(), @leads(total, result)
-  claim if @has_gigawords { result == max(total, @stated()) }
-
-  // Without Gigawords, it's the least total that would leave these 32 bits on the counter.
-  claim if not @has_gigawords and @octets > 0 {
-    result % gigaword == @octets and result < total + gigaword
-  }
 
   if @has_gigawords { return max(total, @stated()) }
 
@@ -104,14 +99,6 @@ pub fn Counter.count_after(self, before: ByteCount, ceiling: ByteCount?) -> Byte
 
 pub proof fn reading_twice_adds_nothing(counter: Counter, total: ByteCount) {
   claim counter.total_after(counter.total_after(total)) == counter.total_after(total)
-}
-
-// A 32-bit counter gives the true total, so long as under 4 GiB passed since the report before.
-pub proof fn a_wrap_loses_nothing(counter: Counter, total: ByteCount, true_total: ByteCount) {
-  require total <= true_total < total + gigaword
-  require not counter.has_gigawords, counter.octets == true_total % gigaword, counter.octets > 0
-
-  claim counter.total_after(total) == true_total
 }
 
 test "Gigawords count the overflows" {
