@@ -29,7 +29,13 @@ pub fn read_logs(logs: [cli.FileOrDash], local: Zone, edit warnings: Warnings) -
   records
 }
 
-fn enter(take entries: List<Entry>, log_name: Str, edit events: Ledger, edit warnings: Warnings) {
+// This is inline since every block passes through it.
+inline fn enter(
+  take entries: List<Entry>,
+  log_name: Str,
+  edit events: Ledger,
+  edit warnings: Warnings,
+) {
   for entry in take entries {
     match take entry {
       :event(event) => events.add(event)

@@ -174,8 +174,9 @@ fn Scan.read(edit self, report: Report) {
   }
 
   // A report from an earlier use says nothing of the current one.
-  if @reuses.use_of(report) < @reuses.count() { return }
-  @note_witness(report)
+  is_dated_in_use = @reuses.use_by_date(report) == @reuses.count()
+  if not is_dated_in_use and @reuses.use_by_age(report) < @reuses.count() { return }
+  if is_dated_in_use and report.kind is not :start { @note_witness(report) }
   @follow_session(report)
 }
 
@@ -189,9 +190,8 @@ fn Scan.remember(edit self, stop: Report) {
   @last_stops[counts_in(stop)] = SeenStop { stop, number: @reuses.use_of(stop) }
 }
 
-// A witness is dated in the current use, and its age reaches that use's Start.
+// A report that's dated in the current use is a witness if its age reaches that use's Start.
 fn Scan.note_witness(edit self, report: Report) {
-  if report.kind is :start or @reuses.use_by_date(report) < @reuses.count() { return }
   if edit @reuses.found.last() is some(reuse) and reuse.is_reached_by(report) {
     reuse.earliest_start = min(reuse.earliest_start, report.implied_start())
     reuse.has_witness = true
