@@ -15,6 +15,7 @@ pub fn sift(take kept: List<Report>) -> Sifted {
 
   starts = kept.filter(report => report.kind is :start).sorted_by(start => start.at)
   strays = kept.filter(report => is_stray(report, starts)).sorted_by(stray => stray.at)
+  prove every report in kept { strays.has(report) == is_stray(report, starts) }
   kept.retain(report => not is_stray(report, starts))
   Sifted { strays, others: kept }
 }
