@@ -1,12 +1,10 @@
 // Makes up what really happened under one router and session id, and what reached the log.
 import random { Rng }
-import ./counters { ByteCount, Counter, Traffic }
+import ./counters { ByteCount, Traffic }
 import ./reports { Dating, Kind, Report, Time }
+import ./samples { Gigawords, counter_of }
 
 const four_gib = 4_294_967_296
-
-// When a router sends the Gigawords attributes.
-pub type Gigawords = in_all | above_zero | in_none
 
 // `report` has the time at which it was made. A copy arrives after each delay, so none may.
 pub data Sent { report: Report, totals: Traffic, delays: List<Int> = [0] }
@@ -68,8 +66,8 @@ fn TrueSession.send(edit self, edit rng: Rng, kind: Kind, at: Time, gigawords: G
     kind,
     at,
     age: u32(at - @start),
-    upload: counter_for(totals.upload, gigawords),
-    download: counter_for(totals.download, gigawords),
+    upload: counter_of(Int(totals.upload), gigawords),
+    download: counter_of(Int(totals.download), gigawords),
   }
 
   @sent.push(Sent { report, totals })
@@ -78,15 +76,6 @@ fn TrueSession.send(edit self, edit rng: Rng, kind: Kind, at: Time, gigawords: G
 // Totals are odd, because a 32-bit count of exactly zero is taken as lost.
 fn grow(edit rng: Rng, total: ByteCount) -> ByteCount {
   (Int(total) + below_any(edit rng, [1_000_000, four_gib - 1])) | 1
-}
-
-fn counter_for(total: ByteCount, gigawords: Gigawords) -> Counter {
-  octets = u32(total % four_gib)
-  if gigawords is :in_none or (gigawords is :above_zero and total < four_gib) {
-    return Counter { octets }
-  }
-
-  Counter { gigawords: u32(total / four_gib), octets, has_gigawords: true }
 }
 
 pub fn History.lose_reports(edit self, edit rng: Rng) {

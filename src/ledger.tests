@@ -1,6 +1,6 @@
 import random
-import ./histories { Gigawords, History }
-import ./samples { stop }
+import ./histories { History }
+import ./samples { Gigawords, stop }
 
 test "mixing routers and ids, in any order and with repeats, changes no session" (
   seed: u32,

@@ -5,7 +5,7 @@ import zone
 import server/scenarios { CommandResult, run_command, start_command, write_file }
 import ./causes { Causes }
 import ./reports { Report }
-import ./samples { caused_by, counting, in_full, interim, noon, sent_for, start, stop }
+import ./samples { caused_by, counting, interim, noon, sent_for, start, stop }
 
 const sample: [u8] = embed "../sample/detail"
 const sample_files = embed "../sample/"
@@ -427,7 +427,7 @@ test "a fall is a wrap unless the next Gigawords state a lower count that isn't 
     with scenarios {
   before: List<Report> = [start(-900), interim(-600, 300, 4_000_000_000)]
   wrapped = interim(-300, 600, 305_032_704)
-  ending = Report { ..stop(300, 1200), download: in_full(5_000_000_000) }
+  ending = stop(300, 1200, 5_000_000_000, :in_all)
   log = log_of(sent_for("ana", :by_both, before + [interim(-300, 600, 3_999_999_990), ending]), "1")
     + log_of(sent_for("bia", :by_both, before + [wrapped, ending]), "2")
     + log_of(sent_for("caio", :by_both, before + [wrapped, counting(ending, 0, 0)]), "3")

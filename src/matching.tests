@@ -1,9 +1,9 @@
 import random
 import ./causes { Cause, Causes }
-import ./counters { ByteCount, Counter, Traffic, gigaword }
-import ./histories { Gigawords, History, Outline, Sent, TrueSession }
+import ./counters { ByteCount, Traffic, gigaword }
+import ./histories { History, Outline, Sent, TrueSession }
 import ./reports { Dating }
-import ./samples { caused_by, interim, sent_for, start, stop }
+import ./samples { Gigawords, caused_by, counter_of, interim, sent_for, start, stop }
 
 // Returns each session's start, end and download.
 fn outline(delivered: [Report], restarts: [Time] = []) -> List<(Time, Time, Int)> {
@@ -57,7 +57,7 @@ test "without its Start, a session is new if it can't be part of the old one" {
   expect outline(first + [stop(1300, 300, 20)]) == [(0, 600, 50), (1000, 1300, 20)]
   expect outline(first + [interim(1900, 900, 70)], [800]) == [(0, 600, 50), (1000, 1900, 70)]
 
-  lower = Report { ..interim(1900, 900, 0), download: Counter { octets: 7, has_gigawords: true } }
+  lower = interim(1900, 900, 7, :in_all)
   expect outline(first + [lower]) == [(0, 600, 50), (1000, 1900, 7)]
 }
 
@@ -78,10 +78,9 @@ test "a dated report may still be late, or follow a change of the router's clock
 }
 
 test "no wrap is supposed to join two sessions, if the router sends Gigawords above zero" {
-  over = Counter { gigawords: 1, octets: 99, has_gigawords: true }
-  expect outline([stop(600, 600, 80), Report { ..interim(1300, 300, 0), download: over }])
+  expect outline([stop(600, 600, 80), interim(1300, 300, gigaword + 99, :above_zero)])
     == [(0, 600, 80), (1000, 1300, gigaword + 99)]
-  expect outline([Report { ..interim(300, 300, 0), download: over }, stop(1600, 600, 80)])
+  expect outline([interim(300, 300, gigaword + 99, :above_zero), stop(1600, 600, 80)])
     == [(0, 300, gigaword + 99), (1000, 1600, 80)]
 }
 
@@ -114,11 +113,7 @@ test "a recent session doesn't take a late report that would look like a wrap th
   expect outline(first + second) == [(0, 600, 80), (1000, 1300, 500)]
 
   // Here the router sends Gigawords once they're above zero.
-  over = Report {
-    ..stop(900, 900, 0),
-    download: Counter { gigawords: 1, octets: 99, has_gigawords: true },
-  }
-
+  over = stop(900, 900, gigaword + 99, :above_zero)
   expect outline(second + [start(0), interim(600, 600, 80), over])
     == [(0, 900, gigaword + 99), (1000, 1300, 500)]
   expect outline(first + second[..2] + [Report { ..over, kind: :interim, at: 1360, age: 300 }])
@@ -135,10 +130,6 @@ test "a late Accounting-On still keeps sessions apart, if joining them would add
   expect outline(first + second, [1100]) == [(0, 600, 50), (1000, 2200, 90)]
 }
 
-fn with_gigawords(report: Report) -> Report {
-  Report { ..report, download: Counter { ..report.download, has_gigawords: true } }
-}
-
 test "a Stop that was sent again with a new age makes nothing count twice" {
   ended: List<Report> = [start(0), stop(600, 600, 80)]
   expect outline(ended + [stop(610, 610, 80), interim(9000, 300, 50)]) == [(0, 600, 80)]
@@ -146,8 +137,13 @@ test "a Stop that was sent again with a new age makes nothing count twice" {
 }
 
 test "a counter that fell earlier doesn't make a late Stop count twice" {
-  sent = [start(0), interim(300, 300, 50), interim(600, 600, 40), stop(9000, 900, 80)]
-  expect outline(sent.map(report => with_gigawords(report))) == [(0, 900, 80)]
+  sent = [
+    Report { ..start(0), download: counter_of(0, :in_all) },
+    interim(300, 300, 50, :in_all),
+    interim(600, 600, 40, :in_all),
+    stop(9000, 900, 80, :in_all),
+  ]
+  expect outline(sent) == [(0, 900, 80)]
 }
 
 test "a Stop with a zero for its age and bytes doesn't erase the session" {
@@ -311,11 +307,9 @@ test "however late or often its reports come, a session has its true count" (
 
     // A 32-bit count of exactly zero is taken as lost, so the totals here are odd.
     total += if index == 0 { Int(step.bytes | 1) } else { Int(step.bytes) / 2 * 2 }
-    gigawords = if has_gigawords { u32(total >> 32) } else { 0 }
     report = Report {
-      ..interim(age, age, total),
+      ..interim(age, age, total, if has_gigawords { :in_all } else { :in_none }),
       kind: if has_stop and index == steps.size - 1 { :stop } else { :interim },
-      download: Counter { gigawords, octets: u32.wrap(total), has_gigawords },
     }
 
     for delay in step.repeat_delays + [step.delay] {
@@ -341,8 +335,8 @@ fn odd_session(odds: [Odd]) -> List<Report> {
   for odd in odds {
     age += 2 + Int(odd.seconds)
     bytes = 1 + Int(odd.bytes)
-    report = if odd.is_stop { stop(age, age, bytes) } else { interim(age, age, bytes) }
-    sent.push(if odd.has_gigawords { with_gigawords(report) } else { report })
+    report = interim(age, age, bytes, if odd.has_gigawords { :in_all } else { :in_none })
+    sent.push(if odd.is_stop { Report { ..report, kind: :stop } } else { report })
   }
 
   sent

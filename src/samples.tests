@@ -12,21 +12,34 @@ pub fn sao_paulo() -> Zone {
   tzdata.load("America/Sao_Paulo") else panic("the zone is built in")
 }
 
+// When a router sends the Gigawords attributes.
+pub type Gigawords = in_all | above_zero | in_none
+
+// Returns the counter that a router would send for this many bytes.
+pub fn counter_of(bytes: Int, gigawords: Gigawords) -> Counter {
+  octets = u32.wrap(bytes)
+  if gigawords is :in_none or (gigawords is :above_zero and bytes < 1 << 32) {
+    return Counter { octets }
+  }
+
+  Counter { gigawords: u32(bytes >> 32), octets, has_gigawords: true }
+}
+
 pub fn start(at: Time) -> Report { Report { subscriber: "ana", kind: :start, at, age: 0 } }
 
-// This has no Gigawords, so the download wraps at 32 bits.
-pub fn interim(at: Time, age: Int, download: Int = 0) -> Report {
+// Without Gigawords, the download wraps at 32 bits.
+pub fn interim(at: Time, age: Int, download: Int = 0, gigawords: Gigawords = :in_none) -> Report {
   Report {
     subscriber: "ana",
     kind: :interim,
     at,
     age: u32(age),
-    download: Counter { octets: u32.wrap(download) },
+    download: counter_of(download, gigawords),
   }
 }
 
-pub fn stop(at: Time, age: Int, download: Int = 0) -> Report {
-  Report { ..interim(at, age, download), kind: :stop }
+pub fn stop(at: Time, age: Int, download: Int = 0, gigawords: Gigawords = :in_none) -> Report {
+  Report { ..interim(at, age, download, gigawords), kind: :stop }
 }
 
 pub fn caused_by(report: Report, cause: Cause) -> Report {
@@ -39,11 +52,7 @@ pub fn sent_for(subscriber: Str, dating: Dating, sent: [Report]) -> List<Report>
 
 // Both counts have Gigawords.
 pub fn counting(report: Report, upload: Int, download: Int) -> Report {
-  Report { ..report, upload: in_full(upload), download: in_full(download) }
-}
-
-pub fn in_full(bytes: Int) -> Counter {
-  Counter { gigawords: u32(bytes >> 32), octets: u32.wrap(bytes), has_gigawords: true }
+  Report { ..report, upload: counter_of(upload, :in_all), download: counter_of(download, :in_all) }
 }
 
 // The first report gives the session's start.

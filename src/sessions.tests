@@ -1,4 +1,4 @@
-import ./samples { in_full, interim, session, start, stop }
+import ./samples { counter_of, interim, session, start, stop }
 
 test "a session with a Stop is complete, and has the Stop's count" {
   closed = session([start(100), stop(700, 600, 80), interim(400, 300, 50)], restarts: [900])
@@ -61,8 +61,7 @@ test "a wrap between two reports of one second is counted once" {
 }
 
 test "Gigawords may be left out until they're above zero" {
-  over = counters.Counter { gigawords: 3, octets: 20, has_gigawords: true }
-  closed = session([interim(300, 300, 50), Report { ..stop(600, 600, 0), download: over }])
+  closed = session([interim(300, 300, 50), stop(600, 600, 3 * gigaword + 20, :above_zero)])
   expect closed.totals().download == 3 * 4_294_967_296 + 20
 }
 
@@ -82,7 +81,7 @@ test "if Gigawords come only above zero, a count that slips adds nothing at any 
 
   // As a wrap, any slip would lift the last update just above this.
   stated = gigaword + Int(sent[sent.size - 1].download.octets) - 1
-  sent.push(Report { ..stop(sent.size, sent.size), download: in_full(stated) })
+  sent.push(stop(sent.size, sent.size, stated, :in_all))
   expect downloads(sent) == expected + [stated]
 }
 
@@ -96,26 +95,37 @@ fn totals_after(shown: [counters.Counter]) -> List<Int> {
   copy downloads(sent)[1..]
 }
 
-fn low_bits(bytes: Int) -> counters.Counter { counters.Counter { octets: u32.wrap(bytes) } }
-
 test "a true wrap is counted when it happens, though a slip before or after it is denied" {
   (high, wrapped, last) = (4_000_000_000, 4_600_000_000, each(4_600_000_000, 5_000_000_000))
-  shown = [high, high - 10, wrapped, wrapped - 10].map(bytes => low_bits(bytes))
-  expect totals_after(shown + [in_full(last)]) == [high, high, wrapped, wrapped, last]
+  shown = [high, high - 10, wrapped, wrapped - 10].map(bytes => counter_of(bytes, :in_none))
+  expect totals_after(shown + [counter_of(last, :in_all)]) == [high, high, wrapped, wrapped, last]
 }
 
 test "a lost count doesn't hide the Gigawords after it" {
-  expect totals_after([low_bits(80), low_bits(70), in_full(0), in_full(90)]) == [80, 80, 80, 90]
+  expect totals_after([
+    counter_of(80, :in_none),
+    counter_of(70, :in_none),
+    counter_of(0, :in_all),
+    counter_of(90, :in_all),
+  ]) == [80, 80, 80, 90]
 }
 
 test "a denied fall adds nothing until the count passes its high, even once Gigawords stop" {
-  shown = [low_bits(80), low_bits(10), in_full(20), low_bits(30), low_bits(90), low_bits(5)]
+  shown = [
+    counter_of(80, :in_none),
+    counter_of(10, :in_none),
+    counter_of(20, :in_all),
+    counter_of(30, :in_none),
+    counter_of(90, :in_none),
+    counter_of(5, :in_none),
+  ]
   expect totals_after(shown) == [80, 80, 80, 80, 90, gigaword + 5]
 }
 
 test "a Stop denies a wrap in its own second, but not in the other direction" {
   fallen: List<Report> = [interim(300, 300, 80), interim(600, 600, 70)]
-  expect downloads(fallen + [Report { ..stop(600, 600), download: in_full(90) }]).last() == 90
-  expect downloads(fallen + [Report { ..stop(900, 900, 75), upload: in_full(90) }]).last()
+  expect downloads(fallen + [stop(600, 600, 90, :in_all)]).last() == 90
+  expect downloads(fallen + [Report { ..stop(900, 900, 75), upload: counter_of(90, :in_all) }])
+      .last()
     == gigaword + 75
 }
