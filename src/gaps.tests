@@ -1,6 +1,6 @@
 import random
 import ./reports { Report }
-import ./samples { caused_by, interim, session, start, stop }
+import ./samples { Person, Visit, caused_by, interim, session, sessions_of, start, stop }
 
 fn outline(all: [Session]) -> List<(Text, Time, Time?)> {
   find(all, []).map(gap => (gap.subscriber, gap.from, gap.until))
@@ -87,23 +87,23 @@ test "a session that outlasts a Stop drops no earlier, on its own router and wit
   expect (gap.router, gap.last_report, gap.from, gap.causes) == ("north", 500, 600, Causes())
 }
 
-data Visit { start: u8, seconds: u8, has_stop: Bool, is_bia: Bool }
-
 test "a subscriber's gaps overlap neither each other nor a session" (
   visits: List<Visit>,
   restart: u8,
 ) {
-  all = visits.sorted_by(visit => visit.start).map(visit => {
-    end = Int(visit.start) + visit.seconds
-    last = if visit.has_stop { stop(end, visit.seconds, 0) } else { interim(end, visit.seconds, 0) }
-    session([last], [Int(restart)], if visit.is_bia { "bia" } else { "ana" })
-  })
-
-  own_gaps = find(all, []).filter(gap => gap.subscriber == "ana")
-  for at in 0..520 {
-    is_online = all.any(own => own.subscriber == "ana" and own.start() <= at < own.end())
-    covering = own_gaps.count(gap => gap.from <= at < (gap.until else 520))
-    expect covering <= if is_online { 0 } else { 1 }
+  // With just two people, their sessions often overlap.
+  people = Person.all[..2]
+  all = sessions_of(
+    visits.map(visit => Visit { ..visit, who: people[Int(visit.who) % 2] }),
+    restart,
+  )
+  for person in people {
+    own_gaps = find(all, []).filter(gap => gap.subscriber == person.name)
+    for at in 0..520 {
+      is_online = all.any(own => own.subscriber == person.name and own.start() <= at < own.end())
+      covering = own_gaps.count(gap => gap.from <= at < (gap.until else 520))
+      expect covering <= if is_online { 0 } else { 1 }
+    }
   }
 }
 

@@ -1,7 +1,7 @@
 import random
 import ./ledger { Extent }
 import ./reports { Notice }
-import ./samples { interim, session, stop }
+import ./samples { Person, Visit, sessions_of }
 
 const logs_end = 9000
 const three = Thresholds { subscribers: 3, window_seconds: 300, min_seconds: 60 }
@@ -67,7 +67,6 @@ test "another wave's outage doesn't stop a wait" {
 
 type Short = Int where 0 <= it <= 12
 type Few = Int where 1 <= it <= 3
-type Person = ana | bia | caio | davi
 data Absence { who: Person, online_before: Short, offline: Short, returns: Bool }
 
 // Labels each gap with its wave, by trying every window.
@@ -221,8 +220,6 @@ test "on a busy router, an outage has just the seconds and gaps of those who dro
   expect_each_wait_counts_once(all, from + 31, thresholds)
 }
 
-data Visit { who: Person, start: Short, seconds: Short, has_stop: Bool, is_south: Bool }
-
 test "credits cover only time when many were offline, and no second twice" (
   visits: List<Visit>,
   restart: Short,
@@ -230,12 +227,10 @@ test "credits cover only time when many were offline, and no second twice" (
   subscribers: Few,
   window_seconds: Short,
 ) {
-  all = visits.sorted_by(visit => visit.start).map(visit => {
-    at = 3 * visit.start + visit.seconds
-    last = if visit.has_stop { stop(at, visit.seconds, 0) } else { interim(at, visit.seconds, 0) }
-    session([last], [3 * restart], visit.who.name, if visit.is_south { "south" } else { "north" })
-  })
-
+  // The visits are crowded together, so that several people often drop within one window.
+  crowded =
+    visits.map(visit => Visit { ..visit, start: visit.start % 13 * 3, seconds: visit.seconds % 13 })
+  all = sessions_of(crowded, 3 * restart)
   notices = ["north", "south"].map(router => Notice { router, at: 3 * restart, is_shutdown })
   end = max(3 * restart, all.map(own => own.end()).max() else 0)
   extent = Extent { first_logged: 0, last_logged: end, last_news: end }

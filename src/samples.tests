@@ -66,3 +66,17 @@ pub fn session(
   kept = originals(matched)
   draft.close(router, "1", restarts).with_causes(kept, kept.map(report => report.causes))
 }
+
+pub type Person = ana | bia | caio | davi
+
+// A session for a test to draw. Its only report is a Stop or an update, at its end.
+pub data Visit { who: Person, start: u8, seconds: u8, has_stop: Bool, is_south: Bool }
+
+// Returns the sessions in the order that they began. Both routers restart at the same time.
+pub fn sessions_of(visits: [Visit], restart: Time) -> List<Session> {
+  visits.sorted_by(visit => visit.start).map(visit => {
+    end = Int(visit.start) + visit.seconds
+    last = if visit.has_stop { stop(end, visit.seconds) } else { interim(end, visit.seconds) }
+    session([last], [restart], visit.who.name, if visit.is_south { "south" } else { "north" })
+  })
+}
