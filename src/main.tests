@@ -186,7 +186,10 @@ test "a name can't run as a formula or control the terminal" with scenarios {
   })
 }
 
-// Writes a block of the session that began at `start`. Times are in seconds after noon.
+// Every time in these tests is in seconds after this, when 7 January began.
+const midnight = noon - 12 * 3600
+
+// Writes a block with no counters, of the session that began at `start`.
 fn block_of(status: Str, at: Int, name: Str = "", start: Int = 0) -> Text {
   """
     Acct-Status-Type = {status}
@@ -194,23 +197,19 @@ fn block_of(status: Str, at: Int, name: Str = "", start: Int = 0) -> Text {
     User-Name = {name}
     Acct-Session-Id = {name}{start}
     Acct-Session-Time = {at - start}
-    Timestamp = {noon + at}
+    Timestamp = {midnight + at}
 
     """
 }
 
 // Returns the start and end of each outage of two subscribers.
 fn outage_periods(log: [Text], window: Str = "5m") -> List<(Int, Int)> {
-  result = run_command("outages - --min-subscribers 2 --window {window}", input: log.join("\n"))
-  expect result.exit_code == 0
-  result.stdout.lines()[1..].map(row => {
-    cells = row.split(',').list()
-    (seconds_after_noon(cells[1]), seconds_after_noon(cells[2]))
-  })
+  result = run_cleanly("outages --min-subscribers 2 --window {window}", log.join("\n"))
+  cells_of(result).map(cells => (time_in(cells[1]), time_in(cells[2])))
 }
 
-fn seconds_after_noon(cell: Str) -> Int {
-  (time.parse(cell) else panic("the cell holds a time")).seconds() - noon
+fn time_in(cell: Str) -> Int {
+  (time.parse(cell) else panic("the cell holds a time")).seconds() - midnight
 }
 
 fn for_both(status: Str, at: Int, start: Int) -> List<Text> {
@@ -223,7 +222,7 @@ test "an outage doesn't begin before the router's Accounting-Off" with scenarios
   with_tool(() => { expect outage_periods(log) == [(3000, 3130)] })
 }
 
-// A router that serves ana and bia from noon, goes down, and is back `downtime` later.
+// A router that serves ana and bia from midnight, goes down, and is back `downtime` later.
 data Failure {
   bia_start: u8,
   uptime: Minutes,
@@ -336,9 +335,7 @@ test "all who were online at a crash drop together, whatever extra updates they 
   })
 }
 
-const midnight = noon - 12 * 3600
-
-// Writes a block for each report. Their times are in seconds after 7 January began.
+// Writes a block for each report.
 fn log_of(sent: [Report], id: Str = "1", router: Str = "10.0.0.1") -> Text {
   var log = ""
   for report in sent {
@@ -361,15 +358,19 @@ fn log_of(sent: [Report], id: Str = "1", router: Str = "10.0.0.1") -> Text {
   log
 }
 
-// Returns a table without its column names, from a log that deserves no warning.
-fn rows_of(command: Str, log: Str) -> List<Text> {
+// Runs a command on a log that deserves no warning.
+fn run_cleanly(command: Str, log: Str) -> CommandResult {
   result = run_command("{command} -", input: log)
   expect result.exit_code == 0 and result.stderr.is_empty()
-  result.stdout.lines()[1..].map(row => "{row}")
+  result
+}
+
+fn rows_of(command: Str, log: Str) -> List<Text> {
+  cells_of(run_cleanly(command, log)).map(cells => cells.join(","))
 }
 
 test "an age that jumps by 20 days doesn't erase an outage" with scenarios {
-  var log = block_of("Accounting-On", -10 * 3600) + "\n"
+  var log = restart_at(2 * hour)
   before = [start(0), counting(interim(300, 300), 10, 40)]
   after = [start(7260), counting(interim(7560, 20 * 86_400 + 300), 20, 60)]
   for name in ["ana", "bia"] {
@@ -495,12 +496,11 @@ test "sessions aren't suspect 6 seconds apart, with only an id in common, or wit
 }
 
 // Compares every pair of rows in the table of sessions.
-fn warnings_for(listed: Str) -> Text {
-  rows = listed.lines()[1..].map(row => row.split(',').map(cell => "{cell}"))
-  billed = rows.filter(cells => cells[10] != "0")
-  suspect = billed.filter(cells => billed.any(other => {
+fn warnings_for(listed: CommandResult) -> Text {
+  with_bytes = cells_of(listed).filter(cells => cells[10] != "0")
+  suspect = with_bytes.filter(cells => with_bytes.any(other => {
     shared_names = [0, 2].count(column => cells[column] == other[column])
-    apart = seconds_after_noon(cells[3]) - seconds_after_noon(other[3])
+    apart = time_in(cells[3]) - time_in(other[3])
     cells[1] == other[1] and shared_names == 1 and apart.abs() <= 5
   }))
 
@@ -517,7 +517,7 @@ test "every command names each suspect session once, and no other" (seed: u32) w
   }
 
   with_tool(() => {
-    expected = warnings_for(run_command("sessions -", input: log).stdout)
+    expected = warnings_for(run_command("sessions -", input: log))
     for command in ["sessions", "daily", "shares", "outages", "credits"] {
       result = run_command("{command} -", input: log)
       expect result.stderr == expected
@@ -604,7 +604,7 @@ fn dated_log(name: Str, number: Int, sent: [Report]) -> Text {
   log_of(sent_for(name, :by_both, sent), "{name}{number}")
 }
 
-fn restart_at(at: Int) -> Text { block_of("Accounting-On", at - 12 * hour) + "\n" }
+fn restart_at(at: Int) -> Text { block_of("Accounting-On", at) + "\n" }
 
 test "a month's bill has its own days' bytes, and one credit for all its outages" with scenarios {
   var log = restart_at(10 * day + 7170)
@@ -699,19 +699,19 @@ test "a bill leaves out a listed cause, and keeps its bytes" with scenarios {
   })
 }
 
-fn refused(message: Str) -> CommandResult {
+fn no_table(message: Str) -> CommandResult {
   CommandResult { exit_code: 2, stderr: "radsessions: {message}\n" }
 }
 
 test "there's no bill if a file is unreadable or has a mistake" with scenarios {
   with_tool(() => {
     expect run_bill("", "2027-01-07", "2027-01-07", "ana,99.90\nbia,50\nana,99.90")
-      == refused("plans.csv:4: this subscriber already has a plan")
+      == no_table("plans.csv:4: this subscriber already has a plan")
     expect run_bill("", "2027-01-07", "2027-01-07", "", " --maintenance works.csv")
-      == refused("\"works.csv\": no such file or folder")
+      == no_table("\"works.csv\": no such file or folder")
     write_file("works.csv", "router,from,to\n")
     expect run_bill("", "2027-01-07", "2027-01-07", "", " --maintenance works.csv")
-      == refused("works.csv:1: the header has to be router,start,end")
+      == no_table("works.csv:1: the header has to be router,start,end")
   })
 }
 
@@ -756,7 +756,7 @@ test "any report or restart can cover a period, to the second" with scenarios {
   status = each("Start", "Interim-Update", "Stop", "Accounting-On", "Accounting-Off")
   with_tool(() => {
     for (late, early) in [(0, 0), (1, 0), (0, 1)] {
-      log = [12 * hour - early, late - 12 * hour].map(at => block_of(status, at, "ana", at))
+      log = [day - early, late].map(at => block_of(status, at, "ana", at))
       result = run_bill(log.join("\n"), "2027-01-07", "2027-01-07", "ana,1")
       expect result.stderr == if late + early == 0 { "" } else { uncovered("2027-01-07") }
       expect result.exit_code == late + early
@@ -766,7 +766,7 @@ test "any report or restart can cover a period, to the second" with scenarios {
 
 test "a period isn't covered by an empty log, a session's age or a failed login" with scenarios {
   ending = restart_at(day)
-  logs = ["", log_of([interim(hour, day)]) + ending, ending + block_of("Failed", -day)]
+  logs = ["", log_of([interim(hour, day)]) + ending, ending + block_of("Failed", -12 * hour)]
   with_tool(() => {
     for log in logs {
       expect run_bill(log, "2027-01-07", "2027-01-07", "ana,1") == CommandResult {
@@ -805,6 +805,7 @@ fn busy_days(edit rng: random.Rng) -> Text {
   log
 }
 
+// Returns the cells of each row that was printed, but for the column names.
 fn cells_of(result: CommandResult) -> List<List<Text>> {
   result.stdout.lines()[1..].map(row => row.split(',').map(cell => "{cell}"))
 }
@@ -850,7 +851,7 @@ fn model_bill(
     daily.filter(cells => cells[1] == name and date_after(first) <= cells[0] <= date_after(last))
   var offline = Set<Int>(), excused = 0
   for cells in credits.filter(row => row[2] == name) {
-    from = 12 * hour + max(seconds_after_noon(cells[1]), seconds_after_noon(cells[7]))
+    from = max(time_in(cells[1]), time_in(cells[7]))
     for at in from..from + number_in(cells[3]) by hour {
       if not (first * day <= at < (last + 1) * day) { continue }
       expect not offline.has(at)
@@ -1108,7 +1109,7 @@ test "a cut that follows cancellations credits only its own subscribers" with sc
   })
 }
 
-fn shutdown_at(at: Int) -> Text { block_of("Accounting-Off", at - 12 * hour) + "\n" }
+fn shutdown_at(at: Int) -> Text { block_of("Accounting-Off", at) + "\n" }
 
 // The subscriber starts a new session on 8 January, a second before the old one's Stop.
 fn reconnected(name: Str) -> Text { dropped(name, day + 1) + dated_log(name, 2, [start(day)]) }
@@ -1143,14 +1144,18 @@ test "someone else's update doesn't move the start of a shutdown" with scenarios
   })
 }
 
-fn refusal(at: Int) -> Report { counting(stop(at, 0), 0, 0) }
+fn empty_stop(at: Int) -> Report { counting(stop(at, 0), 0, 0) }
 
 test "a Stop of all zeros makes no session, unless it has a Start" with scenarios {
-  log = dated_log("ana", 1, [start(0), counting(interim(hour, hour), 0, 5000), refusal(hour + 60)])
-    + dated_log("bia", 1, [start(2 * hour), refusal(2 * hour)])
+  log = dated_log("ana", 1, [
+    start(0),
+    counting(interim(hour, hour), 0, 5000),
+    empty_stop(hour + 60),
+  ])
+    + dated_log("bia", 1, [start(2 * hour), empty_stop(2 * hour)])
     + dated_log("caio", 1, [counting(stop(3 * hour + 1, 1), 0, 0)])
-    + dated_log("davi", 1, [refusal(4 * hour)])
-    + dated_log("davi", 2, [refusal(4 * hour + 120)])
+    + dated_log("davi", 1, [empty_stop(4 * hour)])
+    + dated_log("davi", 2, [empty_stop(4 * hour + 120)])
   with_tool(() => {
     expect rows_of("sessions", log) == [
       "10.0.0.1,ana1,ana,2027-01-07T00:00:00-03:00,2027-01-07T01:00:00-03:00,3600,incomplete,silence,0,5000,5000",
@@ -1161,10 +1166,11 @@ test "a Stop of all zeros makes no session, unless it has a Start" with scenario
 }
 
 test "a refused login is neither a drop nor a return, but can end the logs" with scenarios {
-  var log = dropped("ana", hour) + dropped("bia", hour) + dated_log("ana", 2, [refusal(8 * hour)])
+  var log =
+    dropped("ana", hour) + dropped("bia", hour) + dated_log("ana", 2, [empty_stop(8 * hour)])
   for name in ["caio", "davi"] {
     for number in 0..3 {
-      log.add(dated_log(name, number, [refusal(10 * hour + 120 * number)]))
+      log.add(dated_log(name, number, [empty_stop(10 * hour + 120 * number)]))
     }
   }
 
@@ -1175,7 +1181,7 @@ test "a refused login is neither a drop nor a return, but can end the logs" with
 }
 
 test "refused logins cover a period, and get no row in its bill" with scenarios {
-  log = dated_log("caio", 1, [refusal(0), refusal(day)])
+  log = dated_log("caio", 1, [empty_stop(0), empty_stop(day)])
   with_tool(() => {
     expect run_bill(log, "2027-01-07", "2027-01-07", "ana,1")
       == billed(["ana,0,0,0,0,0,1.00,0.00,1.00"])
@@ -1258,8 +1264,8 @@ test "a session whose Stop is damaged ends at its last update" with scenarios {
 }
 
 test "a Stop of all zeros ends a session 5 seconds after its Start, but not 6" with scenarios {
-  log = dated_log("ana", 1, [start(0), refusal(5)])
-    + dated_log("bia", 1, [start(hour), refusal(hour + 6)])
+  log = dated_log("ana", 1, [start(0), empty_stop(5)])
+    + dated_log("bia", 1, [start(hour), empty_stop(hour + 6)])
   with_tool(() => {
     expect rows_of("sessions", log) == [
       "10.0.0.1,ana1,ana,2027-01-07T00:00:00-03:00,2027-01-07T00:00:00-03:00,0,complete,stop,0,0,0",
@@ -1289,7 +1295,7 @@ test "around a reused id's Start, a report may be late and a first Stop may lose
 test "a repeat covers a period, but doesn't lengthen an ongoing outage" with scenarios {
   log = dropped("ana", hour)
     + dropped("bia", hour)
-    + dated_log("caio", 1, [refusal(3 * hour)])
+    + dated_log("caio", 1, [empty_stop(3 * hour)])
     + dated_log("ana", 1, [counting(stop(day, hour), 10, 40)])
   with_tool(() => {
     expect run_bill(log, "2027-01-07", "2027-01-07", "ana,24\nbia,48")
@@ -1336,8 +1342,8 @@ test "a router may go by its name, a report may name nobody, and a tunnel is ign
 
 test "the listed cause of a Stop of all zeros counts during a session, but not after it"
     with scenarios {
-  var log = dated_log("ana", 1, [caused_by(refusal(1800), :admin_reset)])
-    + dated_log("bia", 1, [caused_by(refusal(hour + 60), :admin_reset)])
+  var log = dated_log("ana", 1, [caused_by(empty_stop(1800), :admin_reset)])
+    + dated_log("bia", 1, [caused_by(empty_stop(hour + 60), :admin_reset)])
   for name in ["ana", "bia", "caio"] {
     log.add(dropped(name, hour) + dated_log(name, 2, [start(2 * hour)]))
   }
