@@ -1,20 +1,24 @@
 // These tests run the real main on a simulated machine.
 import random
-import time
 import zone
 import server/scenarios { CommandResult, run_command, start_command, write_file }
-import ./causes { Causes }
+import ./commands/logs {
+  block_of, came_back, dated_log, day, dropped, empty_stop, hour, log_of, midnight,
+  one_o_clock_stop, restart_at, shutdown_at,
+}
+import ./commands/outputs {
+  billed, cells_of, days_header, no_table, number_in, printed, rows_of, run_bill, run_cleanly,
+  sessions_header, shares_header, time_in,
+}
 import ./reports { Report }
-import ./samples { caused_by, counting, interim, noon, sent_for, start, stop }
+import ./samples { caused_by, counting, interim, sent_for, start, stop }
 
 const sample: [u8] = embed "../sample/detail"
 const sample_files = embed "../sample/"
 
-fn with_tool(scene: fn()) {
+pub fn with_tool(scene: fn()) {
   scenarios.run(main, autostart: false, files: [("detail", sample)], scene)
 }
-
-fn printed(rows: Str) -> CommandResult { CommandResult { stdout: "{rows}\n" } }
 
 const sample_sessions = """
   router,session_id,subscriber,start,end,seconds,status,ended_by,upload_bytes,download_bytes,total_bytes
@@ -186,30 +190,10 @@ test "a name can't run as a formula or control the terminal" with scenarios {
   })
 }
 
-// Every time in these tests is in seconds after this, when 7 January began.
-const midnight = noon - 12 * 3600
-
-// Writes a block with no counters, of the session that began at `start`.
-fn block_of(status: Str, at: Int, name: Str = "", start: Int = 0) -> Text {
-  """
-    Acct-Status-Type = {status}
-    NAS-IP-Address = 10.0.0.1
-    User-Name = {name}
-    Acct-Session-Id = {name}{start}
-    Acct-Session-Time = {at - start}
-    Timestamp = {midnight + at}
-
-    """
-}
-
 // Returns the start and end of each outage of two subscribers.
 fn outage_periods(log: [Text], window: Str = "5m") -> List<(Int, Int)> {
   result = run_cleanly("outages --min-subscribers 2 --window {window}", log.join("\n"))
   cells_of(result).map(cells => (time_in(cells[1]), time_in(cells[2])))
-}
-
-fn time_in(cell: Str) -> Int {
-  (time.parse(cell) else panic("the cell holds a time")).seconds() - midnight
 }
 
 fn for_both(status: Str, at: Int, start: Int) -> List<Text> {
@@ -335,40 +319,6 @@ test "all who were online at a crash drop together, whatever extra updates they 
   })
 }
 
-// Writes a block for each report.
-fn log_of(sent: [Report], id: Str = "1", router: Str = "10.0.0.1") -> Text {
-  var log = ""
-  for report in sent {
-    status = if report.kind is :interim { "Interim-Update" } else { report.kind.name }
-    at = midnight + report.at
-    log.add("Acct-Status-Type = {status}\nNAS-IP-Address = {router}\n")
-    log.add("User-Name = \"{report.subscriber}\"\nAcct-Session-Id = {id}\n")
-    if report.age is some(age) { log.add("Acct-Session-Time = {age}\n") }
-    for (side, counter) in [("Input", report.upload), ("Output", report.download)] {
-      log.add("Acct-{side}-Octets = {counter.octets}\n")
-      if counter.has_gigawords { log.add("Acct-{side}-Gigawords = {counter.gigawords}\n") }
-    }
-
-    if report.dating is :by_clock | :by_both { log.add("Event-Timestamp = {at}\n") }
-    if report.dating is :by_delay | :by_both { log.add("Acct-Delay-Time = 0\n") }
-    if report.causes != Causes() { log.add("Acct-Terminate-Cause = {report.causes}\n") }
-    log.add("Timestamp = {at}\n\n")
-  }
-
-  log
-}
-
-// Runs a command on a log that deserves no warning.
-fn run_cleanly(command: Str, log: Str) -> CommandResult {
-  result = run_command("{command} -", input: log)
-  expect result.exit_code == 0 and result.stderr.is_empty()
-  result
-}
-
-fn rows_of(command: Str, log: Str) -> List<Text> {
-  cells_of(run_cleanly(command, log)).map(cells => cells.join(","))
-}
-
 test "an age that jumps by 20 days doesn't erase an outage" with scenarios {
   var log = restart_at(2 * hour)
   before = [start(0), counting(interim(300, 300), 10, 40)]
@@ -459,7 +409,7 @@ fn second_half(name: Str, at: Int, router: Str = "10.0.0.1") -> Text {
 
 test "a session whose subscriber is renamed is listed twice, with a warning" with scenarios {
   rows = """
-    {sample_sessions.lines()[0]}
+    {sessions_header}
     10.0.0.1,1,ana,2027-01-07T00:00:00-03:00,2027-01-07T00:05:00-03:00,300,incomplete,silence,10,40,50
     10.0.0.1,1,ANA,2027-01-07T00:00:05-03:00,2027-01-07T00:10:05-03:00,600,complete,stop,20,60,80
     """
@@ -471,7 +421,7 @@ test "a session whose subscriber is renamed is listed twice, with a warning" wit
 }
 
 test "a session whose router changes its address is billed twice, with a warning" with scenarios {
-  rows = "{sample_days.lines()[0]}\n2027-01-07,ana,2,1,30,100,130"
+  rows = "{days_header}\n2027-01-07,ana,2,1,30,100,130"
   stderr = warning("10.0.0.1", "1", "ana") + warning("10.0.0.2", "1", "ana")
   with_tool(() => {
     expect run_command("daily -", input: first_half() + second_half("ana", 600, "10.0.0.2"))
@@ -535,8 +485,6 @@ test "a suspect's name can't add a line to the warnings or control the terminal"
   })
 }
 
-const one_o_clock_stop = counting(stop(3600, 3600), 10, 40)
-
 // The subscriber is online all through 7 January, but for the hour after these Stops.
 fn an_hour_offline(name: Str, stops: [Report]) -> Text {
   log_of(sent_for(name, :by_both, [start(0)] + stops), "{name}1") + log_of(
@@ -583,28 +531,6 @@ test "a Stop with a listed cause can still be the logs' end" with scenarios {
       == ["10.0.0.1,2027-01-07T00:10:00-03:00,2027-01-07T00:15:00-03:00,300,ongoing,1,0"]
   })
 }
-
-fn billed(rows: [Str]) -> CommandResult {
-  header = "subscriber,upload_bytes,download_bytes,total_bytes,outage_seconds,maintenance_seconds,fee,credit,due"
-  printed("{header}\n{rows.join("\n")}")
-}
-
-fn run_bill(log: Str, from: Str, to: Str, fees: Str, more: Str = "") -> CommandResult {
-  write_file("plans.csv", "subscriber,fee\n{fees}\n")
-  run_command(
-    "bill - --from {from} --to {to} --plans plans.csv --min-subscribers 2{more}",
-    input: log,
-  )
-}
-
-const hour = 3600
-const day = 24 * hour
-
-fn dated_log(name: Str, number: Int, sent: [Report]) -> Text {
-  log_of(sent_for(name, :by_both, sent), "{name}{number}")
-}
-
-fn restart_at(at: Int) -> Text { block_of("Accounting-On", at) + "\n" }
 
 test "a month's bill has its own days' bytes, and one credit for all its outages" with scenarios {
   var log = restart_at(10 * day + 7170)
@@ -697,10 +623,6 @@ test "a bill leaves out a listed cause, and keeps its bytes" with scenarios {
       " --ignore-cause Admin-Reset",
     ) == billed(["ana,11,42,53,0,0,24.00,0.00,24.00", "bia,11,42,53,0,0,24.00,0.00,24.00"])
   })
-}
-
-fn no_table(message: Str) -> CommandResult {
-  CommandResult { exit_code: 2, stderr: "radsessions: {message}\n" }
 }
 
 test "there's no bill if a file is unreadable or has a mistake" with scenarios {
@@ -805,16 +727,6 @@ fn busy_days(edit rng: random.Rng) -> Text {
   log
 }
 
-// Returns the cells of each row that was printed, but for the column names.
-fn cells_of(result: CommandResult) -> List<List<Text>> {
-  result.stdout.lines()[1..].map(row => row.split(',').map(cell => "{cell}"))
-}
-
-// An amount is read in centavos.
-fn number_in(cell: Str) -> Int {
-  cell.replace(".", "").to_int() else panic("the cell holds a number")
-}
-
 fn date_after(days: Int) -> Text { "2027-01-{(7 + days).zero_pad(2)}" }
 
 fn time_after(seconds: Int) -> Text {
@@ -909,16 +821,6 @@ test "the sample's bill" with scenarios {
       run_command("bill {files} --from 2027-01-06 --to 2027-01-06 --min-subscribers 2 --until-back")
     expect extended.stdout.lines()[3] == "joão,4020,90300,94320,2100,600,120.00,2.09,117.91"
   })
-}
-
-// The subscriber is online from the start of 7 January until this Stop.
-fn dropped(name: Str, at: Int) -> Text {
-  dated_log(name, 1, [start(0), counting(stop(at, at), 10, 40)])
-}
-
-fn came_back(name: Str, at: Int, last_heard: Int, router: Str = "10.0.0.1") -> Text {
-  sent = [start(at), counting(interim(last_heard, last_heard - at), 1, 2)]
-  log_of(sent_for(name, :by_both, sent), "{name}2", router)
 }
 
 test "--until-back counts from the outage's start to the next session on any router"
@@ -1109,8 +1011,6 @@ test "a cut that follows cancellations credits only its own subscribers" with sc
   })
 }
 
-fn shutdown_at(at: Int) -> Text { block_of("Accounting-Off", at) + "\n" }
-
 // The subscriber starts a new session on 8 January, a second before the old one's Stop.
 fn reconnected(name: Str) -> Text { dropped(name, day + 1) + dated_log(name, 2, [start(day)]) }
 
@@ -1143,8 +1043,6 @@ test "someone else's update doesn't move the start of a shutdown" with scenarios
     ]
   })
 }
-
-fn empty_stop(at: Int) -> Report { counting(stop(at, 0), 0, 0) }
 
 test "a Stop of all zeros makes no session, unless it has a Start" with scenarios {
   log = dated_log("ana", 1, [
@@ -1238,7 +1136,7 @@ test "a Stop that's in two logs is shared out once, by the days of --zone" with 
   ending = counting(stop(3 * hour, 3 * hour), 100, 1000)
   session = "10.0.0.1,ana1,ana,2027-01-06T23:00:00-04:00"
   rows = """
-    {sample_shares.lines()[0]}
+    {shares_header}
     {session},2027-01-06,33,333,366
     {session},2027-01-07,67,667,734
     """
@@ -1253,7 +1151,7 @@ test "a session whose Stop is damaged ends at its last update" with scenarios {
   ana = [start(0), counting(interim(hour, hour), 0, 5000), counting(stop(7200, 7200), 0, 9900)]
   log = dated_log("ana", 1, ana).replace("= 9900", "= 9x00")
     + dated_log("bia", 1, [start(2 * hour), counting(stop(3 * hour, hour), 0, 70)])
-  rows = "{sample_days.lines()[0]}\n2027-01-07,ana,1,1,0,5000,5000\n2027-01-07,bia,1,0,0,70,70"
+  rows = "{days_header}\n2027-01-07,ana,1,1,0,5000,5000\n2027-01-07,bia,1,0,0,70,70"
   with_tool(() => {
     expect run_command("daily -", input: log) == CommandResult {
       ..printed(rows),
