@@ -14,21 +14,23 @@
 11. `--until-back` never lowers a subscriber's credit, and never changes their bytes.
 
 ## Other rules
+These add to README.md, which also explains *age*, *both dates* and *Stop of all zeros*.
+
 ### Logs
-- A router is known by its NAS-IP-Address, or else its NAS-IPv6-Address or NAS-Identifier. A subscriber is a User-Name, exactly as it's spelled. Text that isn't UTF-8 is read as Latin-1.
+- A router is known by its NAS-IP-Address, or else its NAS-IPv6-Address or NAS-Identifier. A subscriber is a User-Name. Text that isn't UTF-8 is read as Latin-1.
 - Accounting-On and Accounting-Off both count as a restart. Records of tunnels and failed logins are ignored.
 - A report is dated by its Event-Timestamp. Timestamp less Acct-Delay-Time is used instead if the Event-Timestamp is unreadable, before 2000, over 5 minutes ahead of that, or behind it by over 5 minutes if a delay is given, and over a year if not. The heading, read in `--zone`, is the last resort.
 - A block is damaged if it lacks a status, router, session id or time, has a bad number, a stray line or two values for an attribute, implies a start before 2000, or breaks off inside a line, either where the log ends or where the next heading follows on that line. It's damaged too if it has neither a Timestamp nor a blank line after it, and an earlier block of its log had a Timestamp. A line is stray if it isn't an attribute, has a zero byte, or has a tab inside its name or value. An attribute whose value is an unquoted date in a heading's style is damage. A value that's read is bad if it has lost a quote. Of a restart, only the router and the time are read.
-- An Acct-Terminate-Cause is garbled if it has lost a quote, or if its block also gives a different one. It then matches nothing, and the block is still used.
+- An Acct-Terminate-Cause is garbled if it has lost a quote, or if its block also gives a different one. The block is still used.
 - The logs cover a period by the dates of their reports and restarts, repeats and Stops of all zeros included. A start that's only implied by an age doesn't count, and nor does a damaged block. An `ongoing` outage, or the wait of someone who never comes back, is measured to the last session's end, restart or Stop of all zeros, which a repeat doesn't move.
 
 ### Sessions
-A report's *age* is its Acct-Session-Time, and a Start's is zero. Its date less its age is the start that it *implies*, and two starts *agree* if they're within 5 seconds. A report is *firm* if it has an age, an Acct-Delay-Time and an Event-Timestamp that's used.
+A report *implies* a start at its date less its age, and a Start's age is zero. Two starts *agree* if they're within 5 seconds. A report is *firm* if it has an age and both dates.
 
-- A session starts at the earliest time that any of its reports implies, even if that's before the logs begin. Each report's time is that start plus its age. One with no age keeps its own time, and goes with the reports before it, even across a restart.
-- If a subscriber's earliest second for a router and id has a Start with an Acct-Delay-Time, an age that reaches back over 5 minutes before it is false. That report is placed as one with no age is, and keeps its bytes, and its age still tells it from a repeat. So if the id's first report is a Stop with an age of over 5 minutes, and the next session's Start shares its second, the first session keeps its bytes but lasts no time.
+- A session may start before the logs begin. Each report's time is its session's start plus its age, and one with no age keeps its own.
+- A report whose age is caught jumping is placed as one with no age is, and keeps its bytes. Its age still tells it from a repeat. In catching that, a Start that shares the subscriber's earliest second counts as their earliest report. So if the id's first report is a Stop with an age of over 5 minutes, and the next session's Start shares its second, the first session keeps its bytes but lasts no time.
 - A report that counts some bytes is a repeat if it differs from another only in its time or its cause. A Stop that has the same bytes as an earlier Stop is that Stop again, whatever its age, unless a confirmed Start shows a new session.
-- A Stop is final, and reports from after it are ignored, unless it's a *Stop of all zeros*, which has an age of zero and no bytes. Such Stops never make a session by themselves. One that comes up to 5 seconds after its subscriber's Start ends that session, if no report was made after it. Any other changes no session's times, bytes or status, so a session with only a Start stays incomplete, and it's neither a drop nor a return. It still gives its cause to a complete session that it came during, short of the last 5 seconds, or to one that lasted no time, up to 5 minutes afterward.
+- A Stop of all zeros that comes up to 5 seconds after its subscriber's Start ends that session, if no report was made after it. Any other changes no session's times, bytes or status, so a session with only a Start stays incomplete, and it's neither a drop nor a return. It still gives its cause to a complete session that it came during, short of the last 5 seconds, or to one that lasted no time, up to 5 minutes afterward.
 - A reused id is a new session in these three cases. In any other, reports that fit an earlier session are taken as late, and a lone Start as a repeat.
   1. **After a gap.** A firm report implies a start over 5 minutes after the session's last report. Reports that agree with its start go with it.
   2. **After a restart or a Stop.** A firm Start follows a restart, or the Stop of the subscriber's previous session with its id, even within the same second. A later firm report that implies a start from 5 minutes before that Start to 5 seconds after never joins the earlier session, unless it repeats one of that session's. The new session comes out as if it had its own id, so it may seem to begin before the earlier one ends.
@@ -41,28 +43,28 @@ A report's *age* is its Acct-Session-Time, and a Start's is zero. Its date less 
 
 ### Bytes
 - Upload is the router's input, and download its output.
-- A counter of zero is a lost count, and not a wrap. One with Gigawords that falls adds nothing until it passes its earlier high.
-- Without Gigawords, a counter that falls has wrapped once, unless that would put the count, then or at a report in between, above what the session's next report with Gigawords for that direction states. It then adds nothing until the count passes its earlier high. Gigawords for one direction say nothing of the other. A count of zero is passed over for the next one. Within one second, a Stop comes last, and otherwise the lower counts come first.
-- Bytes are spread evenly over the time between two reports. A byte that midnight divides goes to the later day.
+- A counter of zero is a lost count, and not a wrap.
+- The next report with Gigawords denies a wrap that would put the count, then or at a report in between, above what it states. The fall then adds nothing until the count passes its earlier high. A count of zero is passed over for the next one. Within one second, a Stop comes last, and otherwise the lower counts come first.
+- Bytes are spread evenly over the time between two reports, and a byte that midnight divides goes to the later day.
 
 ### Outages
 - A subscriber is offline from a Stop until their next session on any router.
-- A Stop doesn't drop someone who has a newer session with no Stop, restart or overdue update by then. That session decides whether, when and on which router they dropped, though never before that Stop, whose cause then doesn't count. Newer means begun in a later second, and of several, the one that was heard last decides.
+- At a Stop, a newer session may still be going if it has no Stop, restart or overdue update by then. It decides whether, when and on which router they dropped, though never before that Stop, whose cause then doesn't count. Newer means begun in a later second, and of several, the one that was heard last decides.
 - Without a Stop, they're offline from when the router was last heard, before it restarted and before their next report was due. An Accounting-Off counts as being heard. A report is due after their last interval or the router's usual one, whichever is longer. With no restart and no later session, they may still be online, and aren't counted.
-- If their latest session, the last to begin, has only a Start when an Accounting-Off ends it, they're offline from that Accounting-Off, whatever updates other sessions get. An older session of theirs that outlasts it still keeps them online.
+- A subscriber's latest session is the last to begin. If it has only a Start, other sessions' updates never make it overdue at an Accounting-Off, but an older session of theirs that outlasts it still keeps them online.
 - If they come back before any restart is logged, what the router sent after all its sessions had fallen silent doesn't count. That finds a crash with no Accounting-On, if the router sends updates.
 - `--ignore-cause` goes by the session whose end left the subscriber offline. If several that were open together end in that second, a listed cause on any of them is enough. Every Stop of a complete session counts, even one from after its end.
 - A *group* is at least `--min-subscribers` who all dropped within one `--window`, and are offline in the same second. A *wave* is a window with that many subscribers' drops, joined with every other such window that shares a drop with it. Separate waves have separate outages, even if they overlap.
-- An outage lasts while its wave has a group, and has just the disconnections that are ever in a group during it. If it outlasts the logs, it's `ongoing`.
+- An outage lasts while its wave has a group, and has just the disconnections that are ever in a group during it.
 - `orphaned_by_restart` counts a restart only if it's dated no later than the outage's end, so a late, undated Accounting-On isn't counted.
-- `outage_seconds` is the part of a subscriber's time offline that falls inside the outage. `--until-back` adds the part after it, up to the logs' end for someone who never comes back.
-- One disconnection is in several outages if its group breaks up, and new drops within its window make another. With `--until-back`, the time between two of them goes to the earlier one's row, which stops where the later one starts (rule 5). An outage that's too short to be listed, or doesn't have that disconnection, stops nothing.
+- `outage_seconds` is the part of a subscriber's time offline that falls inside the outage.
+- One disconnection is in several outages if its group breaks up, and new drops within its window make another. With `--until-back`, an outage that's too short to be listed, or doesn't have that disconnection, doesn't stop an earlier one's wait.
 
 ### Bills
 - Usage under a blank name gets a row, which can have no plan, and so a warning.
 - A period that's just a day which `--zone` skipped is refused as impossible.
 - In the plans and maintenance files, headers are exact and cells aren't trimmed. A cell of only spaces is blank, and a row of blank cells, which is how a spreadsheet saves an empty row, is a blank line. LINE counts every line of the file.
-- A window's times need the `T`, whole seconds and an offset, which may be `Z`. Its router is spelled as in the logs.
+- A window's times need the `T`, whole seconds and an offset, which may be `Z`.
 
 ### Tables
 - A cell that a spreadsheet would run as a formula gets a leading `'`, and control characters are replaced.
