@@ -29,7 +29,7 @@ A report *implies* a start at its date less its age, and a Start's age is zero. 
 
 - A session may start before the logs begin. Each report's time is its session's start plus its age, and one with no age keeps its own.
 - A report whose age is caught jumping is placed as one with no age is, and keeps its bytes. Its age still tells it from a repeat. In catching that, a Start that shares the subscriber's earliest second counts as their earliest report. So if the id's first report is a Stop with an age of over 5 minutes, and the next session's Start shares its second, the first session keeps its bytes but lasts no time.
-- A report that counts some bytes is a repeat if it differs from another only in its time or its cause. A Stop that has the same bytes as an earlier Stop is that Stop again, whatever its age, unless a confirmed Start shows a new session.
+- A report that counts some bytes is a repeat if it differs from another only in its time or its cause. A Stop that has the same bytes as an earlier Stop is that Stop again, whatever its age, unless a Start that's confirmed, as below, shows a new session.
 - A Stop of all zeros that comes up to 5 seconds after its subscriber's Start ends that session, if no report was made after it. Any other changes no session's times, bytes or status, so a session with only a Start stays incomplete, and it's neither a drop nor a return. It still gives its cause to a complete session that it came during, short of the last 5 seconds, or to one that lasted no time, up to 5 minutes afterward.
 - A reused id is a new session in these three cases. In any other, reports that fit an earlier session are taken as late, and a lone Start as a repeat.
   1. **After a gap.** A firm report implies a start over 5 minutes after the session's last report. Reports that agree with its start go with it.
