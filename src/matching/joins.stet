@@ -39,6 +39,7 @@ pub fn join_runs(
 
   last_before_use = last_heard_by(opened_at, drafts)
   for done, run in take runs {
+    // The sessions have just their old reports, and those of the runs so far.
     invariant every report: Report {
       reports_in(drafts).count_of(report)
         == reports_in(old drafts).count_of(report) + reports_in((old runs)[..done]).count_of(report)
